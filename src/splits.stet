@@ -1,0 +1,118 @@
+// Divides a cycle among a signal's phases.
+//
+// The side street and the left turns get what their traffic needs, and the main street's through
+// phases get the rest, since that's where the bands run. If there isn't enough for everyone, the
+// phases that compete for time end up equally loaded. No phase ever goes below its minimum.
+
+import ./street { Cycle, Phase, Signal }
+import ./timing { Splits, minimum_split, splits_are_safe }
+
+// A load is a phase's volume over its capacity (v/c), in thousandths.
+pub const full_load = 1000
+const target_load = 900
+
+// At this load, the heaviest traffic that a street can have needs no more than a minimum green.
+const highest_load = 1 << 40
+type Load = Int where 1 <= it <= highest_load
+
+// The two sides of the barriers, and the phases that the two rings run there.
+pub table Side | left_1: Phase | through_1: Phase | left_2: Phase | through_2: Phase {
+  main         | :p1           | :p2              | :p5           | :p6
+  cross        | :p3           | :p4              | :p7           | :p8
+}
+
+// Something that competes for time.
+type Part = phase(Phase) | side(Side)
+
+// A side lasts as long as its slower ring takes, if each phase takes `time(phase)`.
+fn Part.duration(self, time: fn(Phase) -> Int) -> Int {
+  match self {
+    :phase(phase) => time(phase)
+    :side(side) =>
+      max(time(side.left_1) + time(side.through_1), time(side.left_2) + time(side.through_2))
+  }
+}
+
+fn minimum(signal: Signal, part: Part) -> Int {
+  part.duration(phase => minimum_split(signal, phase))
+}
+
+// Returns the split that carries a phase's traffic at the given load.
+fn needed_split(signal: Signal, phase: Phase, cycle: Cycle, load: Load) -> Int {
+  claim result >= minimum_split(signal, phase)
+
+  movement = signal.movement(phase) else return 0
+  green = (movement.volume * cycle * full_load).ceil_div(movement.saturation_flow * load)
+  max(green + timing.clearance(movement), minimum_split(signal, phase))
+}
+
+fn need(signal: Signal, part: Part, cycle: Cycle, load: Load) -> Int {
+  claim result >= minimum(signal, part)
+
+  part.duration(phase => needed_split(signal, phase, cycle, load))
+}
+
+// Returns `part`'s share of `total`, the rest of which goes to `favored`. That's what it needs at
+// the lowest load, from the target up, at which both fit.
+fn share(signal: Signal, cycle: Cycle, total: Int, part: Part, favored: Part) -> Int {
+  proved require minimum(signal, part) + minimum(signal, favored) <= total
+  claim minimum(signal, part) <= result <= total - minimum(signal, favored)
+
+  var time = minimum(signal, part), low = target_load, high = highest_load
+  while low <= high {
+    invariant minimum(signal, part) <= time <= total - minimum(signal, favored)
+
+    // The target nearly always fits, so it's tried first.
+    load = if low == target_load { low } else { (low + high) / 2 }
+    wanted = need(signal, part, cycle, load)
+    if wanted + need(signal, favored, cycle, load) <= total {
+      time = wanted
+      high = load - 1
+    } else {
+      low = load + 1
+    }
+  }
+
+  time
+}
+
+// Returns the left turn's share of the `total` that its ring has on one side of the barrier.
+fn left_split(signal: Signal, cycle: Cycle, total: Int, left: Phase, through: Phase) -> Int {
+  proved require minimum_split(signal, left) + minimum_split(signal, through) <= total
+  claim minimum_split(signal, left) <= result <= total - minimum_split(signal, through)
+
+  if signal.has(left) and not signal.has(through) { return total }
+  share(signal, cycle, total, :phase(left), favored: :phase(through))
+}
+
+// Returns the shortest cycle in which a signal can be timed safely.
+pub fn shortest_cycle(signal: Signal) -> Int {
+  minimum(signal, :side(:main)) + minimum(signal, :side(:cross))
+}
+
+// With `divide`, this shows that a signal can be timed safely in just the cycles from its shortest.
+pub proof fn nothing_shorter_is_safe(signal: Signal, cycle: Int, splits: Splits) {
+  require splits_are_safe(signal, cycle, splits)
+  claim cycle >= shortest_cycle(signal)
+}
+
+pub fn divide(signal: Signal, cycle: Cycle) -> Splits {
+  proved require shortest_cycle(signal) <= cycle
+  claim splits_are_safe(signal, cycle, result)
+
+  cross = share(signal, cycle, cycle, :side(:cross), favored: :side(:main))
+  main = cycle - cross
+  p1 = left_split(signal, cycle, main, :p1, :p2)
+  p3 = left_split(signal, cycle, cross, :p3, :p4)
+  p5 = left_split(signal, cycle, main, :p5, :p6)
+  p7 = left_split(signal, cycle, cross, :p7, :p8)
+  Splits { times: [p1, main - p1, p3, cross - p3, p5, main - p5, p7, cross - p7] }
+}
+
+// Returns a phase's load under safe splits, rounded up. Its displayed green counts as its effective
+// green: the time lost as the queue starts is taken to be made up in the yellow.
+pub fn load(signal: Signal, cycle: Cycle, splits: Splits, phase: Phase) -> Int {
+  movement = signal.movement(phase) else return 0
+  green = timing.green_time(signal, splits, phase)
+  (movement.volume * cycle * full_load).ceil_div(movement.saturation_flow * green)
+}
