@@ -1,6 +1,6 @@
 // Signals and streets for the tests to share.
 
-import ./street { Movement, Phase, Signal, Volume }
+import ./street { CycleRange, Distance, Link, Movement, Phase, Signal, Street, Volume }
 
 // One lane, which needs at least 10 s: 5 s of green, 4 s of yellow and 1 s of all-red.
 pub fn traffic(volume: Volume) -> Movement {
@@ -16,4 +16,15 @@ pub fn signal_with(phases: [(Phase, Movement)], name: Str = "Oak") -> Signal {
   var signal = Signal { name, movements: [none; 8] }
   for (phase, movement) in phases { signal.movements[Int(phase)] = movement }
   signal
+}
+
+// At 30 mph, which is 44 ft a second.
+pub fn link(distance: Distance) -> Link {
+  Link { distance, outbound_speed: 300, inbound_speed: 300 }
+}
+
+// Its cycle may be 60 s to 120 s, in steps of 10 s.
+pub fn street_with(signals: [Signal], links: [Link]) -> Street {
+  cycles = CycleRange { first: 600, limit: 1200, step: 100 }
+  Street { name: "Main", units: :us, cycles, signals, links }
 }
