@@ -1,0 +1,35 @@
+// A timing for every signal of a street. Whatever is printed, drawn or saved comes from a Plan, and
+// an unsafe one can't be built.
+
+import ./street { Cycle, Phase, Street }
+import ./timing { Timing, is_safe }
+
+pub spec fn all_are_safe(street: Street, cycle: Int, timings: [Timing]) -> Bool {
+  timings.size == street.signals.size
+    and every at, signal in street.signals { is_safe(signal, cycle, timings[at]) }
+}
+
+pub type Plan {
+  pub readonly street: Street,
+  pub readonly cycle: Cycle,
+  pub readonly timings: List<Timing>,
+}
+  claim all_are_safe(@street, @cycle, @timings)
+
+pub fn Plan.new(take street: Street, cycle: Cycle, take timings: List<Timing>) -> Plan {
+  proved require all_are_safe(street, cycle, timings)
+
+  Plan { street, cycle, timings }
+}
+
+pub type Light = green | yellow | red
+
+// Returns what a phase of signal `at` shows during one tenth of a second on the street's clock.
+pub fn Plan.light(self, at: Int, phase: Phase, time: Int) -> Light {
+  movement = @street.signals[at].movement(phase) else return :red
+  setting = @timings[at]
+  elapsed = (time - setting.offset - setting.start(phase)).floor_mod(@cycle)
+  red_from = setting.splits.of(phase) - movement.all_red
+  if elapsed >= red_from { return :red }
+  if elapsed >= red_from - movement.yellow { :yellow } else { :green }
+}
