@@ -8,7 +8,6 @@
 
 import ./bands { Span }
 import ./street { Cycle, Time }
-import ./timing { Sequence }
 import ./travel { Direction }
 
 // The percentage of the weight that outbound traffic gets.
@@ -18,7 +17,7 @@ pub type Share = Int where 0 <= it <= 100
 pub const useful_width = 40
 
 // A signal's windows under one sequence, if its offset were 0.
-pub data Choice { sequence: Sequence, outbound: Span, inbound: Span }
+pub data Choice { outbound: Span, inbound: Span }
 
 // A signal's choices, most preferred first. They differ only in where the windows start.
 pub type Choices = List<Choice> where not it.is_empty()

@@ -1,6 +1,5 @@
 fn choice(outbound: (Int, Int), inbound: (Int, Int)) -> Choice {
   Choice {
-    sequence: Sequence {},
     outbound: Span { start: outbound.0, width: outbound.1 },
     inbound: Span { start: inbound.0, width: inbound.1 },
   }

@@ -1,0 +1,92 @@
+// Times a whole street at each allowed cycle, and picks the best plan.
+
+import ./bands
+import ./offsets { Choice, Choices, Share }
+import ./plan { Plan }
+import ./rating
+import ./splits { shortest_cycle }
+import ./street { Cycle, CycleRange, Street }
+import ./timing { Timing }
+import ./travel
+
+spec fn is_allowed(range: CycleRange, cycle: Int) -> Bool {
+  range.first <= cycle <= range.limit and (cycle - range.first) % range.step == 0
+}
+
+pub fn longest_cycle(range: CycleRange) -> Cycle {
+  claim is_allowed(range, result)
+  claim every cycle: Int {
+    if is_allowed(range, cycle) { cycle <= result }
+  }
+
+  range.limit - (range.limit - range.first) % range.step
+}
+
+// Returns the positions of the signals that need more than `cycle`.
+pub fn misfits(road: Street, cycle: Cycle) -> List<Int> {
+  claim every at in 0..road.signals.size {
+    result.has(at) == (shortest_cycle(road.signals[at]) > cycle)
+  }
+
+  var found = List<Int>()
+  for at, signal in road.signals {
+    if shortest_cycle(signal) > cycle { found.push(at) }
+  }
+
+  found
+}
+
+// Returns the best plan with this cycle, or none if some signal needs a longer one.
+pub fn plan_at(road: Street, cycle: Cycle, share: Share) -> Plan? {
+  claim (result is none) == road.signals.any(signal => shortest_cycle(signal) > cycle)
+  claim if result is some(timed) { timed.street == road and timed.cycle == cycle }
+
+  if road.signals.any(signal => shortest_cycle(signal) > cycle) { return none }
+
+  outbound = travel.arrivals(road, :outbound)
+  inbound = travel.arrivals(road, :inbound)
+  var timings = List<Timing>(), choices = List<Choices>()
+  for at, signal in road.signals {
+    shares = splits.divide(signal, cycle)
+    sequences = timing.permitted_sequences(signal)
+    timings.push(Timing { offset: 0, splits: shares, sequence: sequences[0] })
+    choices.push(sequences.map(sequence => {
+      setting = Timing { offset: 0, splits: shares, sequence }
+      Choice {
+        outbound: bands.window(signal, setting, :outbound, outbound[at]),
+        inbound: bands.window(signal, setting, :inbound, inbound[at]),
+      }
+    }))
+  }
+
+  for at, placed in offsets.place(choices, cycle, share) {
+    timings[at].offset = placed.offset
+    timings[at].sequence = timing.permitted_sequences(road.signals[at])[placed.choice]
+  }
+
+  Plan.new(road, cycle, timings)
+}
+
+// Returns the best plan of all, or none if no allowed cycle fits every signal.
+pub fn best_plan(road: Street, share: Share) -> Plan? {
+  claim (result is none)
+    == road.signals.any(signal => shortest_cycle(signal) > longest_cycle(road.cycles))
+  claim if result is some(timed) {
+    timed.street == road and is_allowed(road.cycles, timed.cycle)
+  }
+
+  // If the longest cycle doesn't fit, no other can.
+  longest = longest_cycle(road.cycles)
+  var best = try plan_at(road, longest, share)
+  var best_rank = rating.rate(best, share).rank()
+  for cycle in road.cycles.first..longest by road.cycles.step {
+    candidate = plan_at(road, cycle, share) else continue
+    rank = rating.rate(candidate, share).rank()
+    if rank < best_rank {
+      best = candidate
+      best_rank = rank
+    }
+  }
+
+  best
+}

@@ -1,0 +1,90 @@
+import ./samples { crossing, link, signal_with, street_with, traffic }
+import ./street { Link, Movement, Order, Signal }
+
+fn simple(cross: Movement) -> Signal {
+  signal_with([(:p2, traffic(600)), (:p6, traffic(200)), (:p4, cross)])
+}
+
+fn best_rating(road: Street) -> rating.Rating {
+  rating.rate(best_plan(road, 50) else panic("a cycle fits"), 50)
+}
+
+test "evenly spaced signals get a cycle of twice the trip between them" {
+  // Each block takes 40 s.
+  found =
+    best_rating(street_with(List.filled(6, simple(crossing(0))), List.filled(5, link(17_600))))
+  expect (found.cycle, found.outbound, found.inbound) == (800, 450, 450)
+}
+
+test "a cycle that carries the traffic beats one with wider bands" {
+  busy = signal_with([(:p2, traffic(1200)), (:p6, traffic(200)), (:p4, crossing(0))])
+  found = best_rating(street_with(List.filled(6, busy), List.filled(5, link(17_600))))
+
+  // The traffic needs at least 105 s, which rules out the 80 s above. A 110 s cycle has room for
+  // 70 s of bands, and a 120 s cycle for 90 s.
+  expect (found.cycle, found.outbound, found.inbound) == (1200, 450, 450)
+  expect found.worst_load <= 1000
+}
+
+test "lagging a turn can widen the bands" {
+  scores = [Order.lead, :either].map(order => {
+    turn = Movement { ..traffic(200), order }
+    signal = signal_with([
+      (:p1, turn),
+      (:p2, traffic(0)),
+      (:p5, turn),
+      (:p6, traffic(0)),
+      (:p4, crossing(0)),
+    ])
+    best_rating(street_with([signal, signal], [link(4400)])).score
+  })
+
+  expect scores[1] > scores[0]
+}
+
+test "only a cycle that's on a step is allowed, so only the last of those decides what fits" {
+  // This needs 10 s for the main street and 115 s for the side street.
+  slow = simple(Movement { ..crossing(0), ped_clearance: 1030 })
+  var road = street_with([slow, simple(traffic(0)), slow], [link(4400), link(4400)])
+  road.cycles = CycleRange { first: 600, limit: 1290, step: 100 }
+  expect best_plan(road, 50) is none
+  expect misfits(road, longest_cycle(road.cycles)) == [0, 2]
+
+  road.cycles = CycleRange { first: 600, limit: 1290, step: 50 }
+  expect best_plan(road, 50)?.cycle == 1250
+}
+
+test "the directions are weighted by their through traffic" {
+  expect rating.share_by_counts(street_with([simple(traffic(900))], [])) == 75
+}
+
+// Gives a generated signal the phases that a street file has to have, and times that fit an hour.
+fn completed(take signal: Signal) -> Signal {
+  for at in [1, 3, 5] { signal.movements[at] = signal.movements[at] else traffic(0) }
+  for edit slot in signal.movements {
+    if edit slot is some(movement) {
+      movement.min_green = min(movement.min_green, 2000)
+      movement.walk = min(movement.walk, 2000)
+      movement.ped_clearance = min(movement.ped_clearance, 2000)
+      movement.yellow = min(movement.yellow, 2000)
+      movement.all_red = min(movement.all_red, 2000)
+    }
+  }
+
+  signal
+}
+
+test "any street gets a band, and its first signal starts the clock" (
+  signals: [Signal; 3],
+  links: [Link; 2],
+  spare: u8,
+  share: Share,
+) {
+  road = street_with(signals.map(signal => completed(signal)), links)
+  cycle =
+    (road.signals.map(signal => shortest_cycle(signal)).max() else panic("there are 3")) + spare
+  timed = plan_at(road, cycle, share) else panic("the cycle fits")
+  found = rating.rate(timed, share)
+  expect timed.timings[0].offset == 0 and timed.timings.all(setting => setting.offset < cycle)
+  expect if share >= 50 { found.outbound > 0 } else { found.inbound > 0 }
+}
