@@ -25,15 +25,15 @@ pub table Units | distance: Str {
 //            main street   side street
 //   ring 1     1   2     |   3   4
 //   ring 2     5   6     |   7   8
-pub table Phase | number: Int | title: Str {
-  p1            | 1           | "inbound left"
-  p2            | 2           | "outbound through"
-  p3            | 3           | "side left"
-  p4            | 4           | "side through"
-  p5            | 5           | "outbound left"
-  p6            | 6           | "inbound through"
-  p7            | 7           | "side left"
-  p8            | 8           | "side through"
+pub table Phase | number: Int | ring: Int | title: Str {
+  p1            | 1           | 1         | "inbound left"
+  p2            | 2           | 1         | "outbound through"
+  p3            | 3           | 1         | "side left"
+  p4            | 4           | 1         | "side through"
+  p5            | 5           | 2         | "outbound left"
+  p6            | 6           | 2         | "inbound through"
+  p7            | 7           | 2         | "side left"
+  p8            | 8           | 2         | "side through"
 }
 
 pub fn Phase.from_number(number: Int) -> Phase? {

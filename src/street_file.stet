@@ -12,7 +12,7 @@ type Seconds = OnePlace where 0 <= it <= 3600
 type GreenSeconds = OnePlace where 1 <= it <= 3600
 type Length = OnePlace where 0.1 <= it <= 100_000
 type Velocity = OnePlace where 1 <= it <= 1000
-type WholeSeconds = Int where 1 <= it <= 3600
+pub type WholeSeconds = Int where 1 <= it <= 3600
 type Lanes = Int where 1 <= it <= 100
 type LaneFlow = Int where 1 <= it <= 10_000
 type Name = Text where is_name(it), "must be one line of printable text"

@@ -115,6 +115,11 @@ pub fn Timing.start(self, phase: Phase) -> Int {
   }
 }
 
+// Returns the phases that have any time, ring by ring.
+pub fn Timing.running_order(self) -> List<Phase> {
+  Phase.all.filter(phase => @splits.of(phase) > 0).sorted_by(phase => (phase.ring, @start(phase)))
+}
+
 pub fn green_time(signal: Signal, splits: Splits, phase: Phase) -> Int {
   movement = signal.movement(phase) else return 0
   splits.of(phase) - clearance(movement)

@@ -1,0 +1,88 @@
+// These tests run the real main on a simulated machine.
+import server/scenarios { CommandResult, run_command }
+
+// Two signals 30 s apart. Elm's crossing makes it need 65 s, and Oak needs 40 s.
+const pair = `
+  {"name": "Main", "units": "us", "speed": 30, "cycle": {"min": 60, "max": 80, "step": 10},
+   "signals": [
+    {"name": "Oak", "phases": [
+      {"phase": 1, "volume": 0, "yellow": 4, "all_red": 1, "order": "either"},
+      {"phase": 2, "volume": 600, "yellow": 4, "all_red": 1},
+      {"phase": 6, "volume": 400, "yellow": 4, "all_red": 1},
+      {"phase": 4, "volume": 90, "yellow": 4, "all_red": 1, "min_green": 15}]},
+    {"name": "Elm", "distance": 1320, "phases": [
+      {"phase": 2, "volume": 600, "yellow": 4, "all_red": 1, "min_green": 30},
+      {"phase": 6, "volume": 400, "yellow": 4, "all_red": 1},
+      {"phase": 8, "volume": 0, "yellow": 4, "all_red": 1,
+       "crossing": {"walk": 7, "clearance": 18}}]}]}
+  `
+
+fn with_tool(scene: fn()) {
+  busy = pair.replace("600", "1500")
+  files: [(Str, [u8])] = [("street", pair), ("busy", busy), ("bad", "\{")]
+  scenarios.run(main, autostart: false, files: files, scene)
+}
+
+test "plan prints the bands and a timing sheet for each signal" with scenarios {
+  with_tool(() => {
+    expect run_command("plan street") == CommandResult {
+      stdout: """
+        Main: cycle 80 s
+        Outbound band: 45 s (56.2%), passing Oak from 10 s to 55 s
+        Inbound band: 35 s (43.7%), passing Elm from 50 s to 5 s of the next cycle
+        Score: 51.2% of the cycle, weighted 60% outbound and 40% inbound
+
+        Oak: offset 0 s
+          Ring  Phase               Start  Split  Minimum  Green  Yellow  All-red   v/c
+          1     1 inbound left        0.0   10.0     10.0    5.0     4.0      1.0  0.00
+          1     2 outbound through   10.0   50.0     10.0   45.0     4.0      1.0  0.60
+          1     4 side through       60.0   20.0     20.0   15.0     4.0      1.0  0.27
+          2     6 inbound through     0.0   60.0     10.0   55.0     4.0      1.0  0.33
+          2     8 waits in red       60.0   20.0
+
+        Elm: offset 40 s
+          Ring  Phase               Start  Split  Minimum  Green  Yellow  All-red   v/c
+          1     2 outbound through    0.0   50.0     35.0   45.0     4.0      1.0  0.60
+          1     4 waits in red       50.0   30.0
+          2     6 inbound through     0.0   50.0     10.0   45.0     4.0      1.0  0.40
+          2     8 side through       50.0   30.0     30.0   25.0     4.0      1.0  0.00
+
+        """,
+    }
+  })
+}
+
+test "if no cycle fits, the signal responsible is named" with scenarios {
+  with_tool(() => {
+    expect run_command("plan street --cycle 65").exit_code == 0
+    expect run_command("plan street --cycle 64") == CommandResult {
+      exit_code: 1,
+      stderr: """
+        greenwave: no allowed cycle fits: the longest is 64 s
+        Elm needs at least 65 s:
+          phase 2 needs 35 s (minimum green 30 s + yellow 4 s + all-red 1 s)
+          phase 8 needs 30 s (walk 7 s + pedestrian clearance 18 s + yellow 4 s + all-red 1 s)
+
+        """,
+    }
+  })
+}
+
+test "the weight can be given, and an overloaded phase gets a warning" with scenarios {
+  with_tool(() => {
+    expect run_command("plan street --outbound-weight 20").stdout.contains("20% outbound and 80%")
+    expect run_command("plan busy").stdout
+      .contains("Warning: Elm, phase 2 has more traffic than it can carry (v/c 1.49)\n")
+  })
+}
+
+test "bad input exits with 2" with scenarios {
+  with_tool(() => {
+    expect run_command("plan none")
+      == CommandResult { exit_code: 2, stderr: "greenwave: none: no such file or folder\n" }
+    expect run_command("plan bad")
+      == CommandResult { exit_code: 2, stderr: "greenwave: bad: must be JSON, but ends too soon\n" }
+    expect run_command("plan street --cycle 0").exit_code == 2
+    expect run_command("plan street --outbound-weight 101").exit_code == 2
+  })
+}

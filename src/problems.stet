@@ -1,0 +1,39 @@
+// Explains why a street can't be timed.
+
+import ./figures { seconds }
+import ./planner
+import ./splits { Side }
+import ./street { Phase, Signal, Street }
+import ./timing { minimum_split }
+
+// Names each signal that needs more than the longest allowed cycle, and the phases that it's for.
+pub fn no_cycle_fits(road: Street) -> Text {
+  longest = planner.longest_cycle(road.cycles)
+  var text = "no allowed cycle fits: the longest is {seconds(longest)}"
+  for at in planner.misfits(road, longest) {
+    signal = road.signals[at]
+    text.add("\n{signal.name} needs at least {seconds(splits.shortest_cycle(signal))}:")
+    for phase in Side.all.flat_map(side => slower_ring(signal, side)) {
+      if signal.has(phase) { text.add("\n  {minimum_line(signal, phase)}") }
+    }
+  }
+
+  text
+}
+
+fn slower_ring(signal: Signal, side: Side) -> List<Phase> {
+  rings: List<List<Phase>> = [[side.left_1, side.through_1], [side.left_2, side.through_2]]
+  rings.min_by(ring => -ring.sum(phase => minimum_split(signal, phase))) else panic("there are two")
+}
+
+fn minimum_line(signal: Signal, phase: Phase) -> Text {
+  movement = signal.movement(phase) else panic("only a signal's own phases have a minimum")
+  green = if movement.walk + movement.ped_clearance > movement.min_green {
+    "walk {seconds(movement.walk)} + pedestrian clearance {seconds(movement.ped_clearance)}"
+  } else {
+    "minimum green {seconds(movement.min_green)}"
+  }
+
+  clearance = "yellow {seconds(movement.yellow)} + all-red {seconds(movement.all_red)}"
+  "phase {phase.number} needs {seconds(minimum_split(signal, phase))} ({green} + {clearance})"
+}

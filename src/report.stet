@@ -1,0 +1,89 @@
+// Describes a plan in text: its bands, anything to beware of, and each signal's timing sheet.
+
+import unicode { Align }
+import ./bands
+import ./figures { percent, seconds, tenths }
+import ./offsets { Share, useful_width }
+import ./plan { Plan }
+import ./rating
+import ./splits { full_load }
+import ./street { Phase }
+import ./timing
+import ./travel { Direction }
+
+// Lines up a table whose first column has names, and whose others have figures.
+pub fn tabulate(rows: [List<Text>]) -> Text {
+  alignments = List.filled_by(rows[0].size, at => if at == 0 { Align.left } else { Align.right })
+  unicode.format_table(rows, alignments)
+}
+
+pub fn weights(share: Share) -> Text { "weighted {share}% outbound and {100 - share}% inbound" }
+
+pub fn describe(timed: Plan, share: Share) -> Text {
+  sheets = List.filled_by(timed.timings.size, at => timing_sheet(timed, at))
+  ([summary(timed, share)] + sheets).join("\n")
+}
+
+fn summary(timed: Plan, share: Share) -> Text {
+  rated = rating.rate(timed, share)
+  var text = "{timed.street.name}: cycle {seconds(timed.cycle)}\n"
+  for direction in Direction.all { text.add("{band_line(timed, direction)}\n") }
+  text.add("Score: {percent(rated.score)} of the cycle, {weights(share)}\n")
+  if rated.is_lopsided {
+    text.add("Warning: a band of under {seconds(useful_width)} carries hardly any traffic\n")
+  }
+
+  for at, signal in timed.street.signals {
+    for phase in Phase.all {
+      load = splits.load(signal, timed.cycle, timed.timings[at].splits, phase)
+      if load > full_load {
+        place = "{signal.name}, phase {phase.number}"
+        text.add("Warning: {place} has more traffic than it can carry (v/c {figures.load(load)})\n")
+      }
+    }
+  }
+
+  text
+}
+
+pub fn band_line(timed: Plan, direction: Direction) -> Text {
+  span = bands.band(timed, direction) else return "{direction.title} band: none"
+  entry = timed.street.signals[if direction is :outbound { 0 } else { timed.street.links.size }]
+  size = "{seconds(span.width)} ({percent(span.width * 1000 / timed.cycle)})"
+  end = span.start + span.width
+  until = if end > timed.cycle {
+    "{seconds(end - timed.cycle)} of the next cycle"
+  } else {
+    seconds(end)
+  }
+
+  "{direction.title} band: {size}, passing {entry.name} from {seconds(span.start)} to {until}"
+}
+
+fn timing_sheet(timed: Plan, at: Int) -> Text {
+  signal = timed.street.signals[at]
+  setting = timed.timings[at]
+  var rows: List<List<Text>> = [
+    ["  Ring  Phase", "Start", "Split", "Minimum", "Green", "Yellow", "All-red", "v/c"],
+  ]
+  for phase in setting.running_order() {
+    split = setting.splits.of(phase)
+    start = tenths(setting.start(phase))
+    if signal.movement(phase) is some(movement) {
+      rows.push([
+        "  {phase.ring}     {phase.number} {phase.title}",
+        start,
+        tenths(split),
+        tenths(timing.minimum_split(signal, phase)),
+        tenths(timing.green_time(signal, setting.splits, phase)),
+        tenths(movement.yellow),
+        tenths(movement.all_red),
+        figures.load(splits.load(signal, timed.cycle, setting.splits, phase)),
+      ])
+    } else {
+      rows.push(["  {phase.ring}     {phase.number} waits in red", start, tenths(split)])
+    }
+  }
+
+  "{signal.name}: offset {seconds(setting.offset)}\n{tabulate(rows)}"
+}
