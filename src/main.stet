@@ -2,6 +2,7 @@
 
 import cli
 import io
+import ./comparison
 import ./offsets { Share }
 import ./planner
 import ./problems
@@ -18,6 +19,7 @@ data Options {
 
 type Command =
   | plan(street: cli.File, PlanOptions)  // find the best plan
+  | cycles(street: cli.File)             // compare the best plans at each allowed cycle
 
 data PlanOptions {
   cycle: street_file.WholeSeconds?,  // use this cycle in place of the street's allowed ones
@@ -38,6 +40,10 @@ fn bad_file(file: cli.File, reason: Str) -> Failure {
   Failure { trouble: :bad_input, message: "{file.text()}: {reason}" }
 }
 
+fn no_cycle_fits(road: Street) -> Failure {
+  Failure { trouble: :unsafe, message: problems.no_cycle_fits(road) }
+}
+
 fn read_street(file: cli.File) -> Street {
   source = io.read(file.path()) catch e { fail bad_file(file, "{e.reason}") }
   street_file.parse(source) catch e { fail bad_file(file, e.message) }
@@ -56,14 +62,22 @@ fn run_plan(file: cli.File, options: PlanOptions, weight: Share?) {
   }
 
   share = weight else rating.share_by_counts(road)
-  best = planner.best_plan(road, share)
-    else fail Failure { trouble: :unsafe, message: problems.no_cycle_fits(road) }
+  best = planner.best_plan(road, share) else fail no_cycle_fits(road)
   print(report.describe(best, share))
+}
+
+fn run_cycles(file: cli.File, weight: Share?) {
+  road = read_street(file)
+  share = weight else rating.share_by_counts(road)
+  entries = comparison.by_cycle(road, share)
+  if entries.all(entry => entry.outcome is :refused(_)) { fail no_cycle_fits(road) }
+  print(comparison.describe(road, share, "Cycle", entries))
 }
 
 fn run(options: Options) {
   match options.command {
     :plan(file, plan_options) => run_plan(file, plan_options, options.weight)
+    :cycles(file) => run_cycles(file, options.weight)
   }
 }
 

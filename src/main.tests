@@ -19,7 +19,8 @@ const pair = `
 
 fn with_tool(scene: fn()) {
   busy = pair.replace("600", "1500")
-  files: [(Str, [u8])] = [("street", pair), ("busy", busy), ("bad", "\{")]
+  tight = pair.replace("80", "60")
+  files: [(Str, [u8])] = [("street", pair), ("busy", busy), ("tight", tight), ("bad", "\{")]
   scenarios.run(main, autostart: false, files: files, scene)
 }
 
@@ -84,5 +85,24 @@ test "bad input exits with 2" with scenarios {
       == CommandResult { exit_code: 2, stderr: "greenwave: bad: must be JSON, but ends too soon\n" }
     expect run_command("plan street --cycle 0").exit_code == 2
     expect run_command("plan street --outbound-weight 101").exit_code == 2
+  })
+}
+
+test "cycles compares every allowed cycle" with scenarios {
+  with_tool(() => {
+    expect run_command("cycles street") == CommandResult {
+      stdout: """
+        Main: bands weighted 60% outbound and 40% inbound
+        Cycle  Outbound  Inbound  Score  Worst v/c
+        60 s          -        -      -          -  too short for Elm
+        70 s     35.0 s   35.0 s  50.0%       0.67
+        80 s     45.0 s   35.0 s  51.2%       0.60  best
+
+        """,
+    }
+
+    expect run_command("cycles busy").stdout.contains("1.49  best, over capacity\n")
+    expect run_command("cycles tight") == run_command("plan tight")
+    expect run_command("cycles tight").exit_code == 1
   })
 }

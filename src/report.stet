@@ -11,12 +11,6 @@ import ./street { Phase }
 import ./timing
 import ./travel { Direction }
 
-// Lines up a table whose first column has names, and whose others have figures.
-pub fn tabulate(rows: [List<Text>]) -> Text {
-  alignments = List.filled_by(rows[0].size, at => if at == 0 { Align.left } else { Align.right })
-  unicode.format_table(rows, alignments)
-}
-
 pub fn weights(share: Share) -> Text { "weighted {share}% outbound and {100 - share}% inbound" }
 
 pub fn describe(timed: Plan, share: Share) -> Text {
@@ -85,5 +79,6 @@ fn timing_sheet(timed: Plan, at: Int) -> Text {
     }
   }
 
-  "{signal.name}: offset {seconds(setting.offset)}\n{tabulate(rows)}"
+  alignments = List.filled_by(rows[0].size, column => if column == 0 { Align.left } else { :right })
+  "{signal.name}: offset {seconds(setting.offset)}\n{unicode.format_table(rows, alignments)}"
 }

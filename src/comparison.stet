@@ -1,0 +1,63 @@
+// Sets plans side by side, and marks the best.
+
+import unicode
+import ./figures { percent, seconds, tenths }
+import ./offsets { Share }
+import ./planner
+import ./rating { Rating }
+import ./report
+import ./splits { full_load }
+import ./street { Street }
+
+// A plan's rating, or why there's no plan to rate.
+pub type Outcome = rated(Rating) | refused(reason: Text)
+
+pub data Entry { label: Text, outcome: Outcome }
+
+// Returns the best plan's rating at each allowed cycle.
+pub fn by_cycle(road: Street, share: Share) -> List<Entry> {
+  var entries = List<Entry>()
+  for cycle in road.cycles.first..=road.cycles.limit by road.cycles.step {
+    outcome: Outcome = if planner.plan_at(road, cycle, share) is some(timed) {
+      :rated(rating.rate(timed, share))
+    } else {
+      names = planner.misfits(road, cycle).map(at => road.signals[at].name)
+      :refused("too short for {names.join(", ")}")
+    }
+
+    entries.push(Entry { label: seconds(cycle), outcome })
+  }
+
+  entries
+}
+
+pub fn describe(road: Street, share: Share, heading: Str, entries: [Entry]) -> Text {
+  ranks =
+    entries.filter_map(entry => if entry.outcome is :rated(rated) { rated.rank() } else { none })
+  best = ranks.min()
+  var rows: List<List<Text>> = [[heading, "Outbound", "Inbound", "Score", "Worst v/c", ""]]
+  for entry in entries {
+    rows.push(match entry.outcome {
+      :rated(rated) => [
+        entry.label,
+        "{tenths(rated.outbound)} s",
+        "{tenths(rated.inbound)} s",
+        percent(rated.score),
+        figures.load(rated.worst_load),
+        remarks(rated, is_best: rated.rank() == best),
+      ]
+      :refused(reason) => [entry.label, "-", "-", "-", "-", reason]
+    })
+  }
+
+  table_text = unicode.format_table(rows, [:left, :right, :right, :right, :right, :left])
+  "{road.name}: bands {report.weights(share)}\n{table_text}"
+}
+
+fn remarks(rated: Rating, is_best: Bool) -> Text {
+  var found = List<Text>()
+  if is_best { found.push("best") }
+  if rated.worst_load > full_load { found.push("over capacity") }
+  if rated.is_lopsided { found.push("no useful two-way band") }
+  found.join(", ")
+}
