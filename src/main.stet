@@ -4,6 +4,8 @@ import cli
 import io
 import ./comparison
 import ./offsets { Share }
+import ./plan { Draft }
+import ./plan_file
 import ./planner
 import ./problems
 import ./rating
@@ -18,15 +20,17 @@ data Options {
 }
 
 type Command =
-  | plan(street: cli.File, PlanOptions)  // find the best plan
-  | cycles(street: cli.File)             // compare the best plans at each allowed cycle
+  | plan(street: cli.File, PlanOptions)      // find the best plan
+  | cycles(street: cli.File)                 // compare the best plans at each allowed cycle
+  | check(street: cli.File, plan: cli.File)  // check that a plan is safe, and measure its bands
 
 data PlanOptions {
   cycle: street_file.WholeSeconds?,  // use this cycle in place of the street's allowed ones
+  save: cli.File?,                   // also write the plan as JSON
 }
 
 Options is cli.Cli { weight as "--outbound-weight PERCENT", command as "COMMAND" }
-PlanOptions is cli.Cli { cycle as "--cycle SECONDS" }
+PlanOptions is cli.Cli { cycle as "--cycle SECONDS", save as "--save FILE" }
 
 table Trouble | exit_code: u8 {
   unsafe      | 1
@@ -49,6 +53,25 @@ fn read_street(file: cli.File) -> Street {
   street_file.parse(source) catch e { fail bad_file(file, e.message) }
 }
 
+fn read_draft(file: cli.File, road: Street) -> Draft {
+  source = io.read(file.path()) catch e { fail bad_file(file, "{e.reason}") }
+  plan_file.parse(source, road) catch e { fail bad_file(file, e.message) }
+}
+
+fn write(file: cli.File, text: Str, inputs: [cli.File]) {
+  {
+    for input in inputs {
+      if io.is_same_file(file.path(), input.path()) {
+        fail bad_file(file, "this is already used for something else, so it wasn't overwritten")
+      }
+    }
+
+    io.save_or_print(file.path(), add => add(text))
+  } catch io.Error(e) {
+    fail Failure { trouble: :lost_output, message: "{file.text()}: can't write it: {e.reason}" }
+  }
+}
+
 fn print(text: Str) {
   io.write_stdout(text) catch e {
     fail Failure { trouble: :lost_output, message: "the output is incomplete: {e}" }
@@ -63,6 +86,7 @@ fn run_plan(file: cli.File, options: PlanOptions, weight: Share?) {
 
   share = weight else rating.share_by_counts(road)
   best = planner.best_plan(road, share) else fail no_cycle_fits(road)
+  if options.save is some(target) { write(target, plan_file.encode(best), inputs: [file]) }
   print(report.describe(best, share))
 }
 
@@ -74,10 +98,22 @@ fn run_cycles(file: cli.File, weight: Share?) {
   print(comparison.describe(road, share, "Cycle", entries))
 }
 
+fn run_check(file: cli.File, saved: cli.File, weight: Share?) {
+  road = read_street(file)
+  draft = read_draft(saved, road)
+  timed = draft.approve(road) else {
+    lines = problems.faults(road, draft).join("\n")
+    fail Failure { trouble: :unsafe, message: "{saved.text()} isn't safe:\n{lines}" }
+  }
+
+  print(report.describe(timed, weight else rating.share_by_counts(road)))
+}
+
 fn run(options: Options) {
   match options.command {
     :plan(file, plan_options) => run_plan(file, plan_options, options.weight)
     :cycles(file) => run_cycles(file, options.weight)
+    :check(file, saved) => run_check(file, saved, options.weight)
   }
 }
 

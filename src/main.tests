@@ -1,5 +1,5 @@
 // These tests run the real main on a simulated machine.
-import server/scenarios { CommandResult, run_command }
+import server/scenarios { CommandResult, check_all_or_nothing, read_file, run_command }
 
 // Two signals 30 s apart. Elm's crossing makes it need 65 s, and Oak needs 40 s.
 const pair = `
@@ -17,10 +17,25 @@ const pair = `
        "crossing": {"walk": 7, "clearance": 18}}]}]}
   `
 
+// A plan written by hand, in which both signals start their cycles together.
+const together = `
+  {"cycle": 70, "signals": [
+    {"name": "Oak", "offset": 0, "splits": {"1": 10, "2": 40, "4": 20, "6": 50, "8": 20}},
+    {"name": "Elm", "offset": 0, "splits": {"2": 40, "4": 30, "6": 40, "8": 30}}]}
+  `
+
 fn with_tool(scene: fn()) {
   busy = pair.replace("600", "1500")
   tight = pair.replace("80", "60")
-  files: [(Str, [u8])] = [("street", pair), ("busy", busy), ("tight", tight), ("bad", "\{")]
+  unsafe = together.replace(`"6": 40, "8": 30}`, `"6": 41, "8": 28}, "lagging": [5]`)
+  files: [(Str, [u8])] = [
+    ("together", together),
+    ("unsafe", unsafe),
+    ("street", pair),
+    ("busy", busy),
+    ("tight", tight),
+    ("bad", "\{"),
+  ]
   scenarios.run(main, autostart: false, files: files, scene)
 }
 
@@ -105,4 +120,49 @@ test "cycles compares every allowed cycle" with scenarios {
     expect run_command("cycles tight") == run_command("plan tight")
     expect run_command("cycles tight").exit_code == 1
   })
+}
+
+test "a saved plan checks out as it was printed" with scenarios {
+  with_tool(() => {
+    expect run_command("plan street --save best") == run_command("check street best")
+    expect run_command("plan street --cycle 65 --save odd").exit_code == 0
+    expect run_command("check street odd").stdout.contains("isn't one of the street's allowed")
+  })
+}
+
+test "check measures a safe plan, and lists all that's wrong with an unsafe one" with scenarios {
+  with_tool(() => {
+    expect run_command("check street together").stdout.starts_with("""
+      Main: cycle 70 s
+      Outbound band: 5 s (7.1%), passing Oak from 40 s to 45 s
+      Inbound band: 15 s (21.4%), passing Elm from 0 s to 15 s
+      """)
+    expect run_command("check street unsafe") == CommandResult {
+      exit_code: 1,
+      stderr: """
+        greenwave: unsafe isn't safe:
+        Elm: ring 1 reaches the barrier after 40 s, but ring 2 after 41 s
+        Elm: ring 2 takes 69 s, but the cycle is 70 s
+        Elm: phase 5 isn't permitted to lag
+        Elm: phase 8 needs 30 s (walk 7 s + pedestrian clearance 18 s + yellow 4 s + all-red 1 s), but has 28 s
+
+        """,
+    }
+
+    expect run_command("check street bad").exit_code == 2
+  })
+}
+
+test "saving never overwrites the street, or writes anything if no cycle fits" with scenarios {
+  with_tool(() => {
+    expect run_command("plan street --save ./street").exit_code == 2
+    expect read_file("street") == pair
+    expect run_command("plan tight --save together").exit_code == 1
+    expect read_file("together") == together
+    expect run_command("plan street --save none/best").exit_code == 3
+  })
+}
+
+test "whatever fails, a saved plan is the old one or the new one" with scenarios {
+  with_tool(() => check_all_or_nothing("plan street --save together"))
 }

@@ -22,6 +22,23 @@ pub fn Plan.new(take street: Street, cycle: Cycle, take timings: List<Timing>) -
   Plan { street, cycle, timings }
 }
 
+// Timings from outside, which may not be safe.
+pub data Draft { cycle: Cycle, timings: List<Timing> }
+
+pub fn Draft.approve(self, road: Street) -> Plan? {
+  claim (result is not none) == all_are_safe(road, @cycle, @timings)
+  claim if result is some(timed) {
+    timed.street == road and timed.cycle == @cycle and timed.timings == @timings
+  }
+
+  if @timings.size != road.signals.size { return none }
+  for at, signal in road.signals {
+    if not timing.faults(signal, @cycle, @timings[at]).is_empty() { return none }
+  }
+
+  Plan.new(road, @cycle, @timings)
+}
+
 pub type Light = green | yellow | red
 
 // Returns what a phase of signal `at` shows during one tenth of a second on the street's clock.

@@ -9,14 +9,10 @@ import ./street { Cycle, CycleRange, Street }
 import ./timing { Timing }
 import ./travel
 
-spec fn is_allowed(range: CycleRange, cycle: Int) -> Bool {
-  range.first <= cycle <= range.limit and (cycle - range.first) % range.step == 0
-}
-
 pub fn longest_cycle(range: CycleRange) -> Cycle {
-  claim is_allowed(range, result)
+  claim range.allows(result)
   claim every cycle: Int {
-    if is_allowed(range, cycle) { cycle <= result }
+    if range.allows(cycle) { cycle <= result }
   }
 
   range.limit - (range.limit - range.first) % range.step
@@ -71,9 +67,7 @@ pub fn plan_at(road: Street, cycle: Cycle, share: Share) -> Plan? {
 pub fn best_plan(road: Street, share: Share) -> Plan? {
   claim (result is none)
     == road.signals.any(signal => shortest_cycle(signal) > longest_cycle(road.cycles))
-  claim if result is some(timed) {
-    timed.street == road and is_allowed(road.cycles, timed.cycle)
-  }
+  claim if result is some(timed) { timed.street == road and road.cycles.allows(timed.cycle) }
 
   // If the longest cycle doesn't fit, no other can.
   longest = longest_cycle(road.cycles)

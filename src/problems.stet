@@ -1,10 +1,11 @@
-// Explains why a street can't be timed.
+// Explains why a street can't be timed, or why a plan is unsafe.
 
 import ./figures { seconds }
+import ./plan { Draft }
 import ./planner
 import ./splits { Side }
 import ./street { Phase, Signal, Street }
-import ./timing { minimum_split }
+import ./timing { Fault, Timing, minimum_split }
 
 // Names each signal that needs more than the longest allowed cycle, and the phases that it's for.
 pub fn no_cycle_fits(road: Street) -> Text {
@@ -19,6 +20,34 @@ pub fn no_cycle_fits(road: Street) -> Text {
   }
 
   text
+}
+
+// Lists every rule that a draft breaks, a line for each.
+pub fn faults(road: Street, draft: Draft) -> List<Text> {
+  var lines = List<Text>()
+  for at, signal in road.signals {
+    setting = draft.timings[at]
+    for fault in timing.faults(signal, draft.cycle, setting) {
+      lines.push("{signal.name}: {fault_line(fault, signal, draft.cycle, setting)}")
+    }
+  }
+
+  lines
+}
+
+fn fault_line(fault: Fault, signal: Signal, cycle: Int, setting: Timing) -> Text {
+  match fault {
+    :misses_barrier(ring_1, ring_2) =>
+      "ring 1 reaches the barrier after {seconds(ring_1)}, but ring 2 after {seconds(ring_2)}"
+    :misses_cycle(ring, total) =>
+      "ring {ring} takes {seconds(total)}, but the cycle is {seconds(cycle)}"
+    :short_split(phase) =>
+      "{minimum_line(signal, phase)}, but has {seconds(setting.splits.of(phase))}"
+    :wrong_order(phase) => match signal.movement(phase)?.order {
+      some(:lag) => "phase {phase.number} has to lag"
+      else => "phase {phase.number} isn't permitted to lag"
+    }
+  }
 }
 
 fn slower_ring(signal: Signal, side: Side) -> List<Phase> {

@@ -23,6 +23,10 @@ fn summary(timed: Plan, share: Share) -> Text {
   var text = "{timed.street.name}: cycle {seconds(timed.cycle)}\n"
   for direction in Direction.all { text.add("{band_line(timed, direction)}\n") }
   text.add("Score: {percent(rated.score)} of the cycle, {weights(share)}\n")
+  if not timed.street.cycles.allows(timed.cycle) {
+    text.add("Warning: this isn't one of the street's allowed cycles\n")
+  }
+
   if rated.is_lopsided {
     text.add("Warning: a band of under {seconds(useful_width)} carries hardly any traffic\n")
   }

@@ -67,6 +67,10 @@ pub data Link { distance: Distance, outbound_speed: Speed, inbound_speed: Speed 
 // The allowed cycles are `first`, `first + step` and so on, as far as `limit`.
 pub data CycleRange { first: Cycle, limit: Cycle, step: Cycle } where first <= limit
 
+pub fn CycleRange.allows(self, cycle: Int) -> Bool {
+  @first <= cycle <= @limit and (cycle - @first) % @step == 0
+}
+
 // Outbound traffic meets the signals in the order of the list.
 pub data Street {
   name: Text,

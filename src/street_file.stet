@@ -5,11 +5,11 @@ import json { Json }
 import unicode
 import ./street { CycleRange, Link, Movement, Order, Phase, Signal, Street, Units, Volume }
 
-pub data InvalidStreet { message: Text }
+pub data InvalidFile { message: Text }
 
-type OnePlace = Decimal(1)
-type Seconds = OnePlace where 0 <= it <= 3600
-type GreenSeconds = OnePlace where 1 <= it <= 3600
+pub type OnePlace = Decimal(1)
+pub type Seconds = OnePlace where 0 <= it <= 3600
+pub type PositiveSeconds = OnePlace where 1 <= it <= 3600
 type Length = OnePlace where 0.1 <= it <= 100_000
 type Velocity = OnePlace where 1 <= it <= 1000
 pub type WholeSeconds = Int where 1 <= it <= 3600
@@ -45,7 +45,7 @@ data PhaseEntry is Json {
   volume: Volume,
   lanes: Lanes = 1,
   saturation_flow: LaneFlow = 1800,
-  min_green: GreenSeconds = 5,
+  min_green: PositiveSeconds = 5,
   yellow: Seconds,
   all_red: Seconds,
   crossing: CrossingEntry?,
@@ -55,10 +55,10 @@ data PhaseEntry is Json {
 data CrossingEntry is Json { walk: Seconds, clearance: Seconds }
 
 pub fn parse(source: [u8]) -> Street {
-  entry = json.decode_strict<StreetEntry>(source) catch e { fail InvalidStreet { message: "{e}" } }
-  if entry.signals.is_empty() { fail InvalidStreet { message: "there are no signals" } }
+  entry = json.decode_strict<StreetEntry>(source) catch e { fail InvalidFile { message: "{e}" } }
+  if entry.signals.is_empty() { fail InvalidFile { message: "there are no signals" } }
   if entry.cycle.min > entry.cycle.max {
-    fail InvalidStreet { message: "the cycle's min is above its max" }
+    fail InvalidFile { message: "the cycle's min is above its max" }
   }
 
   var signals = List<Signal>(), links = List<Link>(), names = Set<Text>()
@@ -82,8 +82,8 @@ pub fn parse(source: [u8]) -> Street {
   Street { name: entry.name, units: entry.units, cycles, signals, links }
 }
 
-fn SignalEntry.invalid(self, reason: Str) -> InvalidStreet {
-  InvalidStreet { message: "{@name}: {reason}" }
+fn SignalEntry.invalid(self, reason: Str) -> InvalidFile {
+  InvalidFile { message: "{@name}: {reason}" }
 }
 
 fn SignalEntry.to_link(self, street_speed: Velocity) -> Link {

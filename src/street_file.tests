@@ -61,7 +61,7 @@ test "a street that makes no sense is refused" {
   expect refusal("Elm", `E\u001bm`).contains("printable")
   expect refusal("27.5", "0").contains("inbound_speed")
   expect refusal(`"min": 60`, `"min": 91`) == "the cycle's min is above its max"
-  expect parse(sample.cut_text(`"signals"`).0 + `"signals": []}`) fails InvalidStreet {
+  expect parse(sample.cut_text(`"signals"`).0 + `"signals": []}`) fails InvalidFile {
     message: "there are no signals",
   }
 }
