@@ -3,6 +3,7 @@
 import unicode
 import ./figures { percent, seconds, tenths }
 import ./offsets { Share }
+import ./plan { Draft }
 import ./planner
 import ./rating { Rating }
 import ./report
@@ -31,6 +32,12 @@ pub fn by_cycle(road: Street, share: Share) -> List<Entry> {
   entries
 }
 
+pub fn of_draft(name: Str, draft: Draft, road: Street, share: Share) -> Entry {
+  label = "{name} ({seconds(draft.cycle)})"
+  timed = draft.approve(road) else return Entry { label, outcome: :refused("unsafe") }
+  Entry { label, outcome: :rated(rating.rate(timed, share)) }
+}
+
 pub fn describe(road: Street, share: Share, heading: Str, entries: [Entry]) -> Text {
   ranks =
     entries.filter_map(entry => if entry.outcome is :rated(rated) { rated.rank() } else { none })
@@ -44,7 +51,7 @@ pub fn describe(road: Street, share: Share, heading: Str, entries: [Entry]) -> T
         "{tenths(rated.inbound)} s",
         percent(rated.score),
         figures.load(rated.worst_load),
-        remarks(rated, is_best: rated.rank() == best),
+        remarks(road, rated, is_best: rated.rank() == best),
       ]
       :refused(reason) => [entry.label, "-", "-", "-", "-", reason]
     })
@@ -54,10 +61,11 @@ pub fn describe(road: Street, share: Share, heading: Str, entries: [Entry]) -> T
   "{road.name}: bands {report.weights(share)}\n{table_text}"
 }
 
-fn remarks(rated: Rating, is_best: Bool) -> Text {
+fn remarks(road: Street, rated: Rating, is_best: Bool) -> Text {
   var found = List<Text>()
   if is_best { found.push("best") }
   if rated.worst_load > full_load { found.push("over capacity") }
   if rated.is_lopsided { found.push("no useful two-way band") }
+  if not road.cycles.allows(rated.cycle) { found.push("not an allowed cycle") }
   found.join(", ")
 }

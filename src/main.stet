@@ -20,9 +20,12 @@ data Options {
 }
 
 type Command =
-  | plan(street: cli.File, PlanOptions)      // find the best plan
-  | cycles(street: cli.File)                 // compare the best plans at each allowed cycle
-  | check(street: cli.File, plan: cli.File)  // check that a plan is safe, and measure its bands
+  | plan(street: cli.File, PlanOptions)          // find the best plan
+  | cycles(street: cli.File)                     // compare the best plans at each allowed cycle
+  | check(street: cli.File, plan: cli.File)      // check that a plan is safe, and measure its bands
+  | compare(street: cli.File, plans: PlanFiles)  // set saved plans side by side
+
+type PlanFiles = List<cli.File> where it.size > 0
 
 data PlanOptions {
   cycle: street_file.WholeSeconds?,  // use this cycle in place of the street's allowed ones
@@ -109,11 +112,26 @@ fn run_check(file: cli.File, saved: cli.File, weight: Share?) {
   print(report.describe(timed, weight else rating.share_by_counts(road)))
 }
 
+fn run_compare(file: cli.File, plans: [cli.File], weight: Share?) {
+  road = read_street(file)
+  share = weight else rating.share_by_counts(road)
+  var entries = List<comparison.Entry>()
+  for saved in plans {
+    entries.push(comparison.of_draft(saved.text(), read_draft(saved, road), road, share))
+  }
+
+  print(comparison.describe(road, share, "Plan", entries))
+  if entries.any(entry => entry.outcome is :refused(_)) {
+    fail Failure { trouble: :unsafe, message: "not every plan is safe; the check command says why" }
+  }
+}
+
 fn run(options: Options) {
   match options.command {
     :plan(file, plan_options) => run_plan(file, plan_options, options.weight)
     :cycles(file) => run_cycles(file, options.weight)
     :check(file, saved) => run_check(file, saved, options.weight)
+    :compare(file, plans) => run_compare(file, plans, options.weight)
   }
 }
 

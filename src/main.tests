@@ -166,3 +166,22 @@ test "saving never overwrites the street, or writes anything if no cycle fits" w
 test "whatever fails, a saved plan is the old one or the new one" with scenarios {
   with_tool(() => check_all_or_nothing("plan street --save together"))
 }
+
+test "compare marks the best plan, and gives an unsafe one no rating" with scenarios {
+  with_tool(() => {
+    expect run_command("plan street --save best").exit_code == 0
+    expect run_command("compare street together best").exit_code == 0
+    expect run_command("compare street together best unsafe") == CommandResult {
+      exit_code: 1,
+      stdout: """
+        Main: bands weighted 60% outbound and 40% inbound
+        Plan             Outbound  Inbound  Score  Worst v/c
+        together (70 s)     5.0 s   15.0 s  12.8%       0.67
+        best (80 s)        45.0 s   35.0 s  51.2%       0.60  best
+        unsafe (70 s)           -        -      -          -  unsafe
+
+        """,
+      stderr: "greenwave: not every plan is safe; the check command says why\n",
+    }
+  })
+}
