@@ -39,7 +39,7 @@ fn with_tool(scene: fn()) {
   scenarios.run(main, autostart: false, files: files, scene)
 }
 
-test "plan prints the bands and a timing sheet for each signal" with scenarios {
+test "plan prints the bands, a diagram and a timing sheet for each signal" with scenarios {
   with_tool(() => {
     expect run_command("plan street") == CommandResult {
       stdout: """
@@ -47,6 +47,14 @@ test "plan prints the bands and a timing sheet for each signal" with scenarios {
         Outbound band: 45 s (56.2%), passing Oak from 10 s to 55 s
         Inbound band: 35 s (43.7%), passing Elm from 50 s to 5 s of the next cycle
         Score: 51.2% of the cycle, weighted 60% outbound and 40% inbound
+
+        Outbound  0 s                                                       80 s
+          Oak     |.......##################################---................|
+          Elm     |####---.......................##############################|
+        Inbound   0 s                                                       80 s
+          Elm     |####---.......................=======#######################|
+          Oak     |##########################===============---................|
+        (# band, = other green, - yellow, . red)
 
         Oak: offset 0 s
           Ring  Phase               Start  Split  Minimum  Green  Yellow  All-red   v/c

@@ -1,4 +1,4 @@
-// Describes a plan in text: its bands, anything to beware of, and each signal's timing sheet.
+// Describes a plan in text: its bands, anything to beware of, a diagram and the timing sheets.
 
 import unicode { Align }
 import ./bands
@@ -8,6 +8,7 @@ import ./plan { Plan }
 import ./rating
 import ./splits { full_load }
 import ./street { Phase }
+import ./text_diagram
 import ./timing
 import ./travel { Direction }
 
@@ -15,7 +16,7 @@ pub fn weights(share: Share) -> Text { "weighted {share}% outbound and {100 - sh
 
 pub fn describe(timed: Plan, share: Share) -> Text {
   sheets = List.filled_by(timed.timings.size, at => timing_sheet(timed, at))
-  ([summary(timed, share)] + sheets).join("\n")
+  ([summary(timed, share), text_diagram.draw(timed)] + sheets).join("\n")
 }
 
 fn summary(timed: Plan, share: Share) -> Text {
