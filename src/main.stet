@@ -12,6 +12,7 @@ import ./rating
 import ./report
 import ./street { CycleRange, Street }
 import ./street_file
+import ./svg_diagram
 
 // Times a street's traffic signals for wide green bands in both directions.
 data Options {
@@ -20,9 +21,10 @@ data Options {
 }
 
 type Command =
-  | plan(street: cli.File, PlanOptions)          // find the best plan
-  | cycles(street: cli.File)                     // compare the best plans at each allowed cycle
-  | check(street: cli.File, plan: cli.File)      // check that a plan is safe, and measure its bands
+  | plan(street: cli.File, PlanOptions)  // find the best plan
+  | cycles(street: cli.File)             // compare the best plans at each allowed cycle
+  // check that a plan is safe, and measure its bands
+  | check(street: cli.File, plan: cli.File, CheckOptions)
   | compare(street: cli.File, plans: PlanFiles)  // set saved plans side by side
 
 type PlanFiles = List<cli.File> where it.size > 0
@@ -30,10 +32,20 @@ type PlanFiles = List<cli.File> where it.size > 0
 data PlanOptions {
   cycle: street_file.WholeSeconds?,  // use this cycle in place of the street's allowed ones
   save: cli.File?,                   // also write the plan as JSON
+  svg: cli.File?,                    // also draw it
+}
+
+data CheckOptions {
+  svg: cli.File?,  // also draw the plan
 }
 
 Options is cli.Cli { weight as "--outbound-weight PERCENT", command as "COMMAND" }
-PlanOptions is cli.Cli { cycle as "--cycle SECONDS", save as "--save FILE" }
+
+PlanOptions is cli.Cli {
+  cycle as "--cycle SECONDS", save as "--save FILE", svg as "--svg FILE"
+}
+
+CheckOptions is cli.Cli { svg as "--svg FILE" }
 
 table Trouble | exit_code: u8 {
   unsafe      | 1
@@ -61,10 +73,10 @@ fn read_draft(file: cli.File, road: Street) -> Draft {
   plan_file.parse(source, road) catch e { fail bad_file(file, e.message) }
 }
 
-fn write(file: cli.File, text: Str, inputs: [cli.File]) {
+fn write(file: cli.File, text: Str, in_use: [cli.File]) {
   {
-    for input in inputs {
-      if io.is_same_file(file.path(), input.path()) {
+    for other in in_use {
+      if io.is_same_file(file.path(), other.path()) {
         fail bad_file(file, "this is already used for something else, so it wasn't overwritten")
       }
     }
@@ -89,7 +101,13 @@ fn run_plan(file: cli.File, options: PlanOptions, weight: Share?) {
 
   share = weight else rating.share_by_counts(road)
   best = planner.best_plan(road, share) else fail no_cycle_fits(road)
-  if options.save is some(target) { write(target, plan_file.encode(best), inputs: [file]) }
+  var in_use: List<cli.File> = [file]
+  if options.save is some(target) {
+    write(target, plan_file.encode(best), in_use)
+    in_use.push(target)
+  }
+
+  if options.svg is some(target) { write(target, svg_diagram.draw(best), in_use) }
   print(report.describe(best, share))
 }
 
@@ -101,12 +119,16 @@ fn run_cycles(file: cli.File, weight: Share?) {
   print(comparison.describe(road, share, "Cycle", entries))
 }
 
-fn run_check(file: cli.File, saved: cli.File, weight: Share?) {
+fn run_check(file: cli.File, saved: cli.File, options: CheckOptions, weight: Share?) {
   road = read_street(file)
   draft = read_draft(saved, road)
   timed = draft.approve(road) else {
     lines = problems.faults(road, draft).join("\n")
     fail Failure { trouble: :unsafe, message: "{saved.text()} isn't safe:\n{lines}" }
+  }
+
+  if options.svg is some(target) {
+    write(target, svg_diagram.draw(timed), in_use: [file, saved])
   }
 
   print(report.describe(timed, weight else rating.share_by_counts(road)))
@@ -130,7 +152,7 @@ fn run(options: Options) {
   match options.command {
     :plan(file, plan_options) => run_plan(file, plan_options, options.weight)
     :cycles(file) => run_cycles(file, options.weight)
-    :check(file, saved) => run_check(file, saved, options.weight)
+    :check(file, saved, check_options) => run_check(file, saved, check_options, options.weight)
     :compare(file, plans) => run_compare(file, plans, options.weight)
   }
 }

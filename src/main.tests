@@ -193,3 +193,16 @@ test "compare marks the best plan, and gives an unsafe one no rating" with scena
     }
   })
 }
+
+test "plan and check draw the same picture, and never over a file that they use" with scenarios {
+  with_tool(() => {
+    expect run_command("plan street --save best --svg a.svg").exit_code == 0
+    expect run_command("check street best --svg b.svg").exit_code == 0
+    expect read_file("a.svg") is some(picture) and picture.starts_with("<svg")
+    expect read_file("a.svg") == read_file("b.svg")
+    expect run_command("check street together --svg together").exit_code == 2
+    expect read_file("together") == together
+    expect run_command("plan street --save both --svg both").exit_code == 2
+    expect read_file("both") == read_file("best")
+  })
+}

@@ -1,0 +1,204 @@
+// Draws a plan as an SVG picture: a time-space diagram, above each signal's rings and barriers.
+
+import markup
+import unicode
+import ./bands
+import ./figures { seconds, tenths }
+import ./plan { Plan }
+import ./report
+import ./street { Phase, Street }
+import ./timing
+import ./travel { Direction }
+
+const cycles_shown = 3
+
+// The layout, in pixels.
+const page_width = 1200.0
+const left = 210.0
+const plot_width = 960.0
+const plot_top = 130.0
+const margin = 24.0  // between the plot's edge and the signal nearest to it
+const bar_height = 5.0
+const ring_height = 20.0
+const rings_pitch = 52.0
+
+const green = "#2e9e4f"
+const yellow = "#f2c230"
+const red = "#d64541"
+
+table band_color(direction: Direction) -> Str {
+  :outbound => "#2b7bd6"
+  :inbound  => "#9a55c9"
+}
+
+pub fn draw(timed: Plan) -> Text {
+  levels = signal_levels(timed.street)
+  plot_bottom = levels[0] + margin
+  rings_top = plot_bottom + 100.0
+  height = px(rings_top + rings_pitch * F64(levels.size) + 10.0)
+
+  var plot = List<Html>(), captions = List<Html>()
+  for direction in Direction.all {
+    plot.append(band_shapes(timed, direction, levels))
+    captions.push(band_caption(timed, direction))
+  }
+
+  for at, level in levels {
+    plot.push(light_bar(timed, at, :p6, level - bar_height - 0.5))
+    plot.push(light_bar(timed, at, :p2, level + 0.5))
+    captions.push(signal_label(timed.street.signals[at].name, level, position(timed.street, at)))
+    captions.push(rings(timed, at, rings_top + rings_pitch * F64(at)))
+  }
+
+  area: Html = """
+    <rect x="{left}" y="{plot_top}" width="{plot_width}" height="{px(plot_bottom - plot_top)}" fill="#f6f7f9"/>
+    """
+  picture: Html = """
+    <svg xmlns="http://www.w3.org/2000/svg" width="{page_width}" height="{height}" viewBox="0 0 {page_width} {height}" font-family="sans-serif" font-size="13" fill="#222">
+    <rect width="100%" height="100%" fill="white"/>
+    <text x="{left}" y="36" font-size="20" font-weight="bold">{timed.street.name}: cycle {seconds(timed.cycle)}</text>
+    <text x="{left}" y="112" fill="#666">At each signal, the upper bar is the inbound light and the lower bar is the outbound light.</text>
+    {area}<clipPath id="plot">{area}</clipPath>
+    {time_axis(timed, plot_bottom)}
+    <g clip-path="url(#plot)">{plot}</g>
+    <text x="{left}" y="{px(rings_top - 14.0)}" font-weight="bold">Rings and barriers, from the start of each signal's own cycle</text>
+    {captions}
+    </svg>
+    """
+  "{picture.text()}\n"
+}
+
+fn px(value: F64) -> Text { value.to_fixed(1) }
+
+fn time_x(timed: Plan, time: Int) -> F64 {
+  left + plot_width * F64(time) / F64(cycles_shown * timed.cycle)
+}
+
+// Returns each signal's y, to scale, with the first at the bottom. The plot grows, within reason,
+// to keep the closest signals' labels apart.
+fn signal_levels(road: Street) -> List<F64> {
+  distances = road.links.map(link => F64(link.distance))
+  closest = distances.min() else return [plot_top + margin]
+  length = distances.sum()
+  height = (36.0 * length / closest).clamp(480.0, 480.0 + 100.0 * F64(distances.size))
+  var levels: List<F64> = [plot_top + margin + height]
+  for at, distance in distances { levels.push(levels[at] - height * distance / length) }
+  levels
+}
+
+fn position(road: Street, at: Int) -> Text {
+  distance = road.links[..at].sum(link => Int(link.distance))
+  "{tenths(distance).trim_suffix(".0")} {road.units.distance}"
+}
+
+fn signal_label(name: Str, y: F64, detail: Str) -> Html {
+  """
+    <text x="{left - 10.0}" y="{px(y - 2.0)}" text-anchor="end" font-weight="bold">{unicode.truncate(name, 24, "…")}</text>
+    <text x="{left - 10.0}" y="{px(y + 12.0)}" text-anchor="end" font-size="11" fill="#666">{detail}</text>
+
+    """
+}
+
+fn time_axis(timed: Plan, bottom: F64) -> List<Html> {
+  List.filled_by(2 * cycles_shown + 1, half => {
+    time = half * timed.cycle / 2
+    x = px(time_x(timed, time))
+    color = if half % 2 == 0 { "#9aa0a8" } else { "#dfe2e6" }
+    """
+      <line x1="{x}" x2="{x}" y1="{plot_top}" y2="{px(bottom)}" stroke="{color}"/>
+      <text x="{x}" y="{px(bottom + 18.0)}" text-anchor="middle">{seconds(time)}</text>
+
+      """
+  })
+}
+
+fn band_caption(timed: Plan, direction: Direction) -> Html {
+  y = 62 + 22 * Int(direction)
+  """
+    <rect x="{left}" y="{y - 12}" width="22" height="14" fill="{band_color(direction)}" opacity="0.45"/>
+    <text x="{left + 30.0}" y="{y}">{report.band_line(timed, direction)}</text>
+
+    """
+}
+
+// Returns a parallelogram for each time that the band crosses a link within the plot.
+fn band_shapes(timed: Plan, direction: Direction, levels: [F64]) -> List<Html> {
+  span = bands.band(timed, direction) else return []
+  arrivals = travel.arrivals(timed.street, direction)
+  var shapes = List<Html>()
+  for link in 0..timed.street.links.size {
+    (from, to) = if direction is :outbound { (link, link + 1) } else { (link + 1, link) }
+    trip = arrivals[to].earliest - arrivals[from].earliest
+    first = (span.start + arrivals[from].earliest).floor_mod(timed.cycle)
+    for lap in -(trip + span.width).ceil_div(timed.cycle)..cycles_shown {
+      start = first + lap * timed.cycle
+      corners = [
+        (start, from),
+        (start + span.width, from),
+        (start + span.width + trip, to),
+        (start + trip, to),
+      ]
+      points = corners.map(((time, at)) => "{px(time_x(timed, time))},{px(levels[at])}").join(" ")
+      shapes.push("<polygon points='{points}' fill='{band_color(direction)}' opacity='0.3'/>\n")
+    }
+  }
+
+  shapes
+}
+
+fn block(from_x: F64, to_x: F64, y: F64, height: F64, color: Str) -> Html {
+  "<rect x='{px(from_x)}' y='{px(y)}' width='{px(to_x - from_x)}' height='{height}' fill='{color}'/>\n"
+}
+
+fn light_bar(timed: Plan, at: Int, phase: Phase, y: F64) -> Html {
+  signal = timed.street.signals[at]
+  setting = timed.timings[at]
+  movement = signal.movement(phase) else panic("every signal has the main street's through phases")
+  var blocks: List<Html> = [block(left, left + plot_width, y, bar_height, red)]
+  for lap in -1..cycles_shown {
+    start = (setting.offset + setting.start(phase)) % timed.cycle + lap * timed.cycle
+    end = start + timing.green_time(signal, setting.splits, phase)
+    blocks.push(block(time_x(timed, start), time_x(timed, end), y, bar_height, green))
+    blocks.push(
+      block(time_x(timed, end), time_x(timed, end + movement.yellow), y, bar_height, yellow)
+    )
+  }
+
+  "{blocks}"
+}
+
+fn ring_x(timed: Plan, time: Int) -> F64 { left + plot_width * F64(time) / F64(timed.cycle) }
+
+fn rings(timed: Plan, at: Int, top: F64) -> Html {
+  setting = timed.timings[at]
+  var parts = setting.running_order().map(phase => phase_block(timed, at, phase, top))
+  for barrier in [0, setting.start(:p3), timed.cycle] {
+    x = ring_x(timed, barrier)
+    parts.push(block(x - 1.5, x + 1.5, top - 3.0, 2.0 * ring_height + 5.0, "#222"))
+  }
+
+  offset = "offset {seconds(setting.offset)}"
+  "{signal_label(timed.street.signals[at].name, top + ring_height - 2.0, offset)}{parts}"
+}
+
+fn phase_block(timed: Plan, at: Int, phase: Phase, rings_top: F64) -> Html {
+  setting = timed.timings[at]
+  start = setting.start(phase)
+  end = start + setting.splits.of(phase)
+  y = rings_top + ring_height * F64(phase.ring - 1)
+  stretches: List<(Int, Str)> = match timed.street.signals[at].movement(phase) {
+    some(movement) => [
+      (end, red),
+      (end - movement.all_red, yellow),
+      (end - timing.clearance(movement), "#b9e2c4"),
+    ]
+    none => [(end, "#f3d3d2")]
+  }
+
+  // Each stretch is painted from the phase's start, over the longer ones before it.
+  x = ring_x(timed, start)
+  blocks =
+    stretches.map(((until, color)) => block(x, ring_x(timed, until), y, ring_height - 1.0, color))
+  label = "{phase.number}: {seconds(end - start)}"
+  "{blocks}<text x='{px(x + 6.0)}' y='{px(y + 14.0)}' font-size='12'>{label}</text>\n"
+}
