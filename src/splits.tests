@@ -1,4 +1,3 @@
-import arrays
 import ./samples { crossing, signal_with, traffic }
 import ./street { Movement }
 import ./timing { Timing }
@@ -55,7 +54,8 @@ type LightVolume = Int where 0 <= it <= 900
 test "no phase is overloaded if that can be avoided" (volumes: [LightVolume; 8], extra: u8) {
   signal = signal_with(Phase.all.map(phase => (phase, traffic(volumes[Int(phase)]))))
   cycle = 400 + Int(extra) * 10
-  [a, b, c, d, e, f, g, h] = arrays.map(volumes, v => max((v * cycle).ceil_div(1800), 50) + 50)
+  needs = volumes.map(v => max((v * cycle).ceil_div(1800), 50) + 50)
+  [a, b, c, d, e, f, g, h] = needs else panic("there are eight")
   splits = divide(signal, cycle)
   expect Phase.all.all(phase => load(signal, cycle, splits, phase) <= full_load)
     == (max(a + b, e + f) + max(c + d, g + h) <= cycle)
