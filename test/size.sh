@@ -1,0 +1,40 @@
+#!/bin/sh
+# Runs each command on a street far longer than any real one, and on numbers at their limits.
+set -eu
+
+# street SIGNALS MAX_CYCLE DISTANCE SPEED VOLUME SATURATION_FLOW
+street() {
+  awk -v count="$1" -v cycle="$2" -v distance="$3" -v speed="$4" -v volume="$5" -v flow="$6" 'BEGIN {
+    printf "{\"name\": \"Long\", \"units\": \"metric\", \"speed\": %d,", speed
+    printf "\"cycle\": {\"min\": 1, \"max\": %d}, \"signals\": [", cycle
+    for (at = 0; at < count; at++) {
+      printf "%s{\"name\": \"S%d\", ", at ? "," : "", at
+      if (at) printf "\"distance\": %d, ", distance - at * at % 97
+      printf "\"phases\": ["
+      for (phase = 1; phase <= 8; phase++) {
+        printf "%s{\"phase\": %d, \"volume\": %d, ", (phase > 1 ? "," : ""), phase, volume
+        if (phase % 4 == 1) printf "\"order\": \"either\", "
+        printf "\"saturation_flow\": %d, \"yellow\": 4, \"all_red\": 1}", flow
+      }
+      printf "]}"
+    }
+    print "]}"
+  }'
+}
+
+run_every_command() {
+  start=$(date +%s)
+  "$PROGRAM" plan street.json --save plan.json --svg plan.svg > planned
+  "$PROGRAM" check street.json plan.json > checked
+  cmp planned checked
+  "$PROGRAM" cycles street.json > cycles
+  [ "$(grep -c best cycles)" = 1 ]
+  "$PROGRAM" compare street.json plan.json plan.json > compared
+  echo "$1 took $(( $(date +%s) - start )) s"
+}
+
+street 1000 240 400 50 150 1800 > street.json
+run_every_command "1,000 signals and 240 cycles"
+
+street 20 3600 100000 1 100000 1 > street.json
+run_every_command "20 overloaded signals, far apart, and 3,600 cycles"
