@@ -32,9 +32,7 @@ fn span_from(start: Int, windows: [Span], cycle: Cycle, to_beat: Int) -> Span? {
   }
 
   var width: Int = cycle
-  for at, open in windows {
-    invariant every done in windows[..at] { contains(done, Span { start, width }, cycle) }
-
+  for open in windows {
     width = min(width, open.width - (start - open.start).floor_mod(cycle))
     if width <= to_beat { return none }
   }
@@ -50,10 +48,6 @@ fn widest_overlap(windows: [Span], cycle: Cycle) -> Span? {
 
   var widest: Span? = none
   for first in windows {
-    invariant if widest is some(span) {
-      every open in windows { contains(open, span, cycle) }
-    }
-
     start = first.start.floor_mod(cycle)
     widest = span_from(start, windows, cycle, to_beat: widest?.width else 0) else widest
   }

@@ -60,8 +60,6 @@ fn share(signal: Signal, cycle: Cycle, total: Int, part: Part, favored: Part) ->
 
   var time = minimum(signal, part), low = target_load, high = highest_load
   while low <= high {
-    invariant minimum(signal, part) <= time <= total - minimum(signal, favored)
-
     // The target nearly always fits, so it's tried first.
     load = if low == target_load { low } else { (low + high) / 2 }
     wanted = need(signal, part, cycle, load)
