@@ -16,8 +16,8 @@
 
 ## Other rules that a user would notice
 - Each direction keeps a band of at least 4 s, or all that its narrowest green allows if that's less. If there's no room for both, the direction with more weight (outbound in a tie) gets a one-way wave.
-- A weight of 100 or 0 gives one direction its widest possible band, and the other whatever is left.
-- A band under 4 s, a phase over capacity, and a loaded plan whose cycle isn't an allowed one each get a warning, and the exit code is still 0.
+- A weight of 100 or 0 gives one direction its widest possible band, and the other what is left, if that makes a band of 4 s.
+- A band under 4 s in a direction that has any weight, a phase over capacity, and a loaded plan whose cycle isn't an allowed one each get a warning, and the exit code is still 0.
 - Trips are rounded against the band, so it can be a tenth or two of a second narrower than the true one, and is never wider. Percentages are rounded down, and v/c up.
 - The first signal's offset is 0 in a plan that the program finds. Where a signal has green to spare, it's left evenly around the bands.
 - A turn that may run either way leads, unless lagging is needed for the bands chosen. Side-street turns always lead.
