@@ -54,7 +54,100 @@ data PhaseEntry is Json {
 
 data CrossingEntry is Json { walk: Seconds, clearance: Seconds }
 
+// What a file means, in README.md's words. These share nothing with the code that they judge.
+
+spec fn is_movement_of(entry: PhaseEntry, movement: Movement) -> Bool {
+  movement.volume == entry.volume
+    and movement.saturation_flow == entry.lanes * entry.saturation_flow
+    and movement.min_green == entry.min_green.units
+    and movement.walk == (entry.crossing?.walk.units else 0)
+    and movement.ped_clearance == (entry.crossing?.clearance.units else 0)
+    and movement.yellow == entry.yellow.units
+    and movement.all_red == entry.all_red.units
+    and movement.order == (entry.order else :lead)
+}
+
+// Every phase that's listed is in its own place, and there are no others.
+spec fn has_movements_of(phases: [PhaseEntry], signal: Signal) -> Bool {
+  every listed in phases {
+    signal.movements.get(listed.phase - 1) is some(some(movement))
+      and is_movement_of(listed, movement)
+  } and every at, movement in signal.movements { movement is none or lists(phases, at + 1) }
+}
+
+spec fn is_link_of(entry: SignalEntry, street_speed: Velocity, link: Link) -> Bool {
+  entry.distance?.units == link.distance
+    and link.outbound_speed == (entry.outbound_speed?.units else street_speed.units)
+    and link.inbound_speed == (entry.inbound_speed?.units else street_speed.units)
+}
+
+spec fn is_street_of(entry: StreetEntry, road: Street) -> Bool {
+  road.name == entry.name
+    and road.units == entry.units
+    and road.cycles.first == entry.cycle.min * 10
+    and road.cycles.limit == entry.cycle.max * 10
+    and road.cycles.step == entry.cycle.step * 10
+    and road.signals.size == entry.signals.size
+    and every at, signal in road.signals {
+      signal.name == entry.signals[at].name and has_movements_of(entry.signals[at].phases, signal)
+    }
+    and every at, link in road.links { is_link_of(entry.signals[at + 1], entry.speed, link) }
+}
+
+spec fn lists(phases: [PhaseEntry], number: Int) -> Bool {
+  any listed in phases { listed.phase == number }
+}
+
+spec fn has_no_slip(phases: [PhaseEntry]) -> Bool {
+  every at, listed in phases {
+    1 <= listed.phase <= 8
+      and not lists(phases[..at], listed.phase)
+      and (listed.order is none or listed.phase is 1 | 5)
+      and (listed.volume == 0 or listed.yellow.units > 0)
+  }
+}
+
+spec fn is_intersection(phases: [PhaseEntry]) -> Bool {
+  lists(phases, 2)
+    and lists(phases, 6)
+    and (lists(phases, 3) or lists(phases, 4) or lists(phases, 7) or lists(phases, 8))
+}
+
+// Only the first signal has no road before it.
+spec fn has_its_road(entry: SignalEntry, at: Int) -> Bool {
+  if at > 0 { return entry.distance is not none }
+  entry.distance is none and entry.outbound_speed is none and entry.inbound_speed is none
+}
+
+spec fn are_sound(signals: [SignalEntry]) -> Bool {
+  every at, entry in signals {
+    has_no_slip(entry.phases) and is_intersection(entry.phases) and has_its_road(entry, at)
+  }
+}
+
+spec fn names_differ(signals: [SignalEntry]) -> Bool {
+  every at, entry in signals {
+    every earlier in signals[..at] {
+      unicode.name_key(earlier.name) != unicode.name_key(entry.name)
+    }
+  }
+}
+
 pub fn parse(source: [u8]) -> Street {
+  // The street has every number that the file gives, unchanged and in its place.
+  claim if succeeds {
+    json.decode_strict<StreetEntry>(source) returns entry and is_street_of(entry, result)
+  }
+
+  // JSON of the right form is refused exactly when it has one of these slips.
+  claim if json.decode_strict<StreetEntry>(source) returns entry {
+    succeeds
+      == (not entry.signals.is_empty()
+        and entry.cycle.min <= entry.cycle.max
+        and are_sound(entry.signals)
+        and names_differ(entry.signals))
+  }
+
   entry = json.decode_strict<StreetEntry>(source) catch e { fail InvalidFile { message: "{e}" } }
   if entry.signals.is_empty() { fail InvalidFile { message: "there are no signals" } }
   if entry.cycle.min > entry.cycle.max {
@@ -63,6 +156,17 @@ pub fn parse(source: [u8]) -> Street {
 
   var signals = List<Signal>(), links = List<Link>(), names = Set<Text>()
   for at, signal in entry.signals {
+    invariant signals.size == at and links.size == max(at - 1, 0)
+    invariant every done, read in signals {
+      read.name == entry.signals[done].name and has_movements_of(entry.signals[done].phases, read)
+    }
+
+    invariant every done, link in links { is_link_of(entry.signals[done + 1], entry.speed, link) }
+    invariant are_sound(entry.signals[..at]) and names_differ(entry.signals[..at])
+    invariant every key: Text {
+      names.has(key) == any earlier in entry.signals[..at] { unicode.name_key(earlier.name) == key }
+    }
+
     key = unicode.name_key(signal.name)
     if names.has(key) { fail signal.invalid("another signal has this name") }
     names.add(key)
@@ -96,8 +200,14 @@ fn SignalEntry.to_link(self, street_speed: Velocity) -> Link {
 }
 
 fn SignalEntry.to_signal(self) -> Signal {
+  claim succeeds == (has_no_slip(@phases) and is_intersection(@phases))
+  claim if succeeds { result.name == @name and has_movements_of(@phases, result) }
+
   var signal = Signal { name: @name, movements: [none; 8] }
-  for entry in @phases {
+  for at, entry in @phases {
+    invariant signal.name == @name
+    invariant has_no_slip(@phases[..at]) and has_movements_of(@phases[..at], signal)
+
     phase = Phase.from_number(entry.phase) else fail @invalid("phase {entry.phase} isn't 1 to 8")
     if signal.has(phase) { fail @invalid("phase {entry.phase} is listed twice") }
     if entry.order is not none and phase is not :p1 | :p5 {
@@ -123,6 +233,8 @@ fn SignalEntry.to_signal(self) -> Signal {
 }
 
 fn PhaseEntry.to_movement(self) -> Movement {
+  claim is_movement_of(self, result)
+
   crossing = @crossing else CrossingEntry { walk: 0, clearance: 0 }
   Movement {
     volume: @volume,
