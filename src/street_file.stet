@@ -17,8 +17,10 @@ type Lanes = Int where 1 <= it <= 100
 type LaneFlow = Int where 1 <= it <= 10_000
 type Name = Text where is_name(it), "must be one line of printable text"
 
+// XML has no way to write U+FFFE or U+FFFF, so a picture with either in a name wouldn't open.
 fn is_name(text: Str) -> Bool {
-  not text.is_blank() and not text.char_list().any(c => c.is_unsafe_to_print())
+  not text.is_blank()
+    and not text.char_list().any(c => c.is_unsafe_to_print() or Int(c) is 0xFFFE | 0xFFFF)
 }
 
 data StreetEntry is Json {

@@ -164,4 +164,7 @@ test "a number may be at its limit, and not past it or finer than its unit" {
   }
 }
 
-test "a name can't be blank" { expect refusal("Elm", each("", " ")).contains("printable") }
+test "a name can't be blank, or hold what an SVG can't" {
+  expect refusal("Elm", each("", " ", `E\ufffem`, `E\uffffm`)).contains("printable")
+  expect refusal("Elm", `\u00c9lys\u00e9e \ufffd`) == "accepted"
+}
