@@ -18,7 +18,50 @@ data TimingEntry is Json {
   lagging: List<Int> = [],
 }
 
+// What a file means, in README.md's words. These share nothing with the code that they judge.
+
+spec fn split_in(entry: TimingEntry, phase: Phase) -> Int {
+  entry.splits.get("{phase.number}")?.units else 0
+}
+
+spec fn is_timing_of(entry: TimingEntry, setting: Timing) -> Bool {
+  setting.offset == entry.offset.units
+    and setting.sequence.p1_lags == entry.lagging.has(1)
+    and setting.sequence.p5_lags == entry.lagging.has(5)
+    and every phase in Phase.all { setting.splits.of(phase) == split_in(entry, phase) }
+}
+
+// Only a signal's own phases have time, apart from the wait in a ring with no side-street phase.
+spec fn may_have_time(signal: Signal, phase: Phase) -> Bool {
+  match phase {
+    :p4 => signal.has(:p4) or not signal.has(:p3)
+    :p8 => signal.has(:p8) or not signal.has(:p7)
+    else => signal.has(phase)
+  }
+}
+
+spec fn suits(entry: TimingEntry, signal: Signal, cycle: Int) -> Bool {
+  entry.offset.units < cycle
+    and every number in entry.lagging { number is 1 | 5 }
+    and every key, split in entry.splits {
+      any phase in Phase.all {
+        key == "{phase.number}" and (split.units == 0 or may_have_time(signal, phase))
+      }
+    }
+}
+
+spec fn is_file_of(entry: PlanEntry, timed: Plan) -> Bool {
+  entry.cycle.units == timed.cycle
+    and entry.signals.size == timed.timings.size
+    and every at, saved in entry.signals {
+      saved.name == timed.street.signals[at].name and is_timing_of(saved, timed.timings[at])
+    }
+}
+
 pub fn encode(timed: Plan) -> Text {
+  // The text means this plan, with every time unchanged and in its place.
+  claim any saved: PlanEntry { json.means(result, saved) and is_file_of(saved, timed) }
+
   signals = List.filled_by(timed.timings.size, at => {
     to_entry(timed.street.signals[at].name, timed.timings[at])
   })
@@ -27,6 +70,8 @@ pub fn encode(timed: Plan) -> Text {
 }
 
 fn to_entry(name: Str, setting: Timing) -> TimingEntry {
+  claim result.name == name and is_timing_of(result, setting)
+
   var entry = TimingEntry { name, offset: OnePlace.units(setting.offset), splits: Map() }
   for phase in Phase.all {
     split = setting.splits.of(phase)
@@ -40,6 +85,23 @@ fn to_entry(name: Str, setting: Timing) -> TimingEntry {
 
 // This only checks that the file is a plan for this street, and not that it's safe.
 pub fn parse(source: [u8], road: Street) -> Draft {
+  // The draft has every time that the file gives, unchanged and in its place.
+  claim if succeeds {
+    json.decode_strict<PlanEntry>(source) returns entry
+      and result.cycle == entry.cycle.units
+      and result.timings.size == entry.signals.size
+      and every at, setting in result.timings { is_timing_of(entry.signals[at], setting) }
+  }
+
+  // JSON of the right form is refused exactly when it isn't about this street's signals and phases.
+  claim if json.decode_strict<PlanEntry>(source) returns entry {
+    succeeds
+      == (entry.signals.size == road.signals.size and every at, signal in road.signals {
+        entry.signals[at].name == signal.name
+          and suits(entry.signals[at], signal, entry.cycle.units)
+      })
+  }
+
   entry = json.decode_strict<PlanEntry>(source) catch e { fail InvalidFile { message: "{e}" } }
   names = road.signals.map(signal => signal.name)
   if entry.signals.map(signal => signal.name) != names {
@@ -57,6 +119,9 @@ fn TimingEntry.invalid(self, reason: Str) -> InvalidFile {
 }
 
 fn TimingEntry.to_timing(self, signal: Signal, cycle: Cycle) -> Timing {
+  claim succeeds == suits(self, signal, cycle)
+  claim if succeeds { is_timing_of(self, result) }
+
   if @offset.units >= cycle {
     fail @invalid("its offset must be less than {seconds(cycle)}")
   }
@@ -65,6 +130,10 @@ fn TimingEntry.to_timing(self, signal: Signal, cycle: Cycle) -> Timing {
 
   var splits = Splits { times: [0; 8] }
   for key, split in @splits {
+    invariant every phase in Phase.all {
+      splits.of(phase) == if _rest.has("{phase.number}") { 0 } else { split_in(self, phase) }
+    }
+
     phase = Phase.all.first_where(phase => key == "{phase.number}")
       else fail @invalid("the phases of its splits must be 1 to 8")
     if split > 0 and not signal.has(phase) and not is_dummy(signal, phase) {

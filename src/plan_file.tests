@@ -43,3 +43,33 @@ test "a file that isn't a plan for the street is refused" {
   expect refusal(`"splits"`, `"lagging": [2], "splits"`) == "Oak: only phases 1 and 5 can lag"
   expect refusal(`"splits"`, `"laging": [1], "splits"`).contains("laging")
 }
+
+test "a phase that the signal lacks has time only where its ring has no side-street phase" {
+  // Each row is a signal's one side-street phase, and the others that a plan may give time to.
+  (side, waits) = each((Phase.p3, "8"), (Phase.p4, "8"), (Phase.p7, "4"), (Phase.p8, "4"))
+  road = street_with([signal_with([(:p2, traffic(0)), (:p6, traffic(0)), (side, traffic(0))])], [])
+  for phase in Phase.all {
+    key = "{phase.number}"
+    file =
+      `{"cycle": 60, "signals": [{"name": "Oak", "offset": 0, "splits": {"KEY": TIME}}]}`.replace(
+        "KEY",
+        key,
+      )
+    expect parse(file.replace("TIME", "0"), road) succeeds
+    if phase is :p2 | :p6 or phase == side or key == waits {
+      expect parse(file.replace("TIME", "0.1"), road).timings[0].splits.of(phase) == 1
+    } else {
+      expect parse(file.replace("TIME", "0.1"), road) fails InvalidFile {
+        message: "Oak: it has no phase {key}",
+      }
+    }
+  }
+}
+
+test "a time is needed, and is never rounded or taken below 0" {
+  expect refusal(`"offset": 59.9,`, "").contains("offset")
+  expect refusal(`"cycle": 60,`, "").contains("cycle")
+  expect refusal("59.9", each("59.85", "-0.1")).contains("offset")
+  expect refusal("40", each("40.05", "-40", "3600.1")).contains("splits")
+  expect refusal("60", each("60.05", "0.9", "3600.1")).contains("cycle")
+}
