@@ -3,7 +3,7 @@
 import ./bands
 import ./offsets { Choice, Choices, Share }
 import ./plan { Plan }
-import ./rating
+import ./rating { Rating }
 import ./splits { shortest_cycle }
 import ./street { Cycle, CycleRange, Street }
 import ./timing { Timing }
@@ -63,22 +63,59 @@ pub fn plan_at(road: Street, cycle: Cycle, share: Share) -> Plan? {
   Plan.new(road, cycle, timings)
 }
 
+// The rating of the plan for one cycle. Only claims and tests call this.
+fn rating_at(road: Street, cycle: Cycle, share: Share) -> Rating? {
+  rating.rate(try plan_at(road, cycle, share), share)
+}
+
+spec fn is_beaten_at(rated: Rating, road: Street, cycle: Cycle, share: Share) -> Bool {
+  rating_at(road, cycle, share) is some(rival) and rating.is_better(rival, rated)
+}
+
+proof fn cycles_are_a_step_apart(range: CycleRange, shorter: Int, longer: Int) {
+  require range.allows(shorter), range.allows(longer), shorter < longer
+  claim shorter + range.step <= longer
+}
+
 // Returns the best plan of all, or none if no allowed cycle fits every signal.
 pub fn best_plan(road: Street, share: Share) -> Plan? {
   claim (result is none)
     == road.signals.any(signal => shortest_cycle(signal) > longest_cycle(road.cycles))
   claim if result is some(timed) { timed.street == road and road.cycles.allows(timed.cycle) }
 
+  // No allowed cycle has a better plan.
+  claim if result is some(timed) {
+    chosen = rating.rate(timed, share)
+    every other: Cycle {
+      if road.cycles.allows(other) { not is_beaten_at(chosen, road, other, share) }
+    }
+  }
+
   // If the longest cycle doesn't fit, no other can.
   longest = longest_cycle(road.cycles)
   var best = try plan_at(road, longest, share)
-  var best_rank = rating.rate(best, share).rank()
+  var best_rating = rating.rate(best, share)
   for cycle in road.cycles.first..longest by road.cycles.step {
+    invariant best.street == road and road.cycles.allows(best.cycle)
+    invariant rating.rate(best, share) returns _ and best_rating == rating.rate(best, share)
+    invariant every other: Cycle {
+      if road.cycles.allows(other) and (other < cycle or other == longest) {
+        not is_beaten_at(best_rating, road, other, share)
+      }
+    }
+
+    prove road.cycles.allows(cycle)
+    prove every other: Cycle {
+      if road.cycles.allows(other) and cycle < other { cycle + road.cycles.step <= other }
+    } by {
+      cycles_are_a_step_apart(road.cycles, cycle, other)
+    }
+
     candidate = plan_at(road, cycle, share) else continue
-    rank = rating.rate(candidate, share).rank()
-    if rank < best_rank {
+    rated = rating.rate(candidate, share)
+    if rated.rank() < best_rating.rank() {
       best = candidate
-      best_rank = rank
+      best_rating = rated
     }
   }
 

@@ -26,6 +26,31 @@ test "a cycle that carries the traffic beats one with wider bands" {
   expect found.worst_load <= 1000
 }
 
+test "a cycle with a band each way beats one that scores more with one band" {
+  // The side street takes 45 s, and the signals are 15 s apart.
+  signal = signal_with([
+    (:p2, traffic(0)),
+    (:p6, traffic(0)),
+    (:p4, Movement { ..traffic(0), min_green: 400 }),
+  ])
+  var road = street_with([signal, signal], [link(6600)])
+  road.cycles = CycleRange { first: 600, limit: 700, step: 100 }
+  expect rating_at(road, 600, 90) is some(Rating { outbound: 100, inbound: 0, score: 150, .. })
+  expect rating_at(road, 700, 90) is some(Rating { outbound: 60, inbound: 40, score: 82, .. })
+  expect best_plan(road, 90)?.cycle == 700
+
+  // With no weight on inbound traffic, its band doesn't matter.
+  expect rating_at(road, 600, 100) is some(Rating { inbound: 0, is_lopsided: false, .. })
+}
+
+test "of cycles that score the same, the shortest wins" {
+  // With no clearances, the main street's green is 80% of any cycle.
+  phase = Movement { ..traffic(324), yellow: 0, all_red: 0 }
+  road = street_with([signal_with([(:p2, phase), (:p6, phase), (:p4, phase)])], [])
+  for cycle in 600..=1200 by 100 { expect rating_at(road, cycle, 50)?.score == 800 }
+  expect best_plan(road, 50)?.cycle == 600
+}
+
 test "lagging a turn can widen the bands" {
   scores = [Order.lead, :either].map(order => {
     turn = Movement { ..traffic(200), order }

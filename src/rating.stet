@@ -11,8 +11,17 @@ pub data Rating {
   outbound: Int,  // the band's width, or 0 if there's none
   inbound: Int,
   is_lopsided: Bool,  // a direction that has some weight has no useful band
-  score: Int,         // the weighted mean of the bands, in thousandths of the cycle
+  score: Size,        // the weighted mean of the bands, in thousandths of the cycle
   worst_load: Int,
+}
+
+// The order in which plans are preferred, in README.md's words. It shares nothing with `rank`.
+pub spec fn is_better(a: Rating, b: Rating) -> Bool {
+  is_either_overloaded = a.worst_load > 1000 or b.worst_load > 1000
+  if is_either_overloaded and a.worst_load != b.worst_load { return a.worst_load < b.worst_load }
+  if a.is_lopsided != b.is_lopsided { return b.is_lopsided }
+  if a.score != b.score { return a.score > b.score }
+  a.cycle < b.cycle
 }
 
 // Weights the directions by their through traffic, or evenly if there's none.
@@ -27,6 +36,31 @@ fn through_volume(road: Street, phase: Phase) -> Int {
 }
 
 pub fn rate(timed: Plan, share: Share) -> Rating {
+  claim result.cycle == timed.cycle
+  claim result.outbound == (bands.band(timed, :outbound)?.width else 0)
+  claim result.inbound == (bands.band(timed, :inbound)?.width else 0)
+
+  // Only a direction with no weight may have under 4 s without making the plan lopsided.
+  claim result.is_lopsided
+    != ((share == 0 or result.outbound >= 40) and (share == 100 or result.inbound >= 40))
+
+  // The score is the weighted mean band, in thousandths of the cycle, rounded down.
+  claim result.score
+    == (result.outbound * share + result.inbound * (100 - share)) * 1000 / (100 * timed.cycle)
+
+  // No phase has a load above the worst, and some phase has that load unless it's 0.
+  claim every at, signal in timed.street.signals {
+    every phase in Phase.all {
+      splits.load(signal, timed.cycle, timed.timings[at].splits, phase) <= result.worst_load
+    }
+  }
+
+  claim result.worst_load == 0 or any at, signal in timed.street.signals {
+    any phase in Phase.all {
+      splits.load(signal, timed.cycle, timed.timings[at].splits, phase) == result.worst_load
+    }
+  }
+
   outbound = bands.band(timed, :outbound)?.width else 0
   inbound = bands.band(timed, :inbound)?.width else 0
   var worst_load = 0
@@ -52,4 +86,8 @@ pub fn rate(timed: Plan, share: Share) -> Rating {
 // any band, and a shorter cycle settles a tie, since everyone waits less in it.
 pub fn Rating.rank(self) -> (Int, Bool, Int, Int) {
   (max(@worst_load, full_load), @is_lopsided, -@score, @cycle)
+}
+
+pub proof fn a_lower_rank_is_better(a: Rating, b: Rating) {
+  claim (a.rank() < b.rank()) == is_better(a, b)
 }

@@ -110,6 +110,12 @@ pub fn divide(signal: Signal, cycle: Cycle) -> Splits {
 // Returns a phase's load under safe splits, rounded up. Its displayed green counts as its effective
 // green: the time lost as the queue starts is taken to be made up in the yellow.
 pub fn load(signal: Signal, cycle: Cycle, splits: Splits, phase: Phase) -> Int {
+  // It's over 1 exactly when more vehicles arrive in a cycle than its green can let through.
+  claim if signal.movement(phase) is some(served) {
+    shown = splits.of(phase) - served.yellow - served.all_red
+    shown <= 0 or (result > 1000) == (served.volume * cycle > served.saturation_flow * shown)
+  }
+
   movement = signal.movement(phase) else return 0
   green = timing.green_time(signal, splits, phase)
   (movement.volume * cycle * full_load).ceil_div(movement.saturation_flow * green)

@@ -1,0 +1,55 @@
+import ./samples { link, signal_with, street_with, traffic }
+import ./street { Time, Volume }
+import ./timing { Splits, Timing }
+
+fn rated(worst_load: Int, is_lopsided: Bool, score: Size, cycle: Cycle) -> Rating {
+  Rating { cycle, outbound: 0, inbound: 0, is_lopsided, score, worst_load }
+}
+
+test "capacity comes first, then a band each way, then the score, and then a short cycle" {
+  // Each plan loses to the one before it on one count, and wins or ties on all the later ones.
+  best_first = [
+    rated(1000, false, 300, 900),
+    rated(500, false, 300, 901),
+    rated(500, false, 299, 600),
+    rated(400, true, 700, 600),
+    rated(1001, false, 800, 600),
+    rated(1002, false, 900, 500),
+  ]
+  for at in 1..best_first.size { expect best_first[at - 1].rank() < best_first[at].rank() }
+}
+
+// Two signals 30 s apart, with 30 s of green in 60 s. Both bands are as wide as the second offset.
+fn plan_with(offset: Time) -> Plan {
+  signal = signal_with([(:p2, traffic(450)), (:p6, traffic(0)), (:p4, traffic(0))])
+  splits = Splits { times: [0, 350, 0, 250, 0, 350, 0, 250] }
+  timings = [Timing { offset: 0, splits }, Timing { offset, splits }]
+  Plan.new(street_with([signal, signal], [link(13_200)]), 600, timings)
+}
+
+test "a band of 4 s is useful, and a tenth less isn't" {
+  expect rate(plan_with(40), 50) == Rating {
+    cycle: 600,
+    outbound: 40,
+    inbound: 40,
+    is_lopsided: false,
+    score: 66,
+    worst_load: 500,
+  }
+
+  expect rate(plan_with(39), each(0, 50, 100)).is_lopsided
+}
+
+fn share_for(outbound: Volume, inbound: Volume) -> Share {
+  signal = signal_with([(:p2, traffic(outbound)), (:p6, traffic(inbound)), (:p5, traffic(700))])
+  share_by_counts(street_with([signal], []))
+}
+
+test share_for {
+  0, 0     => 50
+  1, 0     => 100
+  100, 200 => 33
+  200, 100 => 67
+  1, 199   => 1
+  1, 200   => 0
+}
