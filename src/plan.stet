@@ -50,3 +50,41 @@ pub fn Plan.light(self, at: Int, phase: Phase, time: Int) -> Light {
   if elapsed >= red_from { return :red }
   if elapsed >= red_from - movement.yellow { :yellow } else { :green }
 }
+
+// What people at the intersection rely on, at any time on the street's clock.
+
+pub proof fn crossing_traffic_has_a_red(timed: Plan, at: Int, a: Phase, b: Phase, time: Int) {
+  require 0 <= at < timed.timings.size, 0 <= time, timing.paths_cross(a, b)
+  claim timed.light(at, a, time) is :red or timed.light(at, b, time) is :red
+
+  timing.crossing_traffic_never_meets(timed.cycle, timed.timings[at], a, b)
+}
+
+// A driver who sees a green has the whole yellow before a red, and the whole all-red after that
+// before any crossing traffic is let in.
+pub proof fn a_driver_has_time_to_clear(timed: Plan, at: Int, phase: Phase, time: Int, later: Int) {
+  require 0 <= at < timed.timings.size, 0 <= time <= later
+  require timed.light(at, phase, time) is :green
+  claim timed.street.signals[at].movement(phase) is some(movement)
+    and (later > time + movement.yellow or timed.light(at, phase, later) is not :red)
+    and every other in Phase.all {
+      if timing.paths_cross(phase, other) and later <= time + movement.yellow + movement.all_red {
+        timed.light(at, other, later) is :red
+      }
+    }
+}
+
+// A light that has just turned green stays so for its minimum green, and for its whole crossing.
+pub proof fn a_pedestrian_has_time_to_cross(
+  timed: Plan,
+  at: Int,
+  phase: Phase,
+  time: Int,
+  later: Int,
+) {
+  require 0 <= at < timed.timings.size, 0 <= time <= later
+  require timed.light(at, phase, time - 1) is not :green, timed.light(at, phase, time) is :green
+  claim timed.street.signals[at].movement(phase) is some(movement)
+    and (later >= time + max(movement.min_green, movement.walk + movement.ped_clearance)
+      or timed.light(at, phase, later) is :green)
+}

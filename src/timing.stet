@@ -64,7 +64,7 @@ fn allows(signal: Signal, phase: Phase, lags: Bool) -> Bool {
 // Returns the sequences that the engineer permits, with leading turns first.
 pub fn permitted_sequences(signal: Signal) -> List<Sequence> {
   claim not result.is_empty()
-  claim every sequence in result { is_permitted(signal, sequence) }
+  claim every sequence: Sequence { result.has(sequence) == is_permitted(signal, sequence) }
 
   var sequences = List<Sequence>()
   for p1_lags in [false, true] {
@@ -115,6 +115,34 @@ pub fn Timing.start(self, phase: Phase) -> Int {
   }
 }
 
+spec fn runs_back_to_back(
+  timing: Timing,
+  first: Phase,
+  second: Phase,
+  third: Phase,
+  last: Phase,
+) -> Bool {
+  timing.start(first) == 0
+    and timing.start(second) == timing.start(first) + timing.splits.of(first)
+    and timing.start(third) == timing.start(second) + timing.splits.of(second)
+    and timing.start(last) == timing.start(third) + timing.splits.of(third)
+}
+
+// Other claims rely on `start`, so this ties it to the order in which a controller runs the phases.
+pub proof fn each_ring_runs_in_its_order(timing: Timing) {
+  claim if timing.sequence.p1_lags {
+    runs_back_to_back(timing, :p2, :p1, :p3, :p4)
+  } else {
+    runs_back_to_back(timing, :p1, :p2, :p3, :p4)
+  }
+
+  claim if timing.sequence.p5_lags {
+    runs_back_to_back(timing, :p6, :p5, :p7, :p8)
+  } else {
+    runs_back_to_back(timing, :p5, :p6, :p7, :p8)
+  }
+}
+
 // Returns the phases that have any time, ring by ring.
 pub fn Timing.running_order(self) -> List<Phase> {
   Phase.all.filter(phase => @splits.of(phase) > 0).sorted_by(phase => (phase.ring, @start(phase)))
@@ -130,11 +158,15 @@ spec fn may_run_together(a: Phase, b: Phase) -> Bool {
   (a, b) is (:p1 | :p2, :p5 | :p6) | (:p3 | :p4, :p7 | :p8)
 }
 
+pub spec fn paths_cross(a: Phase, b: Phase) -> Bool {
+  a != b and not may_run_together(a, b) and not may_run_together(b, a)
+}
+
 // Of two movements that cross, one has finished its all-red before the other turns green, and
 // neither runs on into the next cycle.
 pub proof fn crossing_traffic_never_meets(cycle: Cycle, timing: Timing, a: Phase, b: Phase) {
   require rings_agree(cycle, timing.splits)
-  require a != b, not may_run_together(a, b), not may_run_together(b, a)
+  require paths_cross(a, b)
   claim timing.start(a) + timing.splits.of(a) <= timing.start(b)
     or timing.start(b) + timing.splits.of(b) <= timing.start(a)
   claim 0 <= timing.start(a) and timing.start(a) + timing.splits.of(a) <= cycle

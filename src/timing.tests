@@ -37,3 +37,10 @@ test "a lagging turn starts after its through movement" {
   timing = Timing { offset: 0, splits, sequence: Sequence { p1_lags: true } }
   expect Phase.all.map(phase => timing.start(phase)) == [400, 0, 500, 500, 0, 150, 500, 500]
 }
+
+test "each ring's phases are listed as they run, without those that have no time" {
+  splits = Splits { times: [100, 400, 0, 300, 150, 350, 120, 180] }
+  timing = Timing { offset: 0, splits, sequence: Sequence { p5_lags: true } }
+  expect timing.running_order().map(phase => (phase.number, timing.start(phase)))
+    == [(1, 0), (2, 100), (4, 500), (6, 0), (5, 350), (7, 500), (8, 620)]
+}
