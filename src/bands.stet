@@ -2,7 +2,7 @@
 // search can make a band narrow, but can't make it wrong.
 
 import ./plan { Plan }
-import ./street { Cycle, Signal }
+import ./street { Cycle, Phase, Signal }
 import ./timing { Timing }
 import ./travel { Arrival, Direction, micros_per_tenth }
 
@@ -58,11 +58,12 @@ fn widest_overlap(windows: [Span], cycle: Cycle) -> Span? {
 // Whether a car that passes its first signal at `departure`, and takes `trip` to get to signal
 // `at`, finds it green. Both are in microseconds.
 spec fn meets_green(timed: Plan, direction: Direction, at: Int, departure: Int, trip: Int) -> Bool {
-  movement = timed.street.signals[at].movement(direction.through) else return false
+  phase: Phase = if direction is :outbound { :p2 } else { :p6 }
+  movement = timed.street.signals[at].movement(phase) else return false
   setting = timed.timings[at]
   now = (departure + trip).floor_div(micros_per_tenth)
-  elapsed = (now - setting.offset - setting.start(direction.through)).floor_mod(timed.cycle)
-  elapsed < setting.splits.of(direction.through) - movement.yellow - movement.all_red
+  elapsed = (now - setting.offset - setting.start(phase)).floor_mod(timed.cycle)
+  elapsed < setting.splits.of(phase) - movement.yellow - movement.all_red
 }
 
 // Returns the widest band, timed at the first signal in its direction, or none if every car stops.

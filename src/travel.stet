@@ -31,16 +31,26 @@ fn hourly_distance(units: Units, link: Link, direction: Direction) -> Int {
   }
 }
 
+// Compares how far a car has gone after `micros` with the link's length. It's negative if the car
+// hasn't reached the next signal. This shares nothing with the code that it judges.
+spec fn overshoot(units: Units, link: Link, direction: Direction, micros: Int) -> Int {
+  given_speed = if direction is :outbound { link.outbound_speed } else { link.inbound_speed }
+  per_hour = if units is :us { given_speed * 5280 } else { given_speed * 1000 }
+  micros * per_hour - link.distance * 60 * 60 * 1_000_000
+}
+
 fn micros_down(units: Units, link: Link, direction: Direction) -> Int {
-  // After this long, the car hasn't passed the next signal.
-  claim result * hourly_distance(units, link, direction) <= link.distance * micros_per_hour
+  // This is the last microsecond at which the car hasn't passed the next signal.
+  claim overshoot(units, link, direction, result) <= 0
+  claim overshoot(units, link, direction, result + 1) > 0
 
   link.distance * micros_per_hour / hourly_distance(units, link, direction)
 }
 
 fn micros_up(units: Units, link: Link, direction: Direction) -> Int {
-  // After this long, it has reached it.
-  claim result * hourly_distance(units, link, direction) >= link.distance * micros_per_hour
+  // This is the first at which it has reached it.
+  claim overshoot(units, link, direction, result) >= 0
+  claim overshoot(units, link, direction, result - 1) < 0
 
   (link.distance * micros_per_hour).ceil_div(hourly_distance(units, link, direction))
 }
@@ -59,9 +69,12 @@ pub spec fn longest_trip(street: Street, direction: Direction, at: Int) -> Int {
   links_before(street, direction, at).sum(link => micros_up(street.units, link, direction))
 }
 
+// The arrival is the trip, rounded out to the nearest tenths.
 pub spec fn covers_trip(arrival: Arrival, street: Street, direction: Direction, at: Int) -> Bool {
-  arrival.earliest * micros_per_tenth <= shortest_trip(street, direction, at)
-    and longest_trip(street, direction, at) <= arrival.latest * micros_per_tenth
+  0 <= shortest_trip(street, direction, at) - arrival.earliest * micros_per_tenth < micros_per_tenth
+    and 0
+      <= arrival.latest * micros_per_tenth - longest_trip(street, direction, at)
+      < micros_per_tenth
 }
 
 // Returns an arrival for each signal, in the street's order.
