@@ -13,6 +13,10 @@ spec fn contains(outer: Span, inner: Span, cycle: Cycle) -> Bool {
   (inner.start - outer.start).floor_mod(cycle) + inner.width <= outer.width
 }
 
+spec fn fits(span: Span, windows: [Span], cycle: Cycle) -> Bool {
+  0 < span.width <= cycle and every open in windows { contains(open, span, cycle) }
+}
+
 // Returns when a car may pass the first signal in its direction, and be sure of a green at this
 // one.
 pub fn window(signal: Signal, setting: Timing, direction: Direction, arrival: Arrival) -> Span {
@@ -31,13 +35,53 @@ fn span_from(start: Int, windows: [Span], cycle: Cycle, to_beat: Int) -> Span? {
       and every open in windows { contains(open, span, cycle) }
   }
 
+  claim every other: Span {
+    if fits(other, windows, cycle) and other.start == start and other.width > to_beat {
+      result is some(span) and span.width >= other.width
+    }
+  }
+
   var width: Int = cycle
-  for open in windows {
+  for at, open in windows {
+    invariant every other: Span {
+      if fits(other, windows, cycle) and other.start == start { width >= other.width }
+    }
+
+    invariant width <= cycle
+    invariant every done in windows[..at] {
+      (start - done.start).floor_mod(cycle) + width <= done.width
+    }
+
     width = min(width, open.width - (start - open.start).floor_mod(cycle))
     if width <= to_beat { return none }
   }
 
   if width > to_beat { Span { start, width } } else { none }
+}
+
+// A span that fits still does if it's moved back to when the last of the windows opened.
+proof fn a_span_can_start_as_a_window_opens(span: Span, windows: [Span], cycle: Cycle) {
+  require not windows.is_empty(), fits(span, windows, cycle)
+  claim any open in windows {
+    fits(Span { start: open.start.floor_mod(cycle), width: span.width }, windows, cycle)
+  }
+
+  if windows.min_by(open => (span.start - open.start).floor_mod(cycle)) is some(last) {
+    prove every open in windows {
+      (last.start.floor_mod(cycle) - open.start).floor_mod(cycle)
+        <= (span.start - open.start).floor_mod(cycle)
+    } by {
+      moving_back(span.start, last.start, open.start, cycle)
+    }
+
+    prove fits(Span { start: last.start.floor_mod(cycle), width: span.width }, windows, cycle)
+  }
+}
+
+proof fn moving_back(time: Int, later: Int, earlier: Int, cycle: Cycle) {
+  require (time - later).floor_mod(cycle) <= (time - earlier).floor_mod(cycle)
+  claim (later.floor_mod(cycle) - earlier).floor_mod(cycle)
+    == (time - earlier).floor_mod(cycle) - (time - later).floor_mod(cycle)
 }
 
 // Returns the widest span that's inside every window. It can only begin as one of them opens.
@@ -46,10 +90,36 @@ fn widest_overlap(windows: [Span], cycle: Cycle) -> Span? {
     every open in windows { contains(open, span, cycle) }
   }
 
+  claim every other: Span {
+    if not windows.is_empty() and fits(other, windows, cycle) {
+      result is some(span) and span.width >= other.width
+    }
+  }
+
   var widest: Span? = none
-  for first in windows {
+  for at, first in windows {
+    invariant if widest is some(span) {
+      every open in windows { contains(open, span, cycle) }
+    }
+
+    invariant every done in windows[..at] {
+      every other: Span {
+        if fits(other, windows, cycle) and other.start == done.start.floor_mod(cycle) {
+          widest is some(span) and span.width >= other.width
+        }
+      }
+    }
+
     start = first.start.floor_mod(cycle)
     widest = span_from(start, windows, cycle, to_beat: widest?.width else 0) else widest
+  }
+
+  prove every other: Span {
+    if not windows.is_empty() and fits(other, windows, cycle) {
+      widest is some(span) and span.width >= other.width
+    }
+  } by {
+    a_span_can_start_as_a_window_opens(other, windows, cycle)
   }
 
   widest
@@ -66,6 +136,19 @@ spec fn meets_green(timed: Plan, direction: Direction, at: Int, departure: Int, 
   elapsed < setting.splits.of(phase) - movement.yellow - movement.all_red
 }
 
+// Whether one green at signal `at` lasts from before a span's first car arrives until its last has
+// passed, if their trips are rounded out to whole tenths.
+spec fn is_let_through(timed: Plan, direction: Direction, at: Int, span: Span) -> Bool {
+  phase: Phase = if direction is :outbound { :p2 } else { :p6 }
+  movement = timed.street.signals[at].movement(phase) else return false
+  setting = timed.timings[at]
+  soonest = travel.shortest_trip(timed.street, direction, at).floor_div(micros_per_tenth)
+  latest = travel.longest_trip(timed.street, direction, at).ceil_div(micros_per_tenth)
+  elapsed = (span.start + soonest - setting.offset - setting.start(phase)).floor_mod(timed.cycle)
+  elapsed + span.width + latest - soonest
+    <= setting.splits.of(phase) - movement.yellow - movement.all_red
+}
+
 // Returns the widest band, timed at the first signal in its direction, or none if every car stops.
 pub fn band(timed: Plan, direction: Direction) -> Span? {
   // Whenever in the band a car sets off, it meets a green at every signal.
@@ -78,6 +161,15 @@ pub fn band(timed: Plan, direction: Direction) -> Span? {
           meets_green(timed, direction, at, departure, trip)
         }
       }
+    }
+  }
+
+  // No wider band is overlooked.
+  claim every other: Span {
+    if 0 < other.width <= timed.cycle and every at in 0..timed.street.signals.size {
+      is_let_through(timed, direction, at, other)
+    } {
+      result is some(span) and span.width >= other.width
     }
   }
 
