@@ -6,7 +6,7 @@ import ./plan { Plan }
 import ./rating { Rating }
 import ./splits { shortest_cycle }
 import ./street { Cycle, CycleRange, Street }
-import ./timing { Timing }
+import ./timing { Splits, Timing }
 import ./travel
 
 pub fn longest_cycle(range: CycleRange) -> Cycle {
@@ -20,8 +20,16 @@ pub fn longest_cycle(range: CycleRange) -> Cycle {
 
 // Returns the positions of the signals that need more than `cycle`.
 pub fn misfits(road: Street, cycle: Cycle) -> List<Int> {
-  claim every at in 0..road.signals.size {
-    result.has(at) == (shortest_cycle(road.signals[at]) > cycle)
+  claim result
+    == range_list(0, road.signals.size).filter(at => shortest_cycle(road.signals[at]) > cycle)
+
+  // A signal is never blamed if any splits at all would be safe in this cycle, or in a shorter one.
+  claim every at in result {
+    every shorter: Cycle, shares: Splits {
+      if shorter <= cycle {
+        not timing.splits_are_safe(road.signals[at], shorter, shares)
+      }
+    }
   }
 
   var found = List<Int>()
@@ -82,6 +90,11 @@ pub fn best_plan(road: Street, share: Share) -> Plan? {
   claim (result is none)
     == road.signals.any(signal => shortest_cycle(signal) > longest_cycle(road.cycles))
   claim if result is some(timed) { timed.street == road and road.cycles.allows(timed.cycle) }
+
+  // A street is never refused if anyone could have timed it safely.
+  claim every other: Cycle, timings: List<Timing> {
+    if road.cycles.allows(other) and plan.all_are_safe(road, other, timings) { result is not none }
+  }
 
   // No allowed cycle has a better plan.
   claim if result is some(timed) {
