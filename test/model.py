@@ -1,0 +1,87 @@
+"""README.md's rules in exact fractions, for the audits to share. Times are in seconds.
+
+A street, a signal, a plan and a timing are just what the JSON files hold.
+"""
+from fractions import Fraction
+
+THROUGH = {"outbound": 2, "inbound": 6}
+
+
+def find_phase(signal, number):
+    return next((phase for phase in signal["phases"] if phase["phase"] == number), None)
+
+
+def minimum(signal, number):
+    phase = find_phase(signal, number)
+    if phase is None:
+        return 0
+    crossing = sum(phase.get("crossing", {}).values())
+    return max(phase.get("min_green", 5), crossing) + phase["yellow"] + phase["all_red"]
+
+
+def shortest_cycle(signal):
+    def ring(left):
+        return minimum(signal, left) + minimum(signal, left + 1)
+
+    return max(ring(1), ring(5)) + max(ring(3), ring(7))
+
+
+def allowed_cycles(street):
+    return range(street["cycle"]["min"], street["cycle"]["max"] + 1, street["cycle"]["step"])
+
+
+def split(timing, number):
+    return timing["splits"].get(str(number), 0)
+
+
+def starts(timing):
+    """Runs the rings as a controller would, and returns when each phase that has time starts."""
+    found = {}
+    for left in (1, 5):
+        main = [left + 1, left] if left in timing["lagging"] else [left, left + 1]
+        now = 0
+        for number in main + [left + 2, left + 3]:
+            if split(timing, number):
+                found[number] = now
+            now += split(timing, number)
+    return found
+
+
+def green(signal, timing, number):
+    phase = find_phase(signal, number)
+    return split(timing, number) - phase["yellow"] - phase["all_red"]
+
+
+def load(signal, timing, cycle, number):
+    phase = find_phase(signal, number)
+    flow = phase.get("lanes", 1) * phase.get("saturation_flow", 1800)
+    return Fraction(phase["volume"] * cycle, flow * green(signal, timing, number))
+
+
+def trips(street, direction):
+    """Returns each signal's position in the list, and the time to reach it, as a car meets them."""
+    signals = street["signals"]
+    route = list(range(len(signals)))[:: 1 if direction == "outbound" else -1]
+    per_second = Fraction(5280 if street["units"] == "us" else 1000, 3600)
+    found = {route[0]: 0}
+    for before, at in zip(route, route[1:]):
+        road = signals[max(before, at)]
+        speed = road.get(f"{direction}_speed", street["speed"]) * per_second
+        found[at] = found[before] + road["distance"] / speed
+    return found
+
+
+def since_green(plan, at, number, time):
+    """Returns how long ago, at a time on the street's clock, a phase last turned green."""
+    timing = plan["signals"][at]
+    return (time - timing["offset"] - starts(timing)[number]) % plan["cycle"]
+
+
+def drivable_for(street, plan, direction, start):
+    """Returns for how long after `start` cars can set off and meet only greens."""
+    through = THROUGH[direction]
+    return min(
+        green(street["signals"][at], plan["signals"][at], through)
+        - since_green(plan, at, through, start + trip)
+        for at, trip in trips(street, direction).items()
+    )
