@@ -6,10 +6,20 @@ from fractions import Fraction
 import model
 
 TITLES = {1: "inbound left", 2: "outbound through", 5: "outbound left", 6: "inbound through"}
+MARKS = {"green": "=", "yellow": "-", "red": "."}
+TENTH = Fraction(1, 10)
 
 
 def rounded_up(load):
     return Fraction(math.ceil(load * 100), 100)
+
+
+def percent(fraction):
+    return f"{math.floor(fraction * 1000) / 10:.1f}%"
+
+
+def seconds(time):
+    return f"{float(time):g} s"
 
 
 def sheet_row(signal, timing, cycle, number, start):
@@ -38,16 +48,74 @@ def audit_sheet(sheet, signal, timing, cycle):
     assert rows == [sheet_row(signal, timing, cycle, *start) for start in starts], sheet
 
 
-def audit(printed, street, plan):
-    """Returns the start and the width of each direction's band, if it has one."""
-    summary, _, *sheets = printed.split("\n\n")
+def audit_band(line, street, plan, direction):
+    """Returns the band's start and width. They're both 0 if there's none."""
+    start = width = 0
+    if line != f"{direction.title()} band: none":
+        width, start, _ = map(Fraction, re.findall(r" ([\d.]+) s", line))
+        cycle, end = plan["cycle"], start + width
+        until = seconds(end) if end <= cycle else f"{seconds(end - cycle)} of the next cycle"
+        first = street["signals"][0 if direction == "outbound" else -1]["name"]
+        assert line == (
+            f"{direction.title()} band: {seconds(width)} ({percent(width / cycle)}), "
+            f"passing {first} from {seconds(start)} to {until}"
+        )
+        assert start < cycle and 0 < width <= model.drivable_for(street, plan, direction, start)
+    assert model.widest_band(street, plan, direction) - width <= 2 * TENTH
+    return start, width
+
+
+def warnings(street, plan, widths, share):
+    if plan["cycle"] not in model.allowed_cycles(street):
+        yield "this isn't one of the street's allowed cycles"
+    if model.is_lopsided(*widths, share):
+        yield "a band of under 4 s carries hardly any traffic"
+    for name, number, load in model.loads(street, plan):
+        if load > 1:
+            shown = f"v/c {float(rounded_up(load)):.2f}"
+            yield f"{name}, phase {number} has more traffic than it can carry ({shown})"
+
+
+def audit_summary(summary, street, plan, share):
+    heading, outbound, inbound, score, *rest = summary.splitlines()
+    assert heading == f"{street['name']}: cycle {seconds(plan['cycle'])}"
+    bands = {
+        "outbound": audit_band(outbound, street, plan, "outbound"),
+        "inbound": audit_band(inbound, street, plan, "inbound"),
+    }
+    widths = [width for _, width in bands.values()]
+    assert score == (
+        f"Score: {percent(model.score(*widths, share, plan['cycle']))} of the cycle, "
+        f"weighted {share}% outbound and {100 - share}% inbound"
+    )
+    assert rest == [f"Warning: {warning}" for warning in warnings(street, plan, widths, share)]
+    return bands
+
+
+def audit_diagram(diagram, street, plan, bands):
+    cycle = plan["cycle"]
+    # Each column shows the tenth of a second that's in its middle.
+    times = [(2 * column + 1) * cycle / Fraction(120) // TENTH * TENTH for column in range(60)]
+    lines = iter(diagram.splitlines())
+    for direction, (start, width) in bands.items():
+        assert next(lines).split() == f"{direction.title()} 0 s {seconds(cycle)}".split()
+        for at, trip in model.trips(street, direction).items():
+            arrival = start + trip // TENTH * TENTH
+            strip = "".join(
+                "#"
+                if (time - arrival) % cycle < width
+                else MARKS[model.light(street, plan, at, model.THROUGH[direction], time)]
+                for time in times
+            )
+            assert next(lines).split() == [street["signals"][at]["name"], f"|{strip}|"], diagram
+
+
+def audit(printed, street, plan, share):
+    """Returns the start and the width of each direction's band."""
+    summary, diagram, *sheets = printed.split("\n\n")
     assert len(sheets) == len(street["signals"])
     for sheet, signal, timing in zip(sheets, street["signals"], plan["signals"]):
         audit_sheet(sheet, signal, timing, plan["cycle"])
-
-    bands = {}
-    pattern = r"^(\w+) band: ([\d.]+) s .* from ([\d.]+) s"
-    for direction, width, start in re.findall(pattern, summary, re.M):
-        assert Fraction(width) <= model.drivable_for(street, plan, direction.lower(), Fraction(start))
-        bands[direction.lower()] = Fraction(start), Fraction(width)
+    bands = audit_summary(summary, street, plan, share)
+    audit_diagram(diagram, street, plan, bands)
     return bands

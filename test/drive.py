@@ -9,12 +9,14 @@ import os
 import random
 import re
 import subprocess
+from collections import Counter
 from fractions import Fraction
 
 import audit_text
-from model import allowed_cycles, find_phase, minimum, shortest_cycle
+from model import allowed_cycles, find_phase, minimum, share_by_counts, shortest_cycle
 
 rng = random.Random(1)
+seen = Counter()
 
 
 def random_phase(number):
@@ -58,6 +60,15 @@ def load(name):
         return json.load(file, parse_float=Fraction)
 
 
+def save(name, contents):
+    with open(name, "w") as file:
+        json.dump(contents, file, default=float)
+
+
+def greenwave(*words):
+    return subprocess.run([os.environ["PROGRAM"], *words], capture_output=True, text=True)
+
+
 def audit_splits(signal, timing, cycle):
     split = [timing["splits"].get(str(number), 0) for number in range(9)]
     assert split[1] + split[2] == split[5] + split[6]
@@ -68,31 +79,49 @@ def audit_splits(signal, timing, cycle):
         assert order == "either" or (left in timing["lagging"]) == (order == "lag")
 
 
-refused = bands = wrapped = lagging = 0
-for _ in range(300):
-    with open("street.json", "w") as file:
-        json.dump(random_street(), file)
-    street = load("street.json")
-    command = [os.environ["PROGRAM"], "plan", "street.json", "--save", "plan.json"]
-    run = subprocess.run(command, capture_output=True, text=True)
+def audit_output(run, street, plan, share):
+    assert (run.returncode, run.stderr) == (0, ""), run.stderr
+    bands = audit_text.audit(run.stdout, street, plan, share)
+    for start, width in bands.values():
+        seen["bands" if width else "missing bands"] += 1
+        seen["wrapped bands"] += start + width > plan["cycle"]
+    seen["lagging turns"] += sum(len(timing["lagging"]) for timing in plan["signals"])
+    seen["overloaded plans"] += "more traffic" in run.stdout
+    return bands
+
+
+def audit_street(street):
+    weight = rng.choice([None, None, None, 0, 100, rng.randint(1, 99)])
+    options = [] if weight is None else ["--outbound-weight", str(weight)]
+    share = share_by_counts(street) if weight is None else weight
+    run = greenwave("plan", "street.json", "--save", "plan.json", *options)
     allowed = allowed_cycles(street)
     misfits = [s["name"] for s in street["signals"] if shortest_cycle(s) > allowed[-1]]
     assert run.returncode == (1 if misfits else 0), run.stderr
     assert re.findall(r"^(\w+) needs at least", run.stderr, re.M) == misfits
     if misfits:
-        refused += 1
-        continue
+        seen["refused streets"] += 1
+        return
 
     plan = load("plan.json")
     assert plan["cycle"] in allowed
     for signal, timing in zip(street["signals"], plan["signals"]):
         audit_splits(signal, timing, plan["cycle"])
-        lagging += len(timing["lagging"])
-    printed = audit_text.audit(run.stdout, street, plan)
-    assert printed
-    for start, width in printed.values():
-        bands += 1
-        wrapped += start + width > plan["cycle"]
+    bands = audit_output(run, street, plan, share)
+    assert any(width for _, width in bands.values())
 
-print(f"{refused} streets refused, and {bands} bands driven, of which {wrapped} wrap")
-assert refused > 20 and bands > 200 and wrapped > 20 and lagging > 100
+    # An engineer moves some offsets by hand, so that the bands are no longer the planner's.
+    for timing in rng.sample(plan["signals"], min(2, len(plan["signals"]))):
+        timing["offset"] = Fraction(rng.randrange(int(plan["cycle"] * 10)), 10)
+    save("moved.json", plan)
+    audit_output(greenwave("check", "street.json", "moved.json", *options), street, plan, share)
+
+
+for _ in range(300):
+    save("street.json", random_street())
+    audit_street(load("street.json"))
+
+print(", ".join(f"{count} {kind}" for kind, count in seen.items()))
+assert seen["bands"] > 200 and seen["lagging turns"] > 100
+for kind in ["refused streets", "wrapped bands", "missing bands", "overloaded plans"]:
+    assert seen[kind] > 20, kind

@@ -2,6 +2,7 @@
 
 A street, a signal, a plan and a timing are just what the JSON files hold.
 """
+import math
 from fractions import Fraction
 
 THROUGH = {"outbound": 2, "inbound": 6}
@@ -85,3 +86,46 @@ def drivable_for(street, plan, direction, start):
         - since_green(plan, at, through, start + trip)
         for at, trip in trips(street, direction).items()
     )
+
+
+def widest_band(street, plan, direction):
+    """A band can be stretched back until its first car meets some signal just as it turns green."""
+    openings = [
+        -since_green(plan, at, THROUGH[direction], trip)
+        for at, trip in trips(street, direction).items()
+    ]
+    return max(0, *(drivable_for(street, plan, direction, start) for start in openings))
+
+
+def light(street, plan, at, number, time):
+    signal = street["signals"][at]
+    past_green = since_green(plan, at, number, time) - green(signal, plan["signals"][at], number)
+    if past_green < 0:
+        return "green"
+    return "yellow" if past_green < find_phase(signal, number)["yellow"] else "red"
+
+
+def loads(street, plan):
+    """Returns each phase's signal, number and load."""
+    return [
+        (signal["name"], number, load(signal, timing, plan["cycle"], number))
+        for signal, timing in zip(street["signals"], plan["signals"])
+        for number in range(1, 9)
+        if find_phase(signal, number)
+    ]
+
+
+def share_by_counts(street):
+    outbound, inbound = (
+        sum(find_phase(signal, number)["volume"] for signal in street["signals"])
+        for number in (2, 6)
+    )
+    return math.floor(Fraction(100 * outbound, outbound + inbound) + Fraction(1, 2))
+
+
+def is_lopsided(outbound, inbound, share):
+    return (share > 0 and outbound < 4) or (share < 100 and inbound < 4)
+
+
+def score(outbound, inbound, share, cycle):
+    return Fraction(outbound * share + inbound * (100 - share), 100 * cycle)
