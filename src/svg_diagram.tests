@@ -16,6 +16,15 @@ test "the band is drawn from one green to the next" {
   expect drawn.contains("x='370.0' y='154.5' width='240.0' height='5' fill='{green}'")
 }
 
+test "the inbound band is drawn down the street, at its own speed" {
+  // Inbound cars take 20 s, which is 106.7 pixels, and outbound cars take 40 s.
+  drawn = picture("Oak", [Link { distance: 17_600, outbound_speed: 300, inbound_speed: 600 }])
+  expect drawn.contains("Inbound band: 45 s (75.0%), passing Oak from 40 s to 25 s of the next")
+  expect drawn.contains(
+    "points='423.3,154.0 663.3,154.0 770.0,634.0 530.0,634.0' fill='{band_color(:inbound)}'"
+  )
+}
+
 test "a name can't add markup" {
   expect picture("<b>A & B", [link(4400)]).contains("&lt;b&gt;A &amp; B")
 }

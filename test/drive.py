@@ -1,8 +1,8 @@
 #!/usr/bin/env python3
-"""Plans random streets with the built program, and audits what it prints and saves.
+"""Plans random streets with the built program, and audits what it prints, draws and saves.
 
 This works from README.md's rules in exact fractions, so it covers what the proofs take as given:
-decoding the files, and all that's printed.
+decoding the files, and all that's printed or drawn.
 """
 import json
 import os
@@ -12,6 +12,7 @@ import subprocess
 from collections import Counter
 from fractions import Fraction
 
+import audit_svg
 import audit_text
 from model import allowed_cycles, find_phase, minimum, share_by_counts, shortest_cycle
 
@@ -82,6 +83,8 @@ def audit_splits(signal, timing, cycle):
 def audit_output(run, street, plan, share):
     assert (run.returncode, run.stderr) == (0, ""), run.stderr
     bands = audit_text.audit(run.stdout, street, plan, share)
+    audit_svg.audit("plan.svg", street, plan, bands, run.stdout.splitlines()[1:3])
+    os.remove("plan.svg")
     for start, width in bands.values():
         seen["bands" if width else "missing bands"] += 1
         seen["wrapped bands"] += start + width > plan["cycle"]
@@ -94,7 +97,7 @@ def audit_street(street):
     weight = rng.choice([None, None, None, 0, 100, rng.randint(1, 99)])
     options = [] if weight is None else ["--outbound-weight", str(weight)]
     share = share_by_counts(street) if weight is None else weight
-    run = greenwave("plan", "street.json", "--save", "plan.json", *options)
+    run = greenwave("plan", "street.json", "--save", "plan.json", "--svg", "plan.svg", *options)
     allowed = allowed_cycles(street)
     misfits = [s["name"] for s in street["signals"] if shortest_cycle(s) > allowed[-1]]
     assert run.returncode == (1 if misfits else 0), run.stderr
@@ -114,7 +117,8 @@ def audit_street(street):
     for timing in rng.sample(plan["signals"], min(2, len(plan["signals"]))):
         timing["offset"] = Fraction(rng.randrange(int(plan["cycle"] * 10)), 10)
     save("moved.json", plan)
-    audit_output(greenwave("check", "street.json", "moved.json", *options), street, plan, share)
+    run = greenwave("check", "street.json", "moved.json", "--svg", "plan.svg", *options)
+    audit_output(run, street, plan, share)
 
 
 for _ in range(300):
