@@ -48,7 +48,18 @@ test "room that one direction can't use goes to the other" {
 test "with no room for two bands, the heavier direction gets its whole green" {
   signals: List<Choices> = [[choice((0, 100), (0, 120))], [choice((-150, 140), (150, 130))]]
   expect placed_widths(signals, 600, 60) == [100, 0]
+  expect placed_widths(signals, 600, 50) == [100, 0]
+  expect placed_widths(signals, 600, 49) == [0, 120]
   expect placed_widths(signals, 600, 40) == [0, 120]
+}
+
+test "green to spare is left evenly before and after the bands" {
+  first: Choices = [choice((0, 200), (0, 200))]
+  expect place([first, [choice((0, 300), (0, 300))]], 600, 50)[1].offset == 550
+
+  // In a one-way wave, the second green opens 2 s before the band, which it meets 15 s later.
+  signals: List<Choices> = [[choice((0, 100), (0, 120))], [choice((-150, 140), (150, 130))]]
+  expect place(signals, 600, 60)[1].offset == 130
 }
 
 test "a later choice is taken only if it helps" {

@@ -1,5 +1,5 @@
 import ./samples { crossing, link, signal_with, street_with, traffic }
-import ./street { Link, Movement, Order, Signal }
+import ./street { Link, Movement, Order, Phase, Signal }
 
 fn simple(cross: Movement) -> Signal {
   signal_with([(:p2, traffic(600)), (:p6, traffic(200)), (:p4, cross)])
@@ -112,4 +112,75 @@ test "any street gets a band, and its first signal starts the clock" (
   found = rating.rate(timed, share)
   expect timed.timings[0].offset == 0 and timed.timings.all(setting => setting.offset < cycle)
   expect if share >= 50 { found.outbound > 0 } else { found.inbound > 0 }
+}
+
+// A signal that fits a 45 s cycle, and leaves the main street a green of 1 s or more.
+type Spare = Int where 0 <= it <= 230
+data SmallSignal { spare: Spare, turns: [Order?; 2] }
+
+fn SmallSignal.to_signal(self) -> Signal {
+  through = Movement { ..traffic(0), min_green: 10 }
+  side = Movement { ..traffic(0), min_green: 250 - @spare }
+  var phases: List<(Phase, Movement)> = [(:p2, through), (:p6, through), (:p4, side)]
+  for at, phase in [Phase.p1, :p5] {
+    if @turns[at] is some(order) {
+      phases.push((phase, Movement { ..through, min_green: 30 + 10 * at, order }))
+    }
+  }
+
+  signal_with(phases)
+}
+
+// Returns the two bands' widths for every other way to time two signals with the same splits.
+fn every_pair_of_widths(timed: Plan) -> List<(Int, Int)> {
+  var pairs = List<(Int, Int)>(), timings = copy timed.timings
+  for first in timing.permitted_sequences(timed.street.signals[0]) {
+    for second in timing.permitted_sequences(timed.street.signals[1]) {
+      for offset in 0..timed.cycle {
+        timings[0].sequence = first
+        timings[1] = Timing { ..timings[1], offset, sequence: second }
+        other = Plan.new(timed.street, timed.cycle, timings)
+        pairs.push(
+          (bands.band(other, :outbound)?.width else 0, bands.band(other, :inbound)?.width else 0)
+        )
+      }
+    }
+  }
+
+  pairs
+}
+
+test "a plan's bands are as wide as any offset gives, and divided by the weights" (
+  small: [SmallSignal; 2],
+  road_link: Link,
+  share: Share,
+) {
+  road = street_with(small.map(signal => signal.to_signal()), [road_link])
+  timed = plan_at(road, 450, share) else panic("45 s fits")
+  found = rating.rate(timed, share)
+  pairs = every_pair_of_widths(timed)
+
+  // A direction is due 4 s, or its widest band if that's less or it has all of the weight.
+  widest_outbound = pairs.map(pair => pair.0).max() else panic("there are offsets")
+  widest_inbound = pairs.map(pair => pair.1).max() else panic("there are offsets")
+  fair = pairs.filter(((outbound, inbound)) => {
+    (outbound == widest_outbound or (outbound >= 40 and share < 100))
+      and (inbound == widest_inbound or (inbound >= 40 and share > 0))
+  })
+
+  // The widest total comes first, and then how near each band is to its share of that.
+  shortfalls = fair.map(((outbound, inbound)) => shortfall(outbound, inbound, share))
+  if shortfalls.min() is some(least) {
+    expect fair.has((found.outbound, found.inbound))
+    expect shortfall(found.outbound, found.inbound, share) == least
+  } else if share >= 50 {
+    expect found.outbound == widest_outbound
+  } else {
+    expect found.inbound == widest_inbound
+  }
+}
+
+fn shortfall(outbound: Int, inbound: Int, share: Share) -> (Int, Int) {
+  total = outbound + inbound
+  (-total, (100 * outbound - share * total).abs())
 }
