@@ -206,3 +206,22 @@ test "plan and check draw the same picture, and never over a file that they use"
     expect read_file("both") == read_file("best")
   })
 }
+
+test "an unsafe plan is never drawn, and one that can't be read is never compared" with scenarios {
+  with_tool(() => {
+    expect run_command("check street unsafe --svg a.svg").exit_code == 1
+    expect read_file("a.svg") is none
+    expect run_command("check street together --svg street").exit_code == 2
+    expect read_file("street") == pair
+    expect run_command("compare street together none")
+      == CommandResult { exit_code: 2, stderr: "greenwave: none: no such file or folder\n" }
+  })
+}
+
+test "--cycle replaces the allowed cycles, even with one that scores less" with scenarios {
+  with_tool(() => {
+    cycle = each(70, 73, 200)
+    printed = run_command("plan street --cycle {cycle}").stdout
+    expect printed.starts_with("Main: cycle {cycle} s\n") and not printed.contains("Warning")
+  })
+}

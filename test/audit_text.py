@@ -119,3 +119,27 @@ def audit(printed, street, plan, share):
     bands = audit_summary(summary, street, plan, share)
     audit_diagram(diagram, street, plan, bands)
     return bands
+
+
+def table_rows(printed, share):
+    """Returns the cells of each row that cycles or compare prints, by its label."""
+    heading, _, *lines = printed.splitlines()
+    assert heading.endswith(f"weighted {share}% outbound and {100 - share}% inbound")
+    return {label: cells for label, *cells in (re.split("  +", line) for line in lines)}
+
+
+def audit_rating(cells, street, plan, bands, share):
+    """Returns the plan's rank, which is lowest for the best."""
+    widths = [width for _, width in bands.values()]
+    score = model.score(*widths, share, plan["cycle"])
+    worst = max(load for _, _, load in model.loads(street, plan))
+    assert cells[:4] == [
+        *(f"{float(width):.1f} s" for width in widths),
+        *(percent(score), f"{float(rounded_up(worst)):.2f}"),
+    ]
+    overload = math.ceil(max(worst, 1) * 1000)
+    return overload, model.is_lopsided(*widths, share), -math.floor(score * 1000), plan["cycle"]
+
+
+def is_marked_best(cells):
+    return len(cells) == 5 and "best" in cells[4].split(", ")

@@ -93,6 +93,29 @@ def audit_output(run, street, plan, share):
     return bands
 
 
+def audit_cycles(street, plan, bands, share, options):
+    rows = audit_text.table_rows(greenwave("cycles", "street.json", *options).stdout, share)
+    assert list(rows) == [f"{cycle} s" for cycle in allowed_cycles(street)]
+    needs = {signal["name"]: shortest_cycle(signal) for signal in street["signals"]}
+    for cycle, cells in zip(allowed_cycles(street), rows.values()):
+        misfits = [name for name, need in needs.items() if need > cycle]
+        assert (cells == [*"----", f"too short for {', '.join(misfits)}"]) == bool(misfits)
+        assert audit_text.is_marked_best(cells) == (cycle == plan["cycle"])
+        if cycle == plan["cycle"]:
+            audit_text.audit_rating(cells, street, plan, bands, share)
+
+
+def audit_compare(street, bands_by_file, share, options):
+    run = greenwave("compare", "street.json", *bands_by_file, *options)
+    assert run.returncode == 0
+    rows = audit_text.table_rows(run.stdout, share).values()
+    ranks = [
+        audit_text.audit_rating(cells, street, load(name), bands, share)
+        for cells, (name, bands) in zip(rows, bands_by_file.items())
+    ]
+    assert list(map(audit_text.is_marked_best, rows)) == [rank == min(ranks) for rank in ranks]
+
+
 def audit_street(street):
     weight = rng.choice([None, None, None, 0, 100, rng.randint(1, 99)])
     options = [] if weight is None else ["--outbound-weight", str(weight)]
@@ -112,13 +135,15 @@ def audit_street(street):
         audit_splits(signal, timing, plan["cycle"])
     bands = audit_output(run, street, plan, share)
     assert any(width for _, width in bands.values())
+    audit_cycles(street, plan, bands, share, options)
 
     # An engineer moves some offsets by hand, so that the bands are no longer the planner's.
     for timing in rng.sample(plan["signals"], min(2, len(plan["signals"]))):
         timing["offset"] = Fraction(rng.randrange(int(plan["cycle"] * 10)), 10)
     save("moved.json", plan)
     run = greenwave("check", "street.json", "moved.json", "--svg", "plan.svg", *options)
-    audit_output(run, street, plan, share)
+    moved_bands = audit_output(run, street, plan, share)
+    audit_compare(street, {"moved.json": moved_bands, "plan.json": bands}, share, options)
 
 
 for _ in range(300):
