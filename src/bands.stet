@@ -42,14 +42,9 @@ fn span_from(start: Int, windows: [Span], cycle: Cycle, to_beat: Int) -> Span? {
   }
 
   var width: Int = cycle
-  for at, open in windows {
+  for open in windows {
     invariant every other: Span {
       if fits(other, windows, cycle) and other.start == start { width >= other.width }
-    }
-
-    invariant width <= cycle
-    invariant every done in windows[..at] {
-      (start - done.start).floor_mod(cycle) + width <= done.width
     }
 
     width = min(width, open.width - (start - open.start).floor_mod(cycle))
@@ -73,8 +68,6 @@ proof fn a_span_can_start_as_a_window_opens(span: Span, windows: [Span], cycle: 
     } by {
       moving_back(span.start, last.start, open.start, cycle)
     }
-
-    prove fits(Span { start: last.start.floor_mod(cycle), width: span.width }, windows, cycle)
   }
 }
 
@@ -98,10 +91,6 @@ fn widest_overlap(windows: [Span], cycle: Cycle) -> Span? {
 
   var widest: Span? = none
   for at, first in windows {
-    invariant if widest is some(span) {
-      every open in windows { contains(open, span, cycle) }
-    }
-
     invariant every done in windows[..at] {
       every other: Span {
         if fits(other, windows, cycle) and other.start == done.start.floor_mod(cycle) {

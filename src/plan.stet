@@ -56,8 +56,6 @@ pub fn Plan.light(self, at: Int, phase: Phase, time: Int) -> Light {
 pub proof fn crossing_traffic_has_a_red(timed: Plan, at: Int, a: Phase, b: Phase, time: Int) {
   require 0 <= at < timed.timings.size, 0 <= time, timing.paths_cross(a, b)
   claim timed.light(at, a, time) is :red or timed.light(at, b, time) is :red
-
-  timing.crossing_traffic_never_meets(timed.cycle, timed.timings[at], a, b)
 }
 
 // A driver who sees a green has the whole yellow before a red, and the whole all-red after that

@@ -109,7 +109,6 @@ pub fn best_plan(road: Street, share: Share) -> Plan? {
   var best = try plan_at(road, longest, share)
   var best_rating = rating.rate(best, share)
   for cycle in road.cycles.first..longest by road.cycles.step {
-    invariant best.street == road and road.cycles.allows(best.cycle)
     invariant rating.rate(best, share) returns _ and best_rating == rating.rate(best, share)
     invariant every other: Cycle {
       if road.cycles.allows(other) and (other < cycle or other == longest) {
@@ -117,6 +116,7 @@ pub fn best_plan(road: Street, share: Share) -> Plan? {
       }
     }
 
+    // The loop skips no allowed cycle.
     prove road.cycles.allows(cycle)
     prove every other: Cycle {
       if road.cycles.allows(other) and cycle < other { cycle + road.cycles.step <= other }

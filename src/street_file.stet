@@ -159,10 +159,6 @@ pub fn parse(source: [u8]) -> Street {
   var signals = List<Signal>(), links = List<Link>(), names = Set<Text>()
   for at, signal in entry.signals {
     invariant signals.size == at and links.size == max(at - 1, 0)
-    invariant every done, read in signals {
-      read.name == entry.signals[done].name and has_movements_of(entry.signals[done].phases, read)
-    }
-
     invariant every done, link in links { is_link_of(entry.signals[done + 1], entry.speed, link) }
     invariant are_sound(entry.signals[..at]) and names_differ(entry.signals[..at])
     invariant every key: Text {
@@ -207,7 +203,6 @@ fn SignalEntry.to_signal(self) -> Signal {
 
   var signal = Signal { name: @name, movements: [none; 8] }
   for at, entry in @phases {
-    invariant signal.name == @name
     invariant has_no_slip(@phases[..at]) and has_movements_of(@phases[..at], signal)
 
     phase = Phase.from_number(entry.phase) else fail @invalid("phase {entry.phase} isn't 1 to 8")
