@@ -107,6 +107,7 @@ test "bad input exits with 2" with scenarios {
     expect run_command("plan bad")
       == CommandResult { exit_code: 2, stderr: "greenwave: bad: must be JSON, but ends too soon\n" }
     expect run_command("plan street --cycle 0").exit_code == 2
+    expect run_command("compare street").exit_code == 2
     expect run_command("plan street --outbound-weight 101").exit_code == 2
   })
 }

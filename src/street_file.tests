@@ -164,6 +164,11 @@ test "a number may be at its limit, and not past it or finer than its unit" {
   }
 }
 
+test "the most lanes can each have the highest flow" {
+  widest = full.replace(`"lanes": 3`, `"lanes": 100`).replace("1450", "10000")
+  expect parse(widest).signals[1].movement(:p5)?.saturation_flow == 1_000_000
+}
+
 test "a name can't be blank, or hold what an SVG can't" {
   expect refusal("Elm", each("", " ", `E\ufffem`, `E\uffffm`)).contains("printable")
   expect refusal("Elm", `\u00c9lys\u00e9e \ufffd`) == "accepted"

@@ -24,6 +24,8 @@ test "the rings must meet at the barrier and fill the cycle" {
   expect faults_of([100, 400, 0, 300, 150, 349, 0, 301]) == [:misses_barrier(500, 499)]
   expect faults_of([100, 400, 0, 301, 150, 350, 0, 299])
     == [:misses_cycle(1, 801), :misses_cycle(2, 799)]
+  expect faults_of([100, 400, 20, 300, 150, 350, 30, 300])
+    == [:misses_cycle(1, 820), :misses_cycle(2, 830)]
 }
 
 test "a turn lags only where that's permitted" {

@@ -68,7 +68,7 @@ def audit_rings(rects, texts, signal, timing, cycle, top):
 
     barriers = [number(rect, "x") + 1.5 for rect in row_at(rects, top - 3)]
     times = [0, model.split(timing, 1) + model.split(timing, 2), cycle]
-    assert len(barriers) == 3
+    assert [number(rect, "width") for rect in row_at(rects, top - 3)] == [3, 3, 3]
     assert all(abs(x - x_at(time, cycle)) < BLUR for x, time in zip(barriers, times))
 
 
@@ -125,6 +125,12 @@ def audit(path, street, plan, bands, band_lines):
         levels.append(number(texts[upper], "y") + 2)
         audit_light_bars(rects, signal, timing, cycle, levels[-1])
         audit_rings(rects, texts, signal, timing, cycle, number(texts[lower], "y") - 16)
+
+    # Nothing is cut off by the plot's edges, or by the page's.
+    plot = picture.find(".//{*}clipPath/{*}rect")
+    assert (number(plot, "x"), number(plot, "width")) == (LEFT, WIDTH)
+    assert all(6 < level - number(plot, "y") < number(plot, "height") - 6 for level in levels)
+    assert all(0 < number(text, "y") < number(picture, "height") for text in texts)
 
     height = levels[0] - levels[-1]
     for level, place in zip(levels[1:], places[1:]):
