@@ -18,11 +18,14 @@
 - Each direction keeps a band of at least 4 s, or all that its narrowest green allows if that's less. If there's no room for both, the direction with more weight (outbound in a tie) gets a one-way wave.
 - A weight of 100 or 0 gives one direction its widest possible band, and the other what is left, if that makes a band of 4 s.
 - A band under 4 s in a direction that has any weight, a phase over capacity, and a loaded plan whose cycle isn't an allowed one each get a warning, and the exit code is still 0.
-- Trips are rounded against the band, so it can be a tenth or two of a second narrower than the true one, and is never wider. Percentages are rounded down, and v/c up.
+- Trips are rounded against the band, so it can be a tenth or two of a second narrower than the true one, and is never wider. Bands' percentages and scores are rounded down, and v/c up.
+- Plans are ranked by their scores to a tenth of a percent, and their v/c to a thousandth, so a smaller difference is a tie.
+- A weight that comes from the counts is rounded to the nearest percent, so a direction with about half a percent of the through traffic or less has none. With no through traffic, the weights are even.
 - The first signal's offset is 0 in a plan that the program finds. Where a signal has green to spare, it's left evenly around the bands.
 - A turn that may run either way leads, unless lagging is needed for the bands chosen. Side-street turns always lead.
 - A phase's v/c uses its displayed green, and counts no turns that are made outside their own phase.
 - A phase with traffic needs a yellow above 0. One that only serves pedestrians doesn't.
-- Signals' names must differ by more than case. A plan file lists the street's signals by their exact names, in order.
+- A `null` for a `crossing`, an `order`, a distance or a stretch's own speed is the same as leaving it out. Any other number can't be `null`.
+- A name is one line of printable text, without U+FFFE or U+FFFF, which an SVG can't hold. Signals' names must differ by more than case. A plan file lists the street's signals by their exact names, in order.
 - Numbers are limited, to keep the arithmetic exact: times to an hour (a minimum green is at least 1 s), distances to 100,000, speeds from 1 to 1,000, volumes to 100,000, lanes to 100 and saturation flows to 10,000. There can be any number of signals.
 - `--save` and `--svg` replace an existing file, unless the same command reads it or has just written it.

@@ -89,20 +89,36 @@ start. A ring with no side-street phase waits in red, in a dummy phase 4 or 8, a
 
 ## What's proved, and what's only tested
 
-Proved, for any street once it has been read:
-- In every plan, found or loaded, both rings cross each barrier together and fill the cycle exactly,
-  so movements that cross never overlap. Every split holds its minimum green, its crossing, its
-  yellow and its all-red, and left turns run only in a permitted order.
-- A loaded plan is accepted exactly when it keeps those rules.
-- The planner's cycle is an allowed one. It gives up only when some signal has no safe timing in any
-  allowed cycle, and the signals that it picks out are exactly those.
-- A car that enters a band at any microsecond, and keeps to the given speeds, meets a green at every
-  signal, even where a green wraps past the cycle's end.
+Proved, for any street and any plan, found or loaded:
+- **Rings.** Both cross each barrier together and fill the cycle exactly. Each runs its phases back
+  to back, with left turns only in a permitted order. A loaded plan is accepted exactly when it keeps
+  these rules and every split holds its minimum.
+- **Lights.** Of two movements that cross, one always has a red. A green lasts for its minimum and
+  its whole crossing. Its whole yellow follows, and its all-red passes before crossing traffic moves.
+- **Bands.** A car that enters a band at any microsecond, and keeps to the given speeds, meets a
+  green at every signal, even where a green wraps past the cycle's end. The plan has no wider band,
+  once trips are rounded out to tenths of a second.
+- **Refusals.** The planner gives up only when some signal has no safe timing in any allowed cycle,
+  and the signals that it picks out are exactly those.
+- **The cycle.** It's an allowed one, and the planner's plan for no other is better, in the order of
+  step 3. A v/c is over 1 exactly when more traffic arrives than the green lets through. Its exact
+  value is only tested.
+- **Files.** Once a street's or a plan's JSON is decoded, every number goes to its own signal, phase
+  or link unchanged. It's then refused exactly when it breaks a rule of its format, such as a phase
+  that's listed twice, or time for one that the signal lacks. A saved plan's JSON has its exact times.
 
-Only tested:
-- That the bands are the widest possible (against trying every offset), how spare time is shared,
-  and which cycle wins.
-- Reading and writing the files, the constants that convert units, the messages and the diagrams.
-  test/drive.py audits the built program's plans and printed bands in exact fractions.
+The proofs start from decoded JSON and end at the plan, its bands and the text that `--save` writes.
+They're about calls that return. The rest is only tested:
+- Decoding: the fields' names, defaults and limits, that a misspelled one is refused, and that a
+  saved plan loads again.
+- That the planner's offsets and sequences give the widest bands, divided by the weights (against
+  trying every one, on two or three signals), how spare time is shared among the splits, and the
+  weights that come from the counts.
+- All that's printed or drawn: the timing sheets, the band lines, both diagrams, the tables and the
+  messages. test/drive.py runs all four commands on 300 random streets, and checks the figures and
+  the SVG's shapes against test/model.py, which has these rules in exact fractions. Nothing checks
+  how the SVG looks.
+- The options, the exit codes, and that no input is overwritten or file left half written.
 
-The program isn't proved never to panic: its arithmetic and indexes are checked as it runs.
+Checked as it runs: the limits on a file's numbers, and the program's own arithmetic and indexes. It
+isn't proved never to panic. test/size.sh runs it on 1,000 signals, and on numbers at their limits.

@@ -164,6 +164,13 @@ test "a number may be at its limit, and not past it or finer than its unit" {
   }
 }
 
+test "null leaves out a crossing, and never stands for a time" {
+  expect parse(full.replace(`{"walk": 6.5, "clearance": 11.5}`, "null"))
+    == parse(full.replace(`"crossing": {"walk": 6.5, "clearance": 11.5},`, ""))
+  time = each("3.4", "3.6", "0.7", "6.5", "11.5")
+  expect parse(full.replace(time, "null")) fails InvalidFile { .. }
+}
+
 test "the most lanes can each have the highest flow" {
   widest = full.replace(`"lanes": 3`, `"lanes": 100`).replace("1450", "10000")
   expect parse(widest).signals[1].movement(:p5)?.saturation_flow == 1_000_000
