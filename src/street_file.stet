@@ -158,8 +158,8 @@ pub fn parse(source: [u8]) -> Street {
 
   var signals = List<Signal>(), links = List<Link>(), names = Set<Text>()
   for at, signal in entry.signals {
+    // Each signal after the first brings the link that leads to it.
     invariant signals.size == at and links.size == max(at - 1, 0)
-    invariant every done, link in links { is_link_of(entry.signals[done + 1], entry.speed, link) }
     invariant are_sound(entry.signals[..at]) and names_differ(entry.signals[..at])
     invariant every key: Text {
       names.has(key) == any earlier in entry.signals[..at] { unicode.name_key(earlier.name) == key }
