@@ -100,9 +100,9 @@ Proved, for any street and any plan, found or loaded:
   once trips are rounded out to tenths of a second.
 - **Refusals.** The planner gives up only when some signal has no safe timing in any allowed cycle,
   and the signals that it picks out are exactly those.
-- **The cycle.** It's an allowed one, and the planner's plan for no other is better, in the order of
-  step 3. A v/c is over 1 exactly when more traffic arrives than the green lets through. Its exact
-  value is only tested.
+- **The cycle.** The planner picks an allowed one, and its plan for no other is better, in the order
+  of step 3. A v/c is over 1 exactly when more traffic arrives than the green lets through. Its
+  exact value is only tested.
 - **Files.** Once a street's or a plan's JSON is decoded, every number goes to its own signal, phase
   or link unchanged. It's then refused exactly when it breaks a rule of its format, such as a phase
   that's listed twice, or time for one that the signal lacks. A saved plan's JSON has its exact times.
