@@ -83,6 +83,22 @@ test "the directions are weighted by their through traffic" {
   expect rating.share_by_counts(street_with([simple(traffic(900))], [])) == 75
 }
 
+test "a direction with very little traffic still gets a band" {
+  // The side street takes 45 s, and the signals are 15 s apart, so only 70 s has room for two
+  // bands.
+  (outbound, inbound) = each((250, 1), (1, 250))
+  signal = signal_with([
+    (:p2, traffic(outbound)),
+    (:p6, traffic(inbound)),
+    (:p4, Movement { ..traffic(0), min_green: 400 }),
+  ])
+  var road = street_with([signal, signal], [link(6600)])
+  road.cycles = CycleRange { first: 600, limit: 700, step: 100 }
+  share = rating.share_by_counts(road)
+  found = rating.rate(best_plan(road, share) else panic("a cycle fits"), share)
+  expect [found.outbound, found.inbound].sorted() == [40, 60]
+}
+
 // Gives a generated signal the phases that a street file has to have, and times that fit an hour.
 fn completed(take signal: Signal) -> Signal {
   for at in [1, 3, 5] { signal.movements[at] = signal.movements[at] else traffic(0) }
