@@ -24,14 +24,27 @@ pub spec fn is_better(a: Rating, b: Rating) -> Bool {
   a.cycle < b.cycle
 }
 
+spec fn has_traffic(road: Street, phase: Phase) -> Bool {
+  any signal in road.signals {
+    signal.movement(phase) is some(movement) and movement.volume > 0
+  }
+}
+
 // Weights the directions by their through traffic, or evenly if there's none.
 pub fn share_by_counts(road: Street) -> Share {
+  // A direction with no weight may be left without a band, so that's only for one that nobody
+  // takes.
+  claim (result == 0) == (has_traffic(road, :p6) and not has_traffic(road, :p2))
+  claim (result == 100) == (has_traffic(road, :p2) and not has_traffic(road, :p6))
+
   outbound = through_volume(road, :p2)
   total = outbound + through_volume(road, :p6)
   if total == 0 { 50 } else { (outbound * 100 + total / 2) / total }
 }
 
 fn through_volume(road: Street, phase: Phase) -> Int {
+  claim result >= 0 and (result > 0) == has_traffic(road, phase)
+
   road.signals.sum(signal => Int(signal.movement(phase)?.volume else 0))
 }
 
