@@ -20,7 +20,7 @@
 - A band under 4 s in a direction that has any weight, a phase over capacity, and a loaded plan whose cycle isn't an allowed one each get a warning, and the exit code is still 0.
 - Trips are rounded against the band, so it can be a tenth or two of a second narrower than the true one, and is never wider. Bands' percentages and scores are rounded down, and v/c up.
 - Plans are ranked by their scores to a tenth of a percent, and their v/c to a thousandth, so a smaller difference is a tie.
-- A weight that comes from the counts is rounded to the nearest percent, so a direction with about half a percent of the through traffic or less has none. With no through traffic, the weights are even.
+- A weight that comes from the counts is rounded to the nearest percent, but a direction with any through traffic gets at least 1. With no through traffic, the weights are even.
 - The first signal's offset is 0 in a plan that the program finds. Where a signal has green to spare, it's left evenly around the bands.
 - A turn that may run either way leads, unless lagging is needed for the bands chosen. Side-street turns always lead.
 - A phase's v/c uses its displayed green, and counts no turns that are made outside their own phase.

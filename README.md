@@ -103,6 +103,8 @@ Proved, for any street and any plan, found or loaded:
 - **The cycle.** The planner picks an allowed one, and its plan for no other is better, in the order
   of step 3. A v/c is over 1 exactly when more traffic arrives than the green lets through. Its
   exact value is only tested.
+- **Weights.** The counts leave a direction with no weight exactly when it has no through traffic
+  and the other has some.
 - **Files.** Once a street's or a plan's JSON is decoded, every number goes to its own signal, phase
   or link unchanged. It's then refused exactly when it breaks a rule of its format, such as a phase
   that's listed twice, or time for one that the signal lacks. A saved plan's JSON has its exact times.
@@ -113,7 +115,7 @@ They're about calls that return. The rest is only tested:
   saved plan loads again.
 - That the planner's offsets and sequences give the widest bands, divided by the weights (against
   trying every one, on two or three signals), how spare time is shared among the splits, and the
-  weights that come from the counts.
+  exact weights that come from the counts.
 - All that's printed or drawn: the timing sheets, the band lines, both diagrams, the tables and the
   messages. test/drive.py runs all four commands on 300 random streets, and checks the figures and
   the SVG's shapes against test/model.py, which has these rules in exact fractions. Nothing checks

@@ -38,8 +38,12 @@ pub fn share_by_counts(road: Street) -> Share {
   claim (result == 100) == (has_traffic(road, :p2) and not has_traffic(road, :p6))
 
   outbound = through_volume(road, :p2)
-  total = outbound + through_volume(road, :p6)
-  if total == 0 { 50 } else { (outbound * 100 + total / 2) / total }
+  inbound = through_volume(road, :p6)
+  total = outbound + inbound
+  if total == 0 { return 50 }
+  if outbound == 0 { return 0 }
+  if inbound == 0 { return 100 }
+  ((outbound * 100 + total / 2) / total).clamp(1, 99)
 }
 
 fn through_volume(road: Street, phase: Phase) -> Int {

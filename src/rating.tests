@@ -51,5 +51,7 @@ test share_for {
   100, 200 => 33
   200, 100 => 67
   1, 199   => 1
-  1, 200   => 0
+  1, 200   => 1
+  200, 1   => 99
+  0, 1     => 0
 }

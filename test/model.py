@@ -120,7 +120,8 @@ def share_by_counts(street):
         sum(find_phase(signal, number)["volume"] for signal in street["signals"])
         for number in (2, 6)
     )
-    return math.floor(Fraction(100 * outbound, outbound + inbound) + Fraction(1, 2))
+    nearest = math.floor(Fraction(100 * outbound, outbound + inbound) + Fraction(1, 2))
+    return min(max(nearest, 1), 99) if outbound and inbound else nearest
 
 
 def is_lopsided(outbound, inbound, share):
