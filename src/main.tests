@@ -208,6 +208,17 @@ test "plan and check draw the same picture, and never over a file that they use"
   })
 }
 
+test "a file that's said not to have been overwritten wasn't" with scenarios {
+  with_tool(() => {
+    expect run_command("plan street --save together --svg together") == CommandResult {
+      exit_code: 2,
+      stderr: "greenwave: together: this is already used for something else, so it wasn't overwritten\n",
+    }
+
+    expect read_file("together") == together
+  })
+}
+
 test "an unsafe plan is never drawn, and one that can't be read is never compared" with scenarios {
   with_tool(() => {
     expect run_command("check street unsafe --svg a.svg").exit_code == 1
