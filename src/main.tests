@@ -219,6 +219,33 @@ test "a file that's said not to have been overwritten wasn't" with scenarios {
   })
 }
 
+test "a file is replaced only by a command that asks for that and isn't refused" with scenarios {
+  with_tool(() => {
+    // Each row is a command, the files that it reads, and its exit code if no names clash.
+    (command, inputs, exit_code) = each(
+      ("plan street", "street", 0),
+      ("plan tight", "tight", 1),
+      ("plan bad", "bad", 2),
+      ("check street together", "street together", 0),
+      ("check street unsafe", "street unsafe", 1),
+    )
+    save = if command.starts_with("plan") { each("", "street", "together", "new") } else { "" }
+    svg = each("", "street", "together", "busy", "new")
+    var line = "{command}"
+    if save != "" { line.add(" --save {save}") }
+    if svg != "" { line.add(" --svg ./{svg}") }
+
+    names = ["street", "busy", "tight", "bad", "together", "unsafe"]
+    before = names.map(name => read_file(name))
+    clashes = inputs.words().any(name => name == save or name == svg) or (save == svg and svg != "")
+    expected = if exit_code == 0 and clashes { 2 } else { exit_code }
+    expect run_command(line).exit_code == expected
+    for at, name in names {
+      expect (read_file(name) != before[at]) == (expected == 0 and (name == save or name == svg))
+    }
+  })
+}
+
 test "an unsafe plan is never drawn, and one that can't be read is never compared" with scenarios {
   with_tool(() => {
     expect run_command("check street unsafe --svg a.svg").exit_code == 1
