@@ -28,4 +28,4 @@
 - A `null` for a `crossing`, an `order`, a distance or a stretch's own speed is the same as leaving it out. Any other number can't be `null`.
 - A name is one line of printable text, without U+FFFE or U+FFFF, which an SVG can't hold. Signals' names must differ by more than case. A plan file lists the street's signals by their exact names, in order.
 - Numbers are limited, to keep the arithmetic exact: times to an hour (a minimum green is at least 1 s), distances to 100,000, speeds from 1 to 1,000, volumes to 100,000, lanes to 100 and saturation flows to 10,000. There can be any number of signals.
-- `--save` and `--svg` replace an existing file, unless the same command reads it or has just written it.
+- `--save` and `--svg` replace an existing file, unless the same command reads it or names it for both. Then the command is refused, and no existing file is changed.

@@ -73,17 +73,31 @@ fn read_draft(file: cli.File, road: Street) -> Draft {
   plan_file.parse(source, road) catch e { fail bad_file(file, e.message) }
 }
 
-fn write(file: cli.File, text: Str, in_use: [cli.File]) {
-  {
-    for other in in_use {
-      if io.is_same_file(file.path(), other.path()) {
-        fail bad_file(file, "this is already used for something else, so it wasn't overwritten")
-      }
-    }
+data Output { file: cli.File, text: Text }
 
-    io.save_or_print(file.path(), add => add(text))
-  } catch io.Error(e) {
-    fail Failure { trouble: :lost_output, message: "{file.text()}: can't write it: {e.reason}" }
+fn cannot_write(file: cli.File, e: io.Error) -> Failure {
+  Failure { trouble: :lost_output, message: "{file.text()}: can't write it: {e.reason}" }
+}
+
+fn refuse_if_in_use(file: cli.File, in_use: [cli.File]) {
+  for other in in_use {
+    is_same = io.is_same_file(file.path(), other.path()) catch e { fail cannot_write(file, e) }
+    if is_same {
+      fail bad_file(file, "this is already used for something else, so it wasn't overwritten")
+    }
+  }
+}
+
+// Writes all of a command's files. None is replaced if any is an input, or is named twice.
+fn write(outputs: [Output], inputs: [cli.File]) {
+  files = outputs.map(output => output.file)
+  for at, file in files { refuse_if_in_use(file, inputs + files[..at]) }
+  for at, output in outputs {
+    // Two names for a new file can only be told to be the same once it exists.
+    refuse_if_in_use(output.file, files[..at])
+    io.save_or_print(output.file.path(), add => add(output.text)) catch e {
+      fail cannot_write(output.file, e)
+    }
   }
 }
 
@@ -101,13 +115,16 @@ fn run_plan(file: cli.File, options: PlanOptions, weight: Share?) {
 
   share = weight else rating.share_by_counts(road)
   best = planner.best_plan(road, share) else fail no_cycle_fits(road)
-  var in_use: List<cli.File> = [file]
+  var outputs = List<Output>()
   if options.save is some(target) {
-    write(target, plan_file.encode(best), in_use)
-    in_use.push(target)
+    outputs.push(Output { file: target, text: plan_file.encode(best) })
   }
 
-  if options.svg is some(target) { write(target, svg_diagram.draw(best), in_use) }
+  if options.svg is some(target) {
+    outputs.push(Output { file: target, text: svg_diagram.draw(best) })
+  }
+
+  write(outputs, inputs: [file])
   print(report.describe(best, share))
 }
 
@@ -128,7 +145,7 @@ fn run_check(file: cli.File, saved: cli.File, options: CheckOptions, weight: Sha
   }
 
   if options.svg is some(target) {
-    write(target, svg_diagram.draw(timed), in_use: [file, saved])
+    write([Output { file: target, text: svg_diagram.draw(timed) }], inputs: [file, saved])
   }
 
   print(report.describe(timed, weight else rating.share_by_counts(road)))
