@@ -67,6 +67,18 @@ test "lagging a turn can widen the bands" {
   expect scores[1] > scores[0]
 }
 
+test "a turn doesn't lag where leading gives the same bands" {
+  plans = [Order.lead, :either].map(order => {
+    through = [(Phase.p2, traffic(0)), (Phase.p6, traffic(0))]
+    plain = signal_with(through + [(:p4, traffic(0))])
+    turning = signal_with(through + [(:p1, Movement { ..traffic(0), order }), (:p4, traffic(200))])
+    plan_at(street_with([plain, turning], [link(9900)]), 900, 50) else panic("90 s is plenty")
+  })
+
+  expect rating.rate(plans[1], 50) == rating.rate(plans[0], 50)
+  expect not plans[1].timings[1].sequence.p1_lags
+}
+
 test "only a cycle that's on a step is allowed, so only the last of those decides what fits" {
   // This needs 10 s for the main street and 115 s for the side street.
   slow = simple(Movement { ..crossing(0), ped_clearance: 1030 })
