@@ -212,3 +212,41 @@ fn shortfall(outbound: Int, inbound: Int, share: Share) -> (Int, Int) {
   total = outbound + inbound
   (-total, (100 * outbound - share * total).abs())
 }
+
+fn turns(setting: Timing) -> [(Phase, Bool); 2] {
+  [(:p1, setting.sequence.p1_lags), (:p5, setting.sequence.p5_lags)]
+}
+
+// Returns the street on which one more turn has to lead, besides those that do in the plan.
+fn with_turn_leading(timed: Plan, signal: Int, turn: Phase) -> Street {
+  var road = copy timed.street
+  for at, setting in timed.timings {
+    for (phase, lags) in turns(setting) {
+      if edit road.signals[at].movements[Int(phase)] is some(movement) {
+        if not lags or (at == signal and phase == turn) { movement.order = :lead }
+      }
+    }
+  }
+
+  road
+}
+
+test "a turn that may run either way lags only if leading would change the bands" (
+  small: [SmallSignal; 3],
+  last_link: Link,
+  share: Share,
+) {
+  // The first trip takes each whole number of seconds in the cycle, since ties are rare.
+  for trip in 1..=45 {
+    road = street_with(small.map(signal => signal.to_signal()), [link(440 * trip), last_link])
+    timed = plan_at(road, 450, share) else panic("45 s fits")
+    for at, setting in timed.timings {
+      for (turn, lags) in turns(setting) {
+        if lags and road.signals[at].movement(turn)?.order == :either {
+          expect rating_at(with_turn_leading(timed, at, turn), 450, share)
+            != rating.rate(timed, share)
+        }
+      }
+    }
+  }
+}
