@@ -22,7 +22,7 @@
 - Plans are ranked by their scores to a tenth of a percent, and their v/c to a thousandth, so a smaller difference is a tie.
 - A weight that comes from the counts is rounded to the nearest percent, but a direction with any through traffic gets at least 1. With no through traffic, the weights are even.
 - The first signal's offset is 0 in a plan that the program finds. Where a signal has green to spare, it's left evenly around the bands.
-- A turn that may run either way leads, unless lagging is needed for the bands chosen. Side-street turns always lead.
+- A turn that may run either way leads, unless that would narrow the bands, or make another turn lag in its place. Side-street turns always lead.
 - A phase's v/c uses its displayed green, and counts no turns that are made outside their own phase.
 - A phase with traffic needs a yellow above 0. One that only serves pedestrians doesn't.
 - A `null` for a `crossing`, an `order`, a distance or a stretch's own speed is the same as leaving it out. Any other number can't be `null`.

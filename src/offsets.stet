@@ -44,23 +44,31 @@ fn Choice.room(self, gap: Int, cycle: Cycle) -> Int {
 // A gap, and the most that the two bands can add up to with it.
 data Wave { gap: Int, total: Int }
 
+// Returns the position of a signal's most preferred choice that has room for the wave.
+fn Wave.choice_among(self, choices: Choices, cycle: Cycle) -> Size {
+  choices.find_where(choice => choice.room(@gap, cycle) >= @total)
+    else panic("every signal has room for the wave")
+}
+
 // Returns none unless both directions can have some band. No wave can use more than `enough`.
 fn widest_wave(signals: [Choices], cycle: Cycle, enough: Int) -> Wave? {
   gaps = signals.flat_map(choices => choices.map(choice => choice.best_gap().floor_mod(cycle)))
-  var best: Wave? = none
+  var widest = List<Wave>()
   for gap in Set.of(gaps) {
-    to_beat = best?.total else 1
+    to_match = widest.first()?.total else 2
     var total = enough
     for choices in signals {
       room = choices.map(choice => choice.room(gap, cycle)).max() else panic("there's a choice")
       total = min(total, room)
-      if total <= to_beat { break }
+      if total < to_match { break }
     }
 
-    if total > to_beat { best = Wave { gap, total } }
+    if total > to_match { widest.clear() }
+    if total >= to_match { widest.push(Wave { gap, total }) }
   }
 
-  best
+  // Of waves that are equally wide, take the one that strays least from the preferred choices.
+  widest.min_by(wave => signals.sum(choices => Int(wave.choice_among(choices, cycle))))
 }
 
 fn narrowest_window(signals: [Choices], direction: Direction) -> Int {
@@ -84,8 +92,7 @@ fn outbound_width(total: Int, share: Share, outbound_limit: Int, inbound_limit: 
 // Places a signal so that it passes an outbound band that starts at time 0, and the inbound band
 // that goes with it. Any time to spare is left evenly before and after them.
 fn place_two_way(choices: Choices, cycle: Cycle, wave: Wave, outbound: Int) -> Placement {
-  at = choices.find_where(choice => choice.room(wave.gap, cycle) >= wave.total)
-    else panic("every signal has room for the wave")
+  at = wave.choice_among(choices, cycle)
   choice = choices[at]
 
   // These bound how long the outbound window may be open before its band starts.
