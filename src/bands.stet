@@ -4,7 +4,7 @@
 import ./plan { Plan }
 import ./street { Cycle, Phase, Signal }
 import ./timing { Timing }
-import ./travel { Arrival, Direction, micros_per_tenth }
+import ./travel { Arrival, Direction }
 
 // A stretch of time that comes round in every cycle. It may run past the cycle's end.
 pub data Span { start: Int, width: Int }
@@ -115,12 +115,12 @@ fn widest_overlap(windows: [Span], cycle: Cycle) -> Span? {
 }
 
 // Whether a car that passes its first signal at `departure`, and takes `trip` to get to signal
-// `at`, finds it green. Both are in microseconds.
+// `at`, finds it green. Both are in microseconds, of which a tenth has 100,000.
 spec fn meets_green(timed: Plan, direction: Direction, at: Int, departure: Int, trip: Int) -> Bool {
   phase: Phase = if direction is :outbound { :p2 } else { :p6 }
   movement = timed.street.signals[at].movement(phase) else return false
   setting = timed.timings[at]
-  now = (departure + trip).floor_div(micros_per_tenth)
+  now = (departure + trip).floor_div(100_000)
   elapsed = (now - setting.offset - setting.start(phase)).floor_mod(timed.cycle)
   elapsed < setting.splits.of(phase) - movement.yellow - movement.all_red
 }
@@ -131,8 +131,8 @@ spec fn is_let_through(timed: Plan, direction: Direction, at: Int, span: Span) -
   phase: Phase = if direction is :outbound { :p2 } else { :p6 }
   movement = timed.street.signals[at].movement(phase) else return false
   setting = timed.timings[at]
-  soonest = travel.shortest_trip(timed.street, direction, at).floor_div(micros_per_tenth)
-  latest = travel.longest_trip(timed.street, direction, at).ceil_div(micros_per_tenth)
+  soonest = travel.shortest_trip(timed.street, direction, at).floor_div(100_000)
+  latest = travel.longest_trip(timed.street, direction, at).ceil_div(100_000)
   elapsed = (span.start + soonest - setting.offset - setting.start(phase)).floor_mod(timed.cycle)
   elapsed + span.width + latest - soonest
     <= setting.splits.of(phase) - movement.yellow - movement.all_red
@@ -144,7 +144,7 @@ pub fn band(timed: Plan, direction: Direction) -> Span? {
   claim if result is some(span) {
     every at in 0..timed.street.signals.size {
       every departure: Int, trip: Int {
-        if span.start * micros_per_tenth <= departure < (span.start + span.width) * micros_per_tenth
+        if span.start * 100_000 <= departure < (span.start + span.width) * 100_000
             and travel.shortest_trip(timed.street, direction, at) <= trip
             and trip <= travel.longest_trip(timed.street, direction, at) {
           meets_green(timed, direction, at, departure, trip)

@@ -13,7 +13,7 @@ pub table Direction | through: Phase | title: Str {
 // Tenths of a second since the car passed the first signal in its direction.
 pub data Arrival { earliest: Int, latest: Int }
 
-pub const micros_per_tenth = 100_000
+const micros_per_tenth = 100_000
 const micros_per_hour = 3_600_000_000
 
 pub fn speed(link: Link, direction: Direction) -> Speed {
