@@ -93,8 +93,9 @@ Proved, for any street and any plan, found or loaded:
 - **Rings.** Both cross each barrier together and fill the cycle exactly. Each runs its phases back
   to back, with left turns only in a permitted order. A loaded plan is accepted exactly when it keeps
   these rules and every split holds its minimum.
-- **Lights.** Of two movements that cross, one always has a red. A green lasts for its minimum and
-  its whole crossing. Its whole yellow follows, and its all-red passes before crossing traffic moves.
+- **Lights.** Of two movements that cross, one always has a red. Every phase gets a green in every
+  cycle, which lasts for its minimum and its whole crossing. Its whole yellow follows, and its
+  all-red passes before crossing traffic moves.
 - **Bands.** A car that enters a band at any microsecond, and keeps to the given speeds, meets a
   green at every signal, even where a green wraps past the cycle's end. The plan has no wider band,
   once trips are rounded out to tenths of a second.

@@ -58,6 +58,14 @@ pub proof fn crossing_traffic_has_a_red(timed: Plan, at: Int, a: Phase, b: Phase
   claim timed.light(at, a, time) is :red or timed.light(at, b, time) is :red
 }
 
+// Nobody waits for ever: in every cycle, each phase is green at the start that its sheet gives.
+pub proof fn every_phase_gets_its_green(timed: Plan, at: Int, phase: Phase, time: Int) {
+  require 0 <= at < timed.timings.size, 0 <= time, timed.street.signals[at].has(phase)
+  require time % timed.cycle
+    == (timed.timings[at].offset + timed.timings[at].start(phase)) % timed.cycle
+  claim timed.light(at, phase, time) is :green
+}
+
 // A driver who sees a green has the whole yellow before a red, and the whole all-red after that
 // before any crossing traffic is let in.
 pub proof fn a_driver_has_time_to_clear(timed: Plan, at: Int, phase: Phase, time: Int, later: Int) {
