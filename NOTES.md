@@ -5,10 +5,14 @@
 - **Is a crossing protected when nobody has pushed the button?** Yes, in every cycle. Plans are fixed-time.
 - **May the planner move a left turn after the through traffic?** Only where the street file says so. A lagging turn can trap a driver who is turning across traffic on a yellow, and the file doesn't say where that's allowed.
 - **What if a ring has no side-street phase, as at a T?** It waits in red, in a dummy phase 4 or 8, so that it still reaches the barrier with the other ring.
+- **Does `"crossing": null` mean that nobody crosses?** It's taken to, so the phase gets no pedestrian time and no warning. If street files come from a tool that writes `null` for "not known", it should be refused.
+- **Should a given time have a floor?** The engineer's times are trusted. A yellow of 0.1 s, an all-red of 0 and a crossing of 0 s are all accepted, and so is no yellow at all where the count is 0, even on the main street. The alternative is to refuse or warn below an agency's minimums.
+- **May a plan whose cycle isn't allowed pass `check`, or win `compare`?** It does both, with a warning, so that a plan made with `--cycle` can be tried. Long cycles score more, so such a plan often wins. The alternative is to refuse it, or never mark it best.
+- **Should the planner and `compare` want the same thing?** The planner divides the bands by the weights, but the score rises as more goes to the heavier direction. So a less even plan can beat the planner's own: on the example street, 55.8 s and 26.4 s beats 46.9 s and 35.3 s. The alternative is a score that rewards the division too.
 
 ## Rules that must always hold
 1. Conflicting traffic never has a green together: both rings cross each barrier at the same moment.
-2. Signals never drift apart: all share one allowed cycle, and each ring fills it exactly.
+2. Signals never drift apart: all share one cycle, and each ring fills it exactly. The planner only picks an allowed one.
 3. Nobody is caught in the intersection: every split holds its minimum green, its pedestrians' whole crossing time, and then its whole yellow and all-red.
 4. A street is refused only if no allowed cycle fits, and then the signals named are exactly those that don't fit.
 5. A reported band can be driven: a car that enters it and keeps to the given speeds meets a green at every signal, even where a green wraps past the cycle's end.
@@ -24,8 +28,9 @@
 - The first signal's offset is 0 in a plan that the program finds. Where a signal has green to spare, it's left evenly around the bands.
 - A turn that may run either way leads, unless that would narrow the bands, or make another turn lag in its place. Side-street turns always lead.
 - A phase's v/c uses its displayed green, and counts no turns that are made outside their own phase.
-- A phase with traffic needs a yellow above 0. One that only serves pedestrians doesn't.
-- A `null` for a `crossing`, an `order`, a distance or a stretch's own speed is the same as leaving it out. Any other number can't be `null`.
+- A phase whose count is above 0 needs a yellow above 0. One whose count is 0, as where it only serves pedestrians, doesn't.
+- A `null` for an `order`, a distance or a stretch's own speed is the same as leaving it out. Any other number can't be `null`.
 - A name is one line of printable text, without U+FFFE or U+FFFF, which an SVG can't hold. Signals' names must differ by more than case. A plan file lists the street's signals by their exact names, in order.
 - Numbers are limited, to keep the arithmetic exact: times to an hour (a minimum green is at least 1 s), distances to 100,000, speeds from 1 to 1,000, volumes to 100,000, lanes to 100 and saturation flows to 10,000. There can be any number of signals.
+- The SVG cuts a signal's name to 24 columns, and the labels of signals that are very close together can overlap.
 - `--save` and `--svg` replace an existing file, unless the same command reads it or names it for both. Then the command is refused, and no existing file is changed.
