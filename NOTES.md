@@ -1,14 +1,9 @@
 # Notes
 
 ## Open questions about the spec
-- **May pedestrians finish crossing during the yellow?** Some agencies allow it. The spec doesn't say, so the safer reading is taken: the walk and its clearance both end before the yellow starts.
-- **Is a crossing protected when nobody has pushed the button?** Yes, in every cycle. Plans are fixed-time.
-- **May the planner move a left turn after the through traffic?** Only where the street file says so. A lagging turn can trap a driver who is turning across traffic on a yellow, and the file doesn't say where that's allowed.
-- **What if a ring has no side-street phase, as at a T?** It waits in red, in a dummy phase 4 or 8, so that it still reaches the barrier with the other ring.
 - **Does `"crossing": null` mean that nobody crosses?** It's taken to, so the phase gets no pedestrian time and no warning. If street files come from a tool that writes `null` for "not known", it should be refused.
 - **Should a given time have a floor?** The engineer's times are trusted. A yellow of 0.1 s, an all-red of 0 and a crossing of 0 s are all accepted, and so is no yellow at all where the count is 0, even on the main street. The alternative is to refuse or warn below an agency's minimums.
 - **May a plan whose cycle isn't allowed pass `check`, or win `compare`?** It does both, with a warning, so that a plan made with `--cycle` can be tried. Long cycles score more, so such a plan often wins. The alternative is to refuse it, or never mark it best.
-- **Should the planner and `compare` want the same thing?** The planner divides the bands by the weights, but the score rises as more goes to the heavier direction. So a less even plan can beat the planner's own: on the example street, 55.8 s and 26.4 s beats 46.9 s and 35.3 s. The alternative is a score that rewards the division too.
 
 ## Rules that must always hold
 1. Conflicting traffic never has a green together: both rings cross each barrier at the same moment.
@@ -19,6 +14,11 @@
 6. A slip in an input file, such as a misspelled crossing, is refused and never passed over.
 
 ## Other rules that a user would notice
+- Pedestrians finish before the yellow, in every cycle: the walk and its clearance both end before it starts, whether or not anybody has pushed the button.
+- A turn lags only where the street file permits, since a lagging turn can trap a driver who is turning across traffic on a yellow.
+- A ring with no side-street phase, as at a T, waits in red, so that it still reaches the barrier with the other ring.
+- The score ignores how the bands are divided, so in `compare` a less even plan can beat the planner's own.
+- Input has no size limit.
 - Each direction keeps a band of at least 4 s, or all that its narrowest green allows if that's less. If there's no room for both, the direction with more weight (outbound in a tie) gets a one-way wave.
 - A weight of 100 or 0 gives one direction its widest possible band, and the other what is left, if that makes a band of 4 s.
 - A band under 4 s in a direction that has any weight, a phase over capacity, and a loaded plan whose cycle isn't an allowed one each get a warning, and the exit code is still 0.
