@@ -1,5 +1,5 @@
 // These tests run the real main on a simulated machine.
-import server/scenarios { CommandResult, check_all_or_nothing, read_file, run_command }
+import server/scenarios { CommandResult, check_all_or_nothing, read_file, run_command, write_file }
 
 // Two signals 30 s apart. Elm's crossing makes it need 65 s, and Oak needs 40 s.
 const pair = `
@@ -263,4 +263,54 @@ test "--cycle replaces the allowed cycles, even with one that scores less" with 
     printed = run_command("plan street --cycle {cycle}").stdout
     expect printed.starts_with("Main: cycle {cycle} s\n") and not printed.contains("Warning")
   })
+}
+
+// A street whose safety times are all sound, for tests to spoil one at a time.
+const sound = `
+  {"name": "Main Street", "units": "us", "speed": 30, "cycle": {"min": 60, "max": 80, "step": 10},
+   "signals": [
+    {"name": "Oak", "phases": [
+      {"phase": 2, "volume": 600, "yellow": 4, "all_red": 1},
+      {"phase": 6, "volume": 600, "yellow": 4, "all_red": 1},
+      {"phase": 4, "volume": 150, "yellow": 4, "all_red": 1,
+       "crossing": {"walk": 7, "clearance": 18}}]},
+    {"name": "Elm", "distance": 1320, "phases": [
+      {"phase": 2, "volume": 600, "yellow": 4, "all_red": 1},
+      {"phase": 6, "all_red": 1, "volume": 600, "yellow": 4},
+      {"phase": 8, "all_red": 1, "volume": 150, "yellow": 4}]}]}
+  `
+
+// A plan for that street, in which Oak's side street has 30 s and Elm's has 20 s.
+fn sound_plan(cycle: Int, elm_offset: Int = 25) -> Text {
+  """
+    \{"cycle": {cycle}, "signals": [
+      \{"name": "Oak", "offset": 0,
+       "splits": \{"2": {cycle - 30}, "4": 30, "6": {cycle - 30}, "8": 30}},
+      \{"name": "Elm", "offset": {elm_offset},
+       "splits": \{"2": {cycle - 20}, "4": 20, "6": {cycle - 20}, "8": 20}}]}
+    """
+}
+
+fn expect_every_command_refuses(source: Str, reason: Str) {
+  write_file("spoiled", source)
+  write_file("saved", sound_plan(60))
+  for command in [
+    "plan spoiled --save new --svg new.svg",
+    "cycles spoiled",
+    "check spoiled saved --svg new.svg",
+    "compare spoiled saved",
+  ] {
+    expect run_command(command)
+      == CommandResult { exit_code: 2, stderr: "greenwave: spoiled: {reason}\n" }
+    expect read_file("new") is none and read_file("new.svg") is none
+  }
+}
+
+test "a null crossing is refused" with scenarios {
+  with_tool(
+    () => expect_every_command_refuses(
+      sound.replace(`{"walk": 7, "clearance": 18}`, "null"),
+      "Oak: phase 4 has a null crossing: give its times, or leave it out if nobody crosses",
+    )
+  )
 }
