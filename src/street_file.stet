@@ -50,7 +50,7 @@ data PhaseEntry is Json {
   min_green: PositiveSeconds = 5,
   yellow: Seconds,
   all_red: Seconds,
-  crossing: CrossingEntry?,
+  crossing: CrossingEntry??,  // none if it's left out, and some(none) if it's null
   order: Order?,
 }
 
@@ -58,12 +58,19 @@ data CrossingEntry is Json { walk: Seconds, clearance: Seconds }
 
 // What a file means, in README.md's words. These share nothing with the code that they judge.
 
+// Pedestrians get the times that the file gives, and none only if it doesn't mention them.
+spec fn has_crossing_of(entry: PhaseEntry, movement: Movement) -> Bool {
+  mentioned = entry.crossing else return movement.walk == 0 and movement.ped_clearance == 0
+  mentioned is some(crossing)
+    and movement.walk == crossing.walk.units
+    and movement.ped_clearance == crossing.clearance.units
+}
+
 spec fn is_movement_of(entry: PhaseEntry, movement: Movement) -> Bool {
   movement.volume == entry.volume
     and movement.saturation_flow == entry.lanes * entry.saturation_flow
     and movement.min_green == entry.min_green.units
-    and movement.walk == (entry.crossing?.walk.units else 0)
-    and movement.ped_clearance == (entry.crossing?.clearance.units else 0)
+    and has_crossing_of(entry, movement)
     and movement.yellow == entry.yellow.units
     and movement.all_red == entry.all_red.units
     and movement.order == (entry.order else :lead)
@@ -105,6 +112,7 @@ spec fn has_no_slip(phases: [PhaseEntry]) -> Bool {
     1 <= listed.phase <= 8
       and not lists(phases[..at], listed.phase)
       and (listed.order is none or listed.phase is 1 | 5)
+      and listed.crossing is not some(none)
       and (listed.volume == 0 or listed.yellow.units > 0)
   }
 }
@@ -230,9 +238,15 @@ fn SignalEntry.to_signal(self) -> Signal {
 }
 
 fn PhaseEntry.to_movement(self) -> Movement {
+  proved require @crossing is not some(none)
   claim is_movement_of(self, result)
 
-  crossing = @crossing else CrossingEntry { walk: 0, clearance: 0 }
+  crossing = if @crossing is some(some(given)) {
+    given
+  } else {
+    CrossingEntry { walk: 0, clearance: 0 }
+  }
+
   Movement {
     volume: @volume,
     saturation_flow: @lanes * @saturation_flow,

@@ -164,11 +164,15 @@ test "a number may be at its limit, and not past it or finer than its unit" {
   }
 }
 
-test "null leaves out a crossing, and never stands for a time" {
-  expect parse(full.replace(`{"walk": 6.5, "clearance": 11.5}`, "null"))
-    == parse(full.replace(`"crossing": {"walk": 6.5, "clearance": 11.5},`, ""))
-  time = each("3.4", "3.6", "0.7", "6.5", "11.5")
-  expect parse(full.replace(time, "null")) fails InvalidFile { .. }
+test "null never stands for a crossing, a time or a count" {
+  value =
+    each(`{"walk": 6.5, "clearance": 11.5}`, "3.4", "3.6", "0.7", "6.5", "11.5", "123", "1450")
+  expect parse(full.replace(value, "null")) fails InvalidFile { .. }
+}
+
+test "null leaves out an order or a stretch's own speed" {
+  (field, value) = each(("order", `"lag"`), ("outbound_speed", "52.5"), ("inbound_speed", "37.5"))
+  expect parse(full.replace(value, "null")) == parse(full.replace(", \"{field}\": {value}", ""))
 }
 
 test "the most lanes can each have the highest flow" {
