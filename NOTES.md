@@ -1,7 +1,6 @@
 # Notes
 
 ## Open questions about the spec
-- **Does `"crossing": null` mean that nobody crosses?** It's taken to, so the phase gets no pedestrian time and no warning. If street files come from a tool that writes `null` for "not known", it should be refused.
 - **Should a given time have a floor?** The engineer's times are trusted. A yellow of 0.1 s, an all-red of 0 and a crossing of 0 s are all accepted, and so is no yellow at all where the count is 0, even on the main street. The alternative is to refuse or warn below an agency's minimums.
 - **May a plan whose cycle isn't allowed pass `check`, or win `compare`?** It does both, with a warning, so that a plan made with `--cycle` can be tried. Long cycles score more, so such a plan often wins. The alternative is to refuse it, or never mark it best.
 
@@ -11,7 +10,7 @@
 3. Nobody is caught in the intersection: every split holds its minimum green, its pedestrians' whole crossing time, and then its whole yellow and all-red.
 4. A street is refused only if no allowed cycle fits, and then the signals named are exactly those that don't fit.
 5. A reported band can be driven: a car that enters it and keeps to the given speeds meets a green at every signal, even where a green wraps past the cycle's end.
-6. A slip in an input file, such as a misspelled crossing, is refused and never passed over.
+6. A slip in an input file, such as a misspelled or `null` crossing, is refused and never passed over.
 
 ## Other rules that a user would notice
 - Pedestrians finish before the yellow, in every cycle: the walk and its clearance both end before it starts, whether or not anybody has pushed the button.

@@ -64,6 +64,8 @@ Phases have the standard NEMA numbers. A signal needs 2, 6 and at least one side
 | `saturation_flow`   | vehicles an hour of green, for each lane                   | 1800    |
 | `order`             | for 1 and 5: `lead`, `lag`, or `either` to have it chosen  | `lead`  |
 
+Leave out `crossing` where nobody crosses. A `null` one is refused.
+
 ## The plan file
 
 ```json

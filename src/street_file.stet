@@ -219,6 +219,11 @@ fn SignalEntry.to_signal(self) -> Signal {
       fail @invalid("phase {entry.phase} can't have an order, which is for phases 1 and 5")
     }
 
+    if entry.crossing is some(none) {
+      advice = "give its times, or leave it out if nobody crosses"
+      fail @invalid("phase {entry.phase} has a null crossing: {advice}")
+    }
+
     if entry.volume > 0 and entry.yellow == 0 {
       fail @invalid("phase {entry.phase} carries traffic, so it needs a yellow")
     }
