@@ -314,3 +314,24 @@ test "a null crossing is refused" with scenarios {
     )
   )
 }
+
+test "a crossing with no walk or no clearance is refused" with scenarios {
+  with_tool(() => {
+    (field, given) = each(("walk", 7), ("clearance", 18))
+    expect_every_command_refuses(
+      sound.replace("\"{field}\": {given}", "\"{field}\": 0"),
+      "Oak: phase 4 has a crossing, so it needs a {field} above 0",
+    )
+  })
+}
+
+test "a count of 0 doesn't let a drivers' phase go without a yellow" with scenarios {
+  with_tool(() => {
+    (phase, volume, crossing) =
+      each((6, 600, `, "crossing": {"walk": 7, "clearance": 10}`), (8, 150, ""))
+    expect_every_command_refuses(
+      sound.replace("{volume}, \"yellow\": 4}", "0, \"yellow\": 0{crossing}}"),
+      "Elm: phase {phase} isn't for pedestrians only, so it needs a yellow",
+    )
+  })
+}
