@@ -107,13 +107,21 @@ spec fn lists(phases: [PhaseEntry], number: Int) -> Bool {
   any listed in phases { listed.phase == number }
 }
 
+// A crossing has both of its times, and there's a yellow unless the phase is for pedestrians only.
+spec fn has_its_safety_times(entry: PhaseEntry) -> Bool {
+  mentioned = entry.crossing else return entry.yellow.units > 0
+  mentioned is some(crossing)
+    and crossing.walk.units > 0
+    and crossing.clearance.units > 0
+    and (entry.yellow.units > 0 or (entry.volume == 0 and entry.phase is 3 | 4 | 7 | 8))
+}
+
 spec fn has_no_slip(phases: [PhaseEntry]) -> Bool {
   every at, listed in phases {
     1 <= listed.phase <= 8
       and not lists(phases[..at], listed.phase)
       and (listed.order is none or listed.phase is 1 | 5)
-      and listed.crossing is not some(none)
-      and (listed.volume == 0 or listed.yellow.units > 0)
+      and has_its_safety_times(listed)
   }
 }
 
@@ -143,6 +151,17 @@ spec fn names_differ(signals: [SignalEntry]) -> Bool {
   }
 }
 
+// A green only turns straight to red where it serves pedestrians and no counted traffic, and
+// whoever is let onto a crossing gets time to leave it.
+spec fn stops_nobody_short(signal: Signal) -> Bool {
+  every slot in signal.movements {
+    if slot is some(movement) {
+      (movement.yellow > 0 or (movement.volume == 0 and movement.walk > 0))
+        and (movement.walk > 0) == (movement.ped_clearance > 0)
+    }
+  }
+}
+
 pub fn parse(source: [u8]) -> Street {
   // The street has every number that the file gives, unchanged and in its place.
   claim if succeeds {
@@ -156,6 +175,10 @@ pub fn parse(source: [u8]) -> Street {
         and entry.cycle.min <= entry.cycle.max
         and are_sound(entry.signals)
         and names_differ(entry.signals))
+  }
+
+  claim if succeeds {
+    every signal in result.signals { stops_nobody_short(signal) }
   }
 
   entry = json.decode_strict<StreetEntry>(source) catch e { fail InvalidFile { message: "{e}" } }
@@ -208,6 +231,7 @@ fn SignalEntry.to_link(self, street_speed: Velocity) -> Link {
 fn SignalEntry.to_signal(self) -> Signal {
   claim succeeds == (has_no_slip(@phases) and is_intersection(@phases))
   claim if succeeds { result.name == @name and has_movements_of(@phases, result) }
+  claim if succeeds { stops_nobody_short(result) }
 
   var signal = Signal { name: @name, movements: [none; 8] }
   for at, entry in @phases {
