@@ -8,9 +8,9 @@
 1. Conflicting traffic never has a green together: both rings cross each barrier at the same moment.
 2. Signals never drift apart: all share one cycle, and each ring fills it exactly. The planner only picks an allowed one.
 3. Nobody is caught in the intersection: every split holds its minimum green, its pedestrians' whole crossing time, and then its whole yellow and all-red.
-4. A street is refused only if no allowed cycle fits, and then the signals named are exactly those that don't fit.
+4. A street whose file has no slip is refused only if no allowed cycle fits, and then the signals named are exactly those that don't fit.
 5. A reported band can be driven: a car that enters it and keeps to the given speeds meets a green at every signal, even where a green wraps past the cycle's end.
-6. A slip in an input file, such as a misspelled or `null` crossing, is refused and never passed over.
+6. A slip in an input file, such as a misspelled or `null` crossing, or a yellow, walk or clearance that's needed and is 0, is refused and never passed over.
 
 ## Other rules that a user would notice
 - Pedestrians finish before the yellow, in every cycle: the walk and its clearance both end before it starts, whether or not anybody has pushed the button.
@@ -27,7 +27,6 @@
 - The first signal's offset is 0 in a plan that the program finds. Where a signal has green to spare, it's left evenly around the bands.
 - A turn that may run either way leads, unless that would narrow the bands, or make another turn lag in its place. Side-street turns always lead.
 - A phase's v/c uses its displayed green, and counts no turns that are made outside their own phase.
-- A phase whose count is above 0 needs a yellow above 0. One whose count is 0, as where it only serves pedestrians, doesn't.
 - A `null` for an `order`, a distance or a stretch's own speed is the same as leaving it out. Any other number can't be `null`.
 - A name is one line of printable text, without U+FFFE or U+FFFF, which an SVG can't hold. Signals' names must differ by more than case. A plan file lists the street's signals by their exact names, in order.
 - Numbers are limited, to keep the arithmetic exact: times to an hour (a minimum green is at least 1 s), distances to 100,000, speeds from 1 to 1,000, volumes to 100,000, lanes to 100 and saturation flows to 10,000. There can be any number of signals.

@@ -64,7 +64,9 @@ Phases have the standard NEMA numbers. A signal needs 2, 6 and at least one side
 | `saturation_flow`   | vehicles an hour of green, for each lane                   | 1800    |
 | `order`             | for 1 and 5: `lead`, `lag`, or `either` to have it chosen  | `lead`  |
 
-Leave out `crossing` where nobody crosses. A `null` one is refused.
+Leave out `crossing` where nobody crosses. A `null` one is refused, and so is a `walk` or a
+`clearance` of 0. A `yellow` of 0 is refused unless the phase is *for pedestrians only*: a
+side-street phase with a `volume` of 0 and a crossing. An `all_red` may be 0.
 
 ## The plan file
 

@@ -40,6 +40,8 @@ pub fn Phase.from_number(number: Int) -> Phase? {
   Phase.all.first_where(phase => phase.number == number)
 }
 
+pub fn Phase.is_side_street(self) -> Bool { self is :p3 | :p4 | :p7 | :p8 }
+
 // Where a main-street left turn may run: before the through movement in its ring, after it, or
 // wherever gives the wider bands.
 pub type Order = lead | lag | either
@@ -54,6 +56,13 @@ pub data Movement {
   yellow: Time,
   all_red: Time,
   order: Order = :lead,
+}
+
+pub fn Movement.has_crossing(self) -> Bool { @walk > 0 or @ped_clearance > 0 }
+
+// Any other phase has drivers, even if none were counted.
+pub fn Movement.is_for_pedestrians_only(self, phase: Phase) -> Bool {
+  phase.is_side_street() and @volume == 0 and @has_crossing()
 }
 
 pub data Signal { name: Text, movements: [Movement?; 8] }

@@ -243,14 +243,7 @@ fn SignalEntry.to_signal(self) -> Signal {
       fail @invalid("phase {entry.phase} can't have an order, which is for phases 1 and 5")
     }
 
-    if entry.crossing is some(none) {
-      advice = "give its times, or leave it out if nobody crosses"
-      fail @invalid("phase {entry.phase} has a null crossing: {advice}")
-    }
-
-    if entry.volume > 0 and entry.yellow == 0 {
-      fail @invalid("phase {entry.phase} carries traffic, so it needs a yellow")
-    }
+    if entry.missing_time(phase) is some(reason) { fail @invalid("phase {entry.phase} {reason}") }
 
     signal.movements[Int(phase)] = entry.to_movement()
   }
@@ -259,7 +252,7 @@ fn SignalEntry.to_signal(self) -> Signal {
     fail @invalid("phases 2 and 6, the main street's through movements, are needed")
   }
 
-  if not [Phase.p3, :p4, :p7, :p8].any(phase => signal.has(phase)) {
+  if not Phase.all.any(phase => phase.is_side_street() and signal.has(phase)) {
     fail @invalid("a side-street phase (3, 4, 7 or 8) is needed")
   }
 
@@ -286,4 +279,19 @@ fn PhaseEntry.to_movement(self) -> Movement {
     all_red: @all_red.units,
     order: @order else :lead,
   }
+}
+
+// Returns why the phase is refused, if it lacks a time that keeps people safe.
+fn PhaseEntry.missing_time(self, phase: Phase) -> Text? {
+  if @crossing is some(mentioned) {
+    crossing =
+      mentioned else return "has a null crossing: give its times, or leave it out if nobody crosses"
+
+    if crossing.walk == 0 { return "has a crossing, so it needs a walk above 0" }
+    if crossing.clearance == 0 { return "has a crossing, so it needs a clearance above 0" }
+  }
+
+  if @yellow > 0 or @to_movement().is_for_pedestrians_only(phase) { return none }
+  why = if @volume > 0 { "carries traffic" } else { "isn't for pedestrians only" }
+  "{why}, so it needs a yellow"
 }

@@ -11,7 +11,8 @@ const sample = `
     {"name": "Elm", "distance": 1320, "inbound_speed": 27.5, "phases": [
       {"phase": 2, "volume": 810, "yellow": 4, "all_red": 1},
       {"phase": 6, "volume": 710, "yellow": 4, "all_red": 1},
-      {"phase": 8, "volume": 0, "yellow": 0, "all_red": 2}]}]}
+      {"phase": 8, "volume": 0, "yellow": 0, "all_red": 2,
+       "crossing": {"walk": 8, "clearance": 12}}]}]}
   `
 
 test "a street is read in tenths, with its defaults" {
@@ -54,7 +55,8 @@ test "a slip that would shorten a crossing or a clearance is refused" {
 test "a street that makes no sense is refused" {
   expect refusal(`"phase": 4`, `"phase": 9`) == "Oak: phase 9 isn't 1 to 8"
   expect refusal(`"phase": 6`, `"phase": 7`).starts_with("Oak: phases 2 and 6")
-  expect refusal(`"phase": 8`, `"phase": 5`).starts_with("Elm: a side-street phase")
+  expect refusal(`8, "volume": 0, "yellow": 0`, `5, "volume": 0, "yellow": 3`)
+    .starts_with("Elm: a side-street phase")
   expect refusal(`"distance": 1320,`, "").starts_with("Elm: its distance")
   expect refusal(`"Oak",`, `"Oak", "distance": 5,`).starts_with("Oak: the first signal")
   expect refusal("Elm", "oak") == "oak: another signal has this name"
@@ -150,8 +152,8 @@ test "a number may be at its limit, and not past it or finer than its unit" {
     ("min_green", "3.4", "1 3600", "0.9 3600.1 3.45"),
     ("yellow", "3.6", "0.1 3600", "0 3600.1 3.65"),
     ("all_red", "0.7", "0 3600", "-0.1 3600.1 0.75"),
-    ("walk", "6.5", "0 3600", "-0.1 3600.1 6.55"),
-    ("clearance", "11.5", "0 3600", "-0.1 3600.1 11.55"),
+    ("walk", "6.5", "0.1 3600", "0 -0.1 3600.1 6.55"),
+    ("clearance", "11.5", "0.1 3600", "0 -0.1 3600.1 11.55"),
   )
   before = "\"{field}\": {given}"
   expect full.count(before) == 1
