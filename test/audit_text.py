@@ -65,6 +65,15 @@ def audit_band(line, street, plan, direction):
     return start, width
 
 
+def safety_times(phase):
+    """Yields each time that somebody relies on, and the least that needs no warning."""
+    if not model.is_for_pedestrians_only(phase):
+        yield "yellow", phase["yellow"], 3
+    if "crossing" in phase:
+        yield "walk", phase["crossing"]["walk"], 4
+        yield "pedestrian clearance", phase["crossing"]["clearance"], 4
+
+
 def warnings(street, plan, widths, share):
     if plan["cycle"] not in model.allowed_cycles(street):
         yield "this isn't one of the street's allowed cycles"
@@ -74,6 +83,12 @@ def warnings(street, plan, widths, share):
         if load > 1:
             shown = f"v/c {float(rounded_up(load)):.2f}"
             yield f"{name}, phase {number} has more traffic than it can carry ({shown})"
+    for signal in street["signals"]:
+        for phase in sorted(signal["phases"], key=lambda phase: phase["phase"]):
+            place = f"{signal['name']}, phase {phase['phase']}"
+            for title, time, enough in safety_times(phase):
+                if time < enough:
+                    yield f"{place} has a {title} of only {seconds(time)}"
 
 
 def audit_summary(summary, street, plan, share):

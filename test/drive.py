@@ -14,7 +14,8 @@ from fractions import Fraction
 
 import audit_svg
 import audit_text
-from model import allowed_cycles, find_phase, minimum, share_by_counts, shortest_cycle
+from model import allowed_cycles, find_phase, is_for_pedestrians_only
+from model import minimum, share_by_counts, shortest_cycle
 
 rng = random.Random(1)
 seen = Counter()
@@ -35,8 +36,17 @@ def random_phase(number):
         phase["saturation_flow"] = rng.randint(1200, 2200)
     if number in (1, 5):
         phase["order"] = rng.choice(["lead", "lag", "either"])
-    if number % 2 == 0 and rng.random() < 0.6:
+    if rng.random() < (0.1 if number % 2 else 0.6):
         phase["crossing"] = {"walk": rng.randint(4, 10), "clearance": rng.randint(50, 250) / 10}
+        for key in phase["crossing"]:
+            if rng.random() < 0.15:
+                phase["crossing"][key] = rng.choice([1, 39, 40, rng.randint(1, 40)]) / 10
+    if rng.random() < 0.15:
+        phase["volume"] = 0
+    if is_for_pedestrians_only(phase) and rng.random() < 0.3:
+        phase["yellow"] = 0
+    elif rng.random() < 0.2:
+        phase["yellow"] = rng.choice([1, 29, 30, rng.randint(1, 30)]) / 10
     return phase
 
 
@@ -90,6 +100,8 @@ def audit_output(run, street, plan, share):
         seen["wrapped bands"] += start + width > plan["cycle"]
     seen["lagging turns"] += sum(len(timing["lagging"]) for timing in plan["signals"])
     seen["overloaded plans"] += "more traffic" in run.stdout
+    for time in ("yellow", "walk", "clearance"):
+        seen[f"short {time}s"] += f"{time} of only" in run.stdout
     return bands
 
 
@@ -154,3 +166,5 @@ print(", ".join(f"{count} {kind}" for kind, count in seen.items()))
 assert seen["bands"] > 200 and seen["lagging turns"] > 100
 for kind in ["refused streets", "wrapped bands", "missing bands", "overloaded plans"]:
     assert seen[kind] > 20, kind
+for kind in ["short yellows", "short walks", "short clearances"]:
+    assert seen[kind] > 100, kind

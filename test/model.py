@@ -12,6 +12,10 @@ def find_phase(signal, number):
     return next((phase for phase in signal["phases"] if phase["phase"] == number), None)
 
 
+def is_for_pedestrians_only(phase):
+    return phase["phase"] in (3, 4, 7, 8) and phase["volume"] == 0 and "crossing" in phase
+
+
 def minimum(signal, number):
     phase = find_phase(signal, number)
     if phase is None:
@@ -120,6 +124,8 @@ def share_by_counts(street):
         sum(find_phase(signal, number)["volume"] for signal in street["signals"])
         for number in (2, 6)
     )
+    if outbound == inbound == 0:
+        return 50
     nearest = math.floor(Fraction(100 * outbound, outbound + inbound) + Fraction(1, 2))
     return min(max(nearest, 1), 99) if outbound and inbound else nearest
 
