@@ -1,7 +1,6 @@
 # Notes
 
 ## Open questions about the spec
-- **Should a given time have a floor?** The engineer's times are trusted. A yellow of 0.1 s, an all-red of 0 and a crossing of 0 s are all accepted, and so is no yellow at all where the count is 0, even on the main street. The alternative is to refuse or warn below an agency's minimums.
 - **May a plan whose cycle isn't allowed pass `check`, or win `compare`?** It does both, with a warning, so that a plan made with `--cycle` can be tried. Long cycles score more, so such a plan often wins. The alternative is to refuse it, or never mark it best.
 
 ## Rules that must always hold
@@ -11,6 +10,7 @@
 4. A street whose file has no slip is refused only if no allowed cycle fits, and then the signals named are exactly those that don't fit.
 5. A reported band can be driven: a car that enters it and keeps to the given speeds meets a green at every signal, even where a green wraps past the cycle's end.
 6. A slip in an input file, such as a misspelled or `null` crossing, or a yellow, walk or clearance that's needed and is 0, is refused and never passed over.
+7. No timing sheet has drivers on a yellow under 3 s, or a crossing's walk or clearance under 4 s, without a warning that names it.
 
 ## Other rules that a user would notice
 - Pedestrians finish before the yellow, in every cycle: the walk and its clearance both end before it starts, whether or not anybody has pushed the button.
@@ -21,6 +21,7 @@
 - Each direction keeps a band of at least 4 s, or all that its narrowest green allows if that's less. If there's no room for both, the direction with more weight (outbound in a tie) gets a one-way wave.
 - A weight of 100 or 0 gives one direction its widest possible band, and the other what is left, if that makes a band of 4 s.
 - A band under 4 s in a direction that has any weight, a phase over capacity, and a loaded plan whose cycle isn't an allowed one each get a warning, and the exit code is still 0.
+- Warnings of short times follow those, in the street's order of signals, then by phase number, then yellow, walk and clearance. `cycles`, `compare` and the picture don't show them.
 - Trips are rounded against the band, so it can be a tenth or two of a second narrower than the true one, and is never wider. Bands' percentages and scores are rounded down, and v/c up.
 - Plans are ranked by their scores to a tenth of a percent, and their v/c to a thousandth, so a smaller difference is a tie.
 - A weight that comes from the counts is rounded to the nearest percent, but a direction with any through traffic gets at least 1. With no through traffic, the weights are even.

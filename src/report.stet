@@ -7,10 +7,14 @@ import ./offsets { Share, useful_width }
 import ./plan { Plan }
 import ./rating
 import ./splits { full_load }
-import ./street { Phase }
+import ./street { Movement, Phase }
 import ./text_diagram
 import ./timing
 import ./travel { Direction }
+
+// Anything shorter is likely to be a typing mistake, and gets a warning.
+const least_usual_yellow = 30
+const least_usual_crossing_time = 40
 
 pub fn weights(share: Share) -> Text { "weighted {share}% outbound and {100 - share}% inbound" }
 
@@ -42,7 +46,34 @@ fn summary(timed: Plan, share: Share) -> Text {
     }
   }
 
+  for signal in timed.street.signals {
+    for phase in Phase.all {
+      movement = signal.movement(phase) else continue
+      for short in short_times(movement, phase) {
+        text.add("Warning: {signal.name}, phase {phase.number} has {short}\n")
+      }
+    }
+  }
+
   text
+}
+
+fn short_times(movement: Movement, phase: Phase) -> List<Text> {
+  var found = List<Text>()
+  if movement.yellow < least_usual_yellow and not movement.is_for_pedestrians_only(phase) {
+    found.push("a yellow of only {seconds(movement.yellow)}")
+  }
+
+  if not movement.has_crossing() { return found }
+  if movement.walk < least_usual_crossing_time {
+    found.push("a walk of only {seconds(movement.walk)}")
+  }
+
+  if movement.ped_clearance < least_usual_crossing_time {
+    found.push("a pedestrian clearance of only {seconds(movement.ped_clearance)}")
+  }
+
+  found
 }
 
 pub fn band_line(timed: Plan, direction: Direction) -> Text {
