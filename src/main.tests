@@ -457,3 +457,33 @@ test "a phase for pedestrians only gets a warning for its walk, but not its yell
     }
   })
 }
+
+test "only a plan with an allowed cycle can be best" with scenarios {
+  with_tool(() => {
+    write_file("sound", sound)
+    write_file("a.json", sound_plan(60))
+    write_file("between.json", sound_plan(65))
+    write_file("b.json", sound_plan(80))
+    write_file("long.json", sound_plan(180, elm_offset: 0))
+    expect run_command("compare sound long.json b.json a.json") == CommandResult {
+      stdout: """
+        Main Street: bands weighted 50% outbound and 50% inbound
+        Plan               Outbound  Inbound  Score  Worst v/c
+        long.json (180 s)   125.0 s  115.0 s  66.6%       1.00  not an allowed cycle
+        b.json (80 s)        45.0 s   30.0 s  46.8%       0.60  best
+        a.json (60 s)        25.0 s   25.0 s  41.6%       0.80
+
+        """,
+    }
+
+    expect run_command("compare sound between.json long.json") == CommandResult {
+      stdout: """
+        Main Street: bands weighted 50% outbound and 50% inbound
+        Plan                 Outbound  Inbound  Score  Worst v/c
+        between.json (65 s)    30.0 s   30.0 s  46.1%       0.73  not an allowed cycle
+        long.json (180 s)     125.0 s  115.0 s  66.6%       1.00  not an allowed cycle
+
+        """,
+    }
+  })
+}
