@@ -33,17 +33,45 @@ pub fn by_cycle(road: Street, share: Share) -> List<Entry> {
 }
 
 pub fn of_draft(name: Str, draft: Draft, road: Street, share: Share) -> Entry {
+  // Only a safe plan is rated, so no other can be marked best.
+  claim (result.outcome is :rated(_)) == plan.all_are_safe(road, draft.cycle, draft.timings)
+  claim if result.outcome is :rated(rated) {
+    rated.cycle == draft.cycle
+      and draft.approve(road) is some(timed)
+      and rated == rating.rate(timed, share)
+  }
+
   label = "{name} ({seconds(draft.cycle)})"
   timed = draft.approve(road) else return Entry { label, outcome: :refused("unsafe") }
   Entry { label, outcome: :rated(rating.rate(timed, share)) }
 }
 
+spec fn deserves_the_mark(entry: Entry, road: Street, entries: [Entry]) -> Bool {
+  entry.outcome is :rated(rated) and road.cycles.allows(rated.cycle) and every other in entries {
+    if other.outcome is :rated(rival) and road.cycles.allows(rival.cycle) {
+      not rating.is_better(rival, rated)
+    }
+  }
+}
+
+// Returns none for an entry that doesn't compete.
+fn Entry.rank(self, _road: Street) -> rating.Rank? {
+  if @outcome is :rated(rated) { rated.rank() } else { none }
+}
+
+fn best_marks(road: Street, entries: [Entry]) -> List<Bool> {
+  // A plan is marked exactly when the street may run it, and may run no better one beside it.
+  claim result.size == entries.size
+  claim every at, entry in entries { result[at] == deserves_the_mark(entry, road, entries) }
+
+  best = entries.filter_map(entry => entry.rank(road)).min()
+  entries.map(entry => entry.rank(road) is some(rank) and rank == best)
+}
+
 pub fn describe(road: Street, share: Share, heading: Str, entries: [Entry]) -> Text {
-  ranks =
-    entries.filter_map(entry => if entry.outcome is :rated(rated) { rated.rank() } else { none })
-  best = ranks.min()
+  marks = best_marks(road, entries)
   var rows: List<List<Text>> = [[heading, "Outbound", "Inbound", "Score", "Worst v/c", ""]]
-  for entry in entries {
+  for at, entry in entries {
     rows.push(match entry.outcome {
       :rated(rated) => [
         entry.label,
@@ -51,7 +79,7 @@ pub fn describe(road: Street, share: Share, heading: Str, entries: [Entry]) -> T
         "{tenths(rated.inbound)} s",
         percent(rated.score),
         figures.load(rated.worst_load),
-        remarks(road, rated, is_best: rated.rank() == best),
+        remarks(road, rated, is_best: marks[at]),
       ]
       :refused(reason) => [entry.label, "-", "-", "-", "-", reason]
     })

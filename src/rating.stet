@@ -99,11 +99,11 @@ pub fn rate(timed: Plan, share: Share) -> Rating {
   }
 }
 
+pub type Rank = (Int, Bool, Int, Int)
+
 // The best plan has the lowest rank. Capacity comes first, since a queue that never clears blocks
 // any band, and a shorter cycle settles a tie, since everyone waits less in it.
-pub fn Rating.rank(self) -> (Int, Bool, Int, Int) {
-  (max(@worst_load, full_load), @is_lopsided, -@score, @cycle)
-}
+pub fn Rating.rank(self) -> Rank { (max(@worst_load, full_load), @is_lopsided, -@score, @cycle) }
 
 pub proof fn a_lower_rank_is_better(a: Rating, b: Rating) {
   claim (a.rank() < b.rank()) == is_better(a, b)
