@@ -1,7 +1,7 @@
 # Notes
 
 ## Open questions about the spec
-- **May a plan whose cycle isn't allowed pass `check`, or win `compare`?** It does both, with a warning, so that a plan made with `--cycle` can be tried. Long cycles score more, so such a plan often wins. The alternative is to refuse it, or never mark it best.
+None.
 
 ## Rules that must always hold
 1. Conflicting traffic never has a green together: both rings cross each barrier at the same moment.
@@ -11,6 +11,7 @@
 5. A reported band can be driven: a car that enters it and keeps to the given speeds meets a green at every signal, even where a green wraps past the cycle's end.
 6. A slip in an input file, such as a misspelled or `null` crossing, or a yellow, walk or clearance that's needed and is 0, is refused and never passed over.
 7. No timing sheet has drivers on a yellow under 3 s, or a crossing's walk or clearance under 4 s, without a warning that names it.
+8. A plan marked best is safe and has an allowed cycle, and no such plan beside it is better.
 
 ## Other rules that a user would notice
 - Pedestrians finish before the yellow, in every cycle: the walk and its clearance both end before it starts, whether or not anybody has pushed the button.

@@ -18,7 +18,8 @@ signal's offset.
 - `cycles` rates the best plan at each allowed cycle.
 - `check` lists every rule that a saved or hand-written plan breaks, or else prints it as `plan` does.
 - `compare` rates saved plans side by side, in the order of step 3 below. That ignores how the bands
-  are divided, so a plan that favors the heavier direction more can beat the planner's own.
+  are divided, so a plan that favors the heavier direction more can beat the planner's own. Only safe
+  plans with an allowed cycle compete for "best". If there's none, no plan is marked.
 
 It exits with 1 if no cycle fits or a plan is unsafe, 2 for bad input, and 3 if it can't write.
 

@@ -55,8 +55,8 @@ spec fn deserves_the_mark(entry: Entry, road: Street, entries: [Entry]) -> Bool 
 }
 
 // Returns none for an entry that doesn't compete.
-fn Entry.rank(self, _road: Street) -> rating.Rank? {
-  if @outcome is :rated(rated) { rated.rank() } else { none }
+fn Entry.rank(self, road: Street) -> rating.Rank? {
+  if @outcome is :rated(rated) and road.cycles.allows(rated.cycle) { rated.rank() } else { none }
 }
 
 fn best_marks(road: Street, entries: [Entry]) -> List<Bool> {

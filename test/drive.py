@@ -11,6 +11,7 @@ import re
 import subprocess
 from collections import Counter
 from fractions import Fraction
+from itertools import compress
 
 import audit_svg
 import audit_text
@@ -125,7 +126,10 @@ def audit_compare(street, bands_by_file, share, options):
         audit_text.audit_rating(cells, street, load(name), bands, share)
         for cells, (name, bands) in zip(rows, bands_by_file.items())
     ]
-    assert list(map(audit_text.is_marked_best, rows)) == [rank == min(ranks) for rank in ranks]
+    allowed = [load(name)["cycle"] in allowed_cycles(street) for name in bands_by_file]
+    best = min(compress(ranks, allowed), default=None)
+    assert list(map(audit_text.is_marked_best, rows)) == [rank == best for rank in ranks]
+    seen["better plans that aren't allowed"] += best != min(ranks)
 
 
 def audit_street(street):
@@ -152,6 +156,12 @@ def audit_street(street):
     # An engineer moves some offsets by hand, so that the bands are no longer the planner's.
     for timing in rng.sample(plan["signals"], min(2, len(plan["signals"]))):
         timing["offset"] = Fraction(rng.randrange(int(plan["cycle"] * 10)), 10)
+    # Sometimes the main street gets more time too, whether or not that cycle is allowed.
+    extra = rng.choice([0, 0, rng.randint(1, 200)])
+    plan["cycle"] += extra
+    for timing in plan["signals"]:
+        timing["splits"]["2"] += extra
+        timing["splits"]["6"] += extra
     save("moved.json", plan)
     run = greenwave("check", "street.json", "moved.json", "--svg", "plan.svg", *options)
     moved_bands = audit_output(run, street, plan, share)
@@ -168,3 +178,4 @@ for kind in ["refused streets", "wrapped bands", "missing bands", "overloaded pl
     assert seen[kind] > 20, kind
 for kind in ["short yellows", "short walks", "short clearances"]:
     assert seen[kind] > 100, kind
+assert seen["better plans that aren't allowed"] > 0
