@@ -30,3 +30,23 @@ test "a name can't add markup" {
 }
 
 test "a lone signal can be drawn" { expect not picture("Oak", []).contains("NaN") }
+
+// Returns the y of each label that shows `name`: those beside the bars, and then the rings.
+fn baselines(drawn: Str, name: Str) -> List<F64> {
+  labels = drawn.lines().filter(line => line.ends_with(">{name}</text>"))
+  labels.filter_map(label => (try label.cut_text(` y="`).1).cut('"').0.to_float()).sorted()
+}
+
+test "a long name is shown whole in both diagrams" {
+  name = "Martin Luther King Jr Blvd at 11th St"
+  expect baselines(picture(name, []), name).size == 2
+}
+
+test "the labels of signals that are 120 ft apart don't overlap" {
+  links = [link(12_500), link(1200), link(7600), link(15_000), link(17_200)]
+  found = baselines(picture("Oak", links), "Oak")
+  expect found.size == 12
+
+  // A label's two lines take 30 pixels.
+  for at in 1..found.size { expect found[at] - found[at - 1] >= 30.0 }
+}
