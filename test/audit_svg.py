@@ -1,5 +1,6 @@
 """Audits what a picture shows, by reading its shapes back into times."""
 import math
+import unicodedata
 from itertools import accumulate
 from xml.etree import ElementTree
 
@@ -8,7 +9,7 @@ from audit_text import seconds
 
 LIGHTS = {"#2e9e4f": "green", "#f2c230": "yellow", "#d64541": "red"}
 RING_COLORS = {**LIGHTS, "#b9e2c4": "green", "#f3d3d2": "waiting", "#222": "barrier"}
-LEFT, WIDTH = 210, 960
+WIDTH = 960
 
 # Coordinates are written to a tenth of a pixel, so an edge may be off by this much.
 BLUR = 0.15
@@ -18,8 +19,18 @@ def number(shape, name):
     return float(shape.get(name, 0))
 
 
+def measure_from(picture, left):
+    """Makes every x a distance from the plot's left edge, which long names can move."""
+    for shape in picture.iter():
+        for name in {"x", "x1", "x2"} & shape.attrib.keys():
+            shape.set(name, number(shape, name) - left)
+        if "points" in shape.attrib:
+            points = (point.split(",") for point in shape.get("points").split())
+            shape.set("points", [(float(x) - left, float(y)) for x, y in points])
+
+
 def x_at(time, shown):
-    return LEFT + WIDTH * float(time / shown)
+    return WIDTH * float(time / shown)
 
 
 def row_at(rects, y):
@@ -47,9 +58,19 @@ def lights(signal, timing, phase, start, end):
     return [("green", start, yellow), ("yellow", yellow, red), ("red", red, end)]
 
 
-def audit_light_bars(rects, signal, timing, cycle, level):
-    for phase, y in ((6, level - 5.5), (2, level + 0.5)):
-        row = row_at(rects, y)
+def light_bars(picture):
+    """Returns each signal's two bars. Those of close signals can share a y, so it goes by order."""
+    bars = []
+    for rect in picture.findall("{*}g/{*}rect"):
+        if LIGHTS[rect.get("fill")] == "red":
+            bars.append([])
+        bars[-1].append(rect)
+    return list(zip(bars[::2], bars[1::2]))
+
+
+def audit_light_bars(bars, signal, timing, cycle, level):
+    for bar, phase, y in zip(bars, (6, 2), (level - 5.5, level + 0.5)):
+        row = row_at(bar, y)
         for lap in range(-2, 3):
             start = timing["offset"] + model.starts(timing)[phase] + lap * cycle
             audit_stretches(row, lights(signal, timing, phase, start, start + cycle), 3 * cycle)
@@ -75,10 +96,7 @@ def audit_rings(rects, texts, signal, timing, cycle, top):
 def audit_band(polygons, street, cycle, levels, direction, start, width):
     """The band is drawn over each link, wherever its cars are in view, and nowhere else."""
     shown = 3 * cycle
-    drawn = [
-        [tuple(map(float, point.split(","))) for point in polygon.get("points").split()]
-        for polygon in polygons
-    ]
+    drawn = [polygon.get("points") for polygon in polygons]
     if not width:
         assert not drawn
         return
@@ -99,11 +117,63 @@ def audit_band(polygons, street, cycle, levels, direction, start, width):
             a, b = start + leaves + lap * cycle, start + arrives + lap * cycle
             corners = [(a, near), (a + width, near), (b + width, far), (b, far)]
             drawn.remove(next(points for points in drawn if shows(points, corners)))
-    assert all(max(x for x, _ in points) < LEFT + BLUR for points in drawn)
+    assert all(max(x for x, _ in points) < BLUR for points in drawn)
+
+
+def columns(text):
+    widths = (1 + (unicodedata.east_asian_width(c) in "WF") for c in text)
+    return sum(width for c, width in zip(text, widths) if not unicodedata.combining(c))
+
+
+def extent(text):
+    """Returns a text's left and right ends, at 8 pixels a column."""
+    width = 8 * columns(text.text)
+    start = number(text, "x") - width * {"end": 1, "middle": 0.5, None: 0}[text.get("text-anchor")]
+    return start, start + width
+
+
+def audit_name(shown, name):
+    if columns(name) <= 60:
+        assert shown == name
+        return
+
+    # A wide character can't be split, and an accent stays with its letter.
+    head, tail = shown.split("…")
+    assert name.startswith(head) and name.endswith(tail)
+    assert columns(shown) == 60 or (columns(shown) == 59 and 2 in map(columns, name)), shown
+    assert 28 <= columns(head) <= 30
+    assert not any(map(unicodedata.combining, (name[len(head)], tail[0]))), shown
+
+
+def room_between(upper, lower):
+    """A label is a name, in 13-pixel type, above a detail that reaches 3 below its baseline."""
+    return number(lower[0], "y") - 13 - (number(upper[1], "y") + 3)
+
+
+def audit_label_places(labels, levels, lines):
+    rooms = [room_between(upper, lower) for lower, upper in zip(labels, labels[1:])]
+    assert all(room >= 0 for room in rooms)
+    for at, ((name, _), level) in enumerate(zip(labels, levels)):
+        middle = number(name, "y") + 2
+        line = next((line for line in lines if abs(number(line, "y1") - middle) < BLUR), None)
+        if line is None:
+            assert abs(middle - level) < BLUR
+            continue
+
+        # A label only moves if it's pushed, and its line reaches from it to its bars.
+        assert min(rooms[max(at - 1, 0) : at + 1]) < 3
+        assert 0 < number(line, "x1") - number(name, "x") < 8 and number(line, "x2") == 0
+        assert abs(number(line, "y2") - level) < BLUR and line.get("stroke")
+        lines.remove(line)
+    assert not lines
 
 
 def audit(path, street, plan, bands, band_lines):
+    """Returns how many labels had to move."""
     picture, cycle = ElementTree.parse(path).getroot(), plan["cycle"]
+    plot = picture.find(".//{*}clipPath/{*}rect")
+    left = number(plot, "x")
+    measure_from(picture, left)
     shapes = list(picture.iter())
     rects = [rect for rect in picture.iterfind(".//{*}rect") if rect.get("fill") in RING_COLORS]
     texts = picture.findall(".//{*}text")
@@ -115,20 +185,33 @@ def audit(path, street, plan, bands, band_lines):
         assert abs(number(text, "x") - x_at(half, 6)) < BLUR
 
     # Each signal is named twice: beside its lights, and then beside its rings.
-    levels = []
+    beside = [text for text in texts if text.get("text-anchor") == "end"]
+    labels = list(zip(beside[::2], beside[1::2]))
+    bar_labels, ring_labels, bars = labels[::2], labels[1::2], light_bars(picture)
+    assert len(bar_labels) == len(ring_labels) == len(bars) == len(street["signals"])
+    levels = [number(outbound[0], "y") - 0.5 for _, outbound in bars]
     places = list(accumulate(signal.get("distance", 0) for signal in street["signals"]))
-    for signal, timing, place in zip(street["signals"], plan["signals"], places):
-        upper, lower = (at for at, text in enumerate(texts) if text.text == signal["name"])
+    for at, (signal, timing) in enumerate(zip(street["signals"], plan["signals"])):
+        (upper, place), (lower, offset) = bar_labels[at], ring_labels[at]
+        audit_name(upper.text, signal["name"])
+        assert lower.text == upper.text
         unit = "ft" if street["units"] == "us" else "m"
-        assert texts[upper + 1].text == f"{float(place):g} {unit}"
-        assert texts[lower + 1].text == f"offset {seconds(timing['offset'])}"
-        levels.append(number(texts[upper], "y") + 2)
-        audit_light_bars(rects, signal, timing, cycle, levels[-1])
-        audit_rings(rects, texts, signal, timing, cycle, number(texts[lower], "y") - 16)
+        assert place.text == f"{float(places[at]):g} {unit}"
+        assert offset.text == f"offset {seconds(timing['offset'])}"
+        audit_light_bars(bars[at], signal, timing, cycle, levels[at])
+        audit_rings(rects, texts, signal, timing, cycle, number(lower, "y") - 16)
+        band_lines = [line.replace(signal["name"], upper.text) for line in band_lines]
+
+    lines = [line for line in picture.findall(".//{*}line") if number(line, "x1") < 0]
+    moved = len(lines)
+    audit_label_places(bar_labels, levels, lines)
+    from_the_top = [bar_labels[0], *ring_labels]
+    assert all(room_between(*pair) >= 0 for pair in zip(from_the_top, from_the_top[1:]))
 
     # Nothing is cut off by the plot's edges, or by the page's.
-    plot = picture.find(".//{*}clipPath/{*}rect")
-    assert (number(plot, "x"), number(plot, "width")) == (LEFT, WIDTH)
+    assert number(plot, "width") == WIDTH and left + WIDTH < number(picture, "width")
+    assert picture.get("viewBox") == f"0 0 {picture.get('width')} {picture.get('height')}"
+    assert all(0 <= left + x <= number(picture, "width") for text in texts for x in extent(text))
     assert all(6 < level - number(plot, "y") < number(plot, "height") - 6 for level in levels)
     assert all(0 < number(text, "y") < number(picture, "height") for text in texts)
 
@@ -141,3 +224,4 @@ def audit(path, street, plan, bands, band_lines):
         swatch = shapes[[shape.text for shape in shapes].index(line) - 1]
         polygons = picture.findall(f".//{{*}}polygon[@fill='{swatch.get('fill')}']")
         audit_band(polygons, street, cycle, levels, direction, *band)
+    return moved

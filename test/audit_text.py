@@ -37,7 +37,7 @@ def sheet_row(signal, timing, cycle, number, start):
 
 def audit_sheet(sheet, signal, timing, cycle):
     heading, columns, *lines = sheet.splitlines()
-    name, offset = re.fullmatch(r"(\w+): offset ([\d.]+) s", heading).groups()
+    name, offset = re.fullmatch(r"(\S+): offset ([\d.]+) s", heading).groups()
     assert (name, Fraction(offset)) == (signal["name"], timing["offset"])
     assert columns.split() == "Ring Phase Start Split Minimum Green Yellow All-red v/c".split()
     rows = []

@@ -51,14 +51,24 @@ def random_phase(number):
     return phase
 
 
+def random_name(at):
+    """Names may be near the picture's limit or far past it, with wide letters and accents."""
+    letters = rng.choice(["abcW", "abcW", "東京", ["a", "e\u0301", "東", "&"]])
+    size = rng.choice([0, 0, 0, 0, 29, 58, 59, rng.randint(1, 150)])
+    return f"S{at}" + "".join(rng.choices(letters, k=size))
+
+
 def random_street():
     signals = []
+    crowding = rng.choice([0, 0, 0.3, 0.8])
     for at in range(rng.randint(1, 9)):
         numbers = [2, 6] + rng.sample([1, 5], rng.randint(0, 2))
         numbers += rng.sample([3, 4, 7, 8], rng.randint(1, 4))
-        signal = {"name": f"S{at}", "phases": [random_phase(number) for number in numbers]}
+        signal = {"name": random_name(at), "phases": [random_phase(number) for number in numbers]}
         if at > 0:
             signal["distance"] = rng.randint(500, 20000) / 10
+            if rng.random() < crowding:
+                signal["distance"] = rng.choice([1, rng.randint(1, 500)]) / 10
             for key in rng.sample(["outbound_speed", "inbound_speed"], rng.randint(0, 2)):
                 signal[key] = rng.randint(150, 600) / 10
         signals.append(signal)
@@ -94,7 +104,8 @@ def audit_splits(signal, timing, cycle):
 def audit_output(run, street, plan, share):
     assert (run.returncode, run.stderr) == (0, ""), run.stderr
     bands = audit_text.audit(run.stdout, street, plan, share)
-    audit_svg.audit("plan.svg", street, plan, bands, run.stdout.splitlines()[1:3])
+    band_lines = run.stdout.splitlines()[1:3]
+    seen["moved labels"] += audit_svg.audit("plan.svg", street, plan, bands, band_lines)
     os.remove("plan.svg")
     for start, width in bands.values():
         seen["bands" if width else "missing bands"] += 1
@@ -140,7 +151,7 @@ def audit_street(street):
     allowed = allowed_cycles(street)
     misfits = [s["name"] for s in street["signals"] if shortest_cycle(s) > allowed[-1]]
     assert run.returncode == (1 if misfits else 0), run.stderr
-    assert re.findall(r"^(\w+) needs at least", run.stderr, re.M) == misfits
+    assert re.findall(r"^(\S+) needs at least", run.stderr, re.M) == misfits
     if misfits:
         seen["refused streets"] += 1
         return
@@ -176,6 +187,6 @@ print(", ".join(f"{count} {kind}" for kind, count in seen.items()))
 assert seen["bands"] > 200 and seen["lagging turns"] > 100
 for kind in ["refused streets", "wrapped bands", "missing bands", "overloaded plans"]:
     assert seen[kind] > 20, kind
-for kind in ["short yellows", "short walks", "short clearances"]:
+for kind in ["short yellows", "short walks", "short clearances", "moved labels"]:
     assert seen[kind] > 100, kind
 assert seen["better plans that aren't allowed"] > 0
