@@ -32,5 +32,6 @@ None.
 - A `null` for an `order`, a distance or a stretch's own speed is the same as leaving it out. Any other number can't be `null`.
 - A name is one line of printable text, without U+FFFE or U+FFFF, which an SVG can't hold. Signals' names must differ by more than case. A plan file lists the street's signals by their exact names, in order.
 - Numbers are limited, to keep the arithmetic exact: times to an hour (a minimum green is at least 1 s), distances to 100,000, speeds from 1 to 1,000, volumes to 100,000, lanes to 100 and saturation flows to 10,000. There can be any number of signals.
-- The SVG cuts a signal's name to 24 columns, and the labels of signals that are very close together can overlap.
+- The SVG grows wider to hold long names. Its legend cuts a name as the labels do, and a cut name can have 59 columns, since a wide character isn't split.
+- In the SVG, no two signals' labels overlap, and they keep the street's order. The bars stay to scale, so those of very close signals can cover each other.
 - `--save` and `--svg` replace an existing file, unless the same command reads it or names it for both. Then the command is refused, and no existing file is changed.

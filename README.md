@@ -21,6 +21,10 @@ signal's offset.
   are divided, so a plan that favors the heavier direction more can beat the planner's own. Only safe
   plans with an allowed cycle compete for "best". If there's none, no plan is marked.
 
+The picture shows a signal's name whole up to 60 columns, and cuts a longer one to 60 in its middle,
+with "…". Where signals are close, their labels move apart, and a thin line joins each that moved to
+its bars.
+
 It exits with 1 if no cycle fits or a plan is unsafe, 2 for bad input, and 3 if it can't write.
 
 ## The street file

@@ -26,7 +26,7 @@ pub fn describe(timed: Plan, share: Share) -> Text {
 fn summary(timed: Plan, share: Share) -> Text {
   rated = rating.rate(timed, share)
   var text = "{timed.street.name}: cycle {seconds(timed.cycle)}\n"
-  for direction in Direction.all { text.add("{band_line(timed, direction)}\n") }
+  for direction in Direction.all { text.add("{band_line(timed, direction, name => name)}\n") }
   text.add("Score: {percent(rated.score)} of the cycle, {weights(share)}\n")
   if not timed.street.cycles.allows(timed.cycle) {
     text.add("Warning: this isn't one of the street's allowed cycles\n")
@@ -76,7 +76,8 @@ fn short_times(movement: Movement, phase: Phase) -> List<Text> {
   found
 }
 
-pub fn band_line(timed: Plan, direction: Direction) -> Text {
+// `show` gives the form in which the signal's name appears.
+pub fn band_line(timed: Plan, direction: Direction, show: fn(Str) -> Text) -> Text {
   span = bands.band(timed, direction) else return "{direction.title} band: none"
   entry = timed.street.signals[if direction is :outbound { 0 } else { timed.street.links.size }]
   size = "{seconds(span.width)} ({percent(span.width * 1000 / timed.cycle)})"
@@ -87,7 +88,7 @@ pub fn band_line(timed: Plan, direction: Direction) -> Text {
     seconds(end)
   }
 
-  "{direction.title} band: {size}, passing {entry.name} from {seconds(span.start)} to {until}"
+  "{direction.title} band: {size}, passing {show(entry.name)} from {seconds(span.start)} to {until}"
 }
 
 fn timing_sheet(timed: Plan, at: Int) -> Text {

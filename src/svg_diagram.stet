@@ -11,16 +11,20 @@ import ./timing
 import ./travel { Direction }
 
 const cycles_shown = 3
+const max_name_columns = 60
 
 // The layout, in pixels.
-const page_width = 1200.0
-const left = 210.0
+const least_left = 210.0  // where the plot starts, unless long names push it right
 const plot_width = 960.0
 const plot_top = 130.0
 const margin = 24.0  // between the plot's edge and the signal nearest to it
 const bar_height = 5.0
 const ring_height = 20.0
 const rings_pitch = 52.0
+const column_width = 8.0  // Signals' names are in a fixed-width font, so this holds for any letter.
+const label_pitch = 32.0  // the least distance between two labels
+const label_gap = 40.0    // between a label and the plot, for the line that may join them
+const caption_indent = 30.0
 
 const green = "#2e9e4f"
 const yellow = "#f2c230"
@@ -32,22 +36,28 @@ table band_color(direction: Direction) -> Str {
 }
 
 pub fn draw(timed: Plan) -> Text {
+  left = plot_left(timed.street)
+  legend = Direction.all.map(direction => report.band_line(timed, direction, shown_name))
+  page_width = left + max(plot_width, caption_indent + widest(legend)) + 30.0
   levels = signal_levels(timed.street)
+  label_levels = spread_labels(levels)
   plot_bottom = levels[0] + margin
   rings_top = plot_bottom + 100.0
   height = px(rings_top + rings_pitch * F64(levels.size) + 10.0)
 
   var plot = List<Html>(), captions = List<Html>()
   for direction in Direction.all {
-    plot.append(band_shapes(timed, direction, levels))
-    captions.push(band_caption(timed, direction))
+    plot.append(band_shapes(timed, direction, left, levels))
+    captions.push(band_caption(direction, legend[Int(direction)], left))
   }
 
   for at, level in levels {
-    plot.push(light_bar(timed, at, :p6, level - bar_height - 0.5))
-    plot.push(light_bar(timed, at, :p2, level + 0.5))
-    captions.push(signal_label(timed.street.signals[at].name, level, position(timed.street, at)))
-    captions.push(rings(timed, at, rings_top + rings_pitch * F64(at)))
+    plot.push(light_bar(timed, at, :p6, left, level - bar_height - 0.5))
+    plot.push(light_bar(timed, at, :p2, left, level + 0.5))
+    y = label_levels[at]
+    captions.push(signal_label(timed.street.signals[at].name, left, y, position(timed.street, at)))
+    if y != level { captions.push(joining_line(left, y, level)) }
+    captions.push(rings(timed, at, left, rings_top + rings_pitch * F64(at)))
   }
 
   area: Html = """
@@ -59,7 +69,7 @@ pub fn draw(timed: Plan) -> Text {
     <text x="{left}" y="36" font-size="20" font-weight="bold">{timed.street.name}: cycle {seconds(timed.cycle)}</text>
     <text x="{left}" y="112" fill="#666">At each signal, the upper bar is the inbound light and the lower bar is the outbound light.</text>
     {area}<clipPath id="plot">{area}</clipPath>
-    {time_axis(timed, plot_bottom)}
+    {time_axis(timed, left, plot_bottom)}
     <g clip-path="url(#plot)">{plot}</g>
     <text x="{left}" y="{px(rings_top - 14.0)}" font-weight="bold">Rings and barriers, from the start of each signal's own cycle</text>
     {captions}
@@ -70,7 +80,7 @@ pub fn draw(timed: Plan) -> Text {
 
 fn px(value: F64) -> Text { value.to_fixed(1) }
 
-fn time_x(timed: Plan, time: Int) -> F64 {
+fn time_x(timed: Plan, left: F64, time: Int) -> F64 {
   left + plot_width * F64(time) / F64(cycles_shown * timed.cycle)
 }
 
@@ -91,18 +101,51 @@ fn position(road: Street, at: Int) -> Text {
   "{tenths(distance).trim_suffix(".0")} {road.units.distance}"
 }
 
-fn signal_label(name: Str, y: F64, detail: Str) -> Html {
+// Names on one street often differ only at one end, so a long one loses its middle.
+fn shown_name(name: Str) -> Text {
+  if unicode.display_width(name) <= max_name_columns { return name }
+  head = unicode.truncate(name, max_name_columns / 2, "…")
+  head + unicode.truncate_start(name, max_name_columns - unicode.display_width(head), "")
+}
+
+fn widest(texts: [Text]) -> F64 {
+  columns = texts.map(text => unicode.display_width(text)).max() else panic("there's some text")
+  column_width * F64(columns)
+}
+
+fn plot_left(road: Street) -> F64 {
+  max(least_left, 10.0 + widest(road.signals.map(signal => shown_name(signal.name))) + label_gap)
+}
+
+// Returns each label's y. That's its signal's, unless it has to rise above the label before it, or
+// sink to leave room for those after it. `signal_levels` makes the plot tall enough for them all.
+fn spread_labels(levels: [F64]) -> List<F64> {
+  last = levels.size - 1
+  var placed = List<F64>()
+  for at, level in levels {
+    lowest = if placed.last() is some(below) { min(level, below - label_pitch) } else { level }
+    placed.push(max(lowest, levels[last] + label_pitch * F64(last - at)))
+  }
+
+  placed
+}
+
+fn joining_line(left: F64, label_y: F64, level: F64) -> Html {
+  "<line x1='{left - label_gap + 4.0}' y1='{px(label_y)}' x2='{left}' y2='{px(level)}' stroke='#666' stroke-width='0.75'/>\n"
+}
+
+fn signal_label(name: Str, left: F64, y: F64, detail: Str) -> Html {
   """
-    <text x="{left - 10.0}" y="{px(y - 2.0)}" text-anchor="end" font-weight="bold">{unicode.truncate(name, 24, "…")}</text>
-    <text x="{left - 10.0}" y="{px(y + 12.0)}" text-anchor="end" font-size="11" fill="#666">{detail}</text>
+    <text x="{left - label_gap}" y="{px(y - 2.0)}" text-anchor="end" font-family="monospace" font-weight="bold">{shown_name(name)}</text>
+    <text x="{left - label_gap}" y="{px(y + 12.0)}" text-anchor="end" font-size="11" fill="#666">{detail}</text>
 
     """
 }
 
-fn time_axis(timed: Plan, bottom: F64) -> List<Html> {
+fn time_axis(timed: Plan, left: F64, bottom: F64) -> List<Html> {
   List.filled_by(2 * cycles_shown + 1, half => {
     time = half * timed.cycle / 2
-    x = px(time_x(timed, time))
+    x = px(time_x(timed, left, time))
     color = if half % 2 == 0 { "#9aa0a8" } else { "#dfe2e6" }
     """
       <line x1="{x}" x2="{x}" y1="{plot_top}" y2="{px(bottom)}" stroke="{color}"/>
@@ -112,17 +155,17 @@ fn time_axis(timed: Plan, bottom: F64) -> List<Html> {
   })
 }
 
-fn band_caption(timed: Plan, direction: Direction) -> Html {
+fn band_caption(direction: Direction, line: Str, left: F64) -> Html {
   y = 62 + 22 * Int(direction)
   """
     <rect x="{left}" y="{y - 12}" width="22" height="14" fill="{band_color(direction)}" opacity="0.45"/>
-    <text x="{left + 30.0}" y="{y}">{report.band_line(timed, direction)}</text>
+    <text x="{left + caption_indent}" y="{y}">{line}</text>
 
     """
 }
 
 // Returns a parallelogram for each time that the band crosses a link within the plot.
-fn band_shapes(timed: Plan, direction: Direction, levels: [F64]) -> List<Html> {
+fn band_shapes(timed: Plan, direction: Direction, left: F64, levels: [F64]) -> List<Html> {
   span = bands.band(timed, direction) else return []
   arrivals = travel.arrivals(timed.street, direction)
   var shapes = List<Html>()
@@ -138,7 +181,8 @@ fn band_shapes(timed: Plan, direction: Direction, levels: [F64]) -> List<Html> {
         (start + span.width + trip, to),
         (start + trip, to),
       ]
-      points = corners.map(((time, at)) => "{px(time_x(timed, time))},{px(levels[at])}").join(" ")
+      points =
+        corners.map(((time, at)) => "{px(time_x(timed, left, time))},{px(levels[at])}").join(" ")
       shapes.push("<polygon points='{points}' fill='{band_color(direction)}' opacity='0.3'/>\n")
     }
   }
@@ -150,7 +194,7 @@ fn block(from_x: F64, to_x: F64, y: F64, height: F64, color: Str) -> Html {
   "<rect x='{px(from_x)}' y='{px(y)}' width='{px(to_x - from_x)}' height='{height}' fill='{color}'/>\n"
 }
 
-fn light_bar(timed: Plan, at: Int, phase: Phase, y: F64) -> Html {
+fn light_bar(timed: Plan, at: Int, phase: Phase, left: F64, y: F64) -> Html {
   signal = timed.street.signals[at]
   setting = timed.timings[at]
   movement = signal.movement(phase) else panic("every signal has the main street's through phases")
@@ -158,30 +202,38 @@ fn light_bar(timed: Plan, at: Int, phase: Phase, y: F64) -> Html {
   for lap in -1..cycles_shown {
     start = (setting.offset + setting.start(phase)) % timed.cycle + lap * timed.cycle
     end = start + timing.green_time(signal, setting.splits, phase)
-    blocks.push(block(time_x(timed, start), time_x(timed, end), y, bar_height, green))
+    blocks.push(block(time_x(timed, left, start), time_x(timed, left, end), y, bar_height, green))
     blocks.push(
-      block(time_x(timed, end), time_x(timed, end + movement.yellow), y, bar_height, yellow)
+      block(
+        time_x(timed, left, end),
+        time_x(timed, left, end + movement.yellow),
+        y,
+        bar_height,
+        yellow,
+      )
     )
   }
 
   "{blocks}"
 }
 
-fn ring_x(timed: Plan, time: Int) -> F64 { left + plot_width * F64(time) / F64(timed.cycle) }
+fn ring_x(timed: Plan, left: F64, time: Int) -> F64 {
+  left + plot_width * F64(time) / F64(timed.cycle)
+}
 
-fn rings(timed: Plan, at: Int, top: F64) -> Html {
+fn rings(timed: Plan, at: Int, left: F64, top: F64) -> Html {
   setting = timed.timings[at]
-  var parts = setting.running_order().map(phase => phase_block(timed, at, phase, top))
+  var parts = setting.running_order().map(phase => phase_block(timed, at, phase, left, top))
   for barrier in [0, setting.start(:p3), timed.cycle] {
-    x = ring_x(timed, barrier)
+    x = ring_x(timed, left, barrier)
     parts.push(block(x - 1.5, x + 1.5, top - 3.0, 2.0 * ring_height + 5.0, "#222"))
   }
 
   offset = "offset {seconds(setting.offset)}"
-  "{signal_label(timed.street.signals[at].name, top + ring_height - 2.0, offset)}{parts}"
+  "{signal_label(timed.street.signals[at].name, left, top + ring_height - 2.0, offset)}{parts}"
 }
 
-fn phase_block(timed: Plan, at: Int, phase: Phase, rings_top: F64) -> Html {
+fn phase_block(timed: Plan, at: Int, phase: Phase, left: F64, rings_top: F64) -> Html {
   setting = timed.timings[at]
   start = setting.start(phase)
   end = start + setting.splits.of(phase)
@@ -196,9 +248,10 @@ fn phase_block(timed: Plan, at: Int, phase: Phase, rings_top: F64) -> Html {
   }
 
   // Each stretch is painted from the phase's start, over the longer ones before it.
-  x = ring_x(timed, start)
-  blocks =
-    stretches.map(((until, color)) => block(x, ring_x(timed, until), y, ring_height - 1.0, color))
+  x = ring_x(timed, left, start)
+  blocks = stretches.map(
+    ((until, color)) => block(x, ring_x(timed, left, until), y, ring_height - 1.0, color)
+  )
   label = "{phase.number}: {seconds(end - start)}"
   "{blocks}<text x='{px(x + 6.0)}' y='{px(y + 14.0)}' font-size='12'>{label}</text>\n"
 }
