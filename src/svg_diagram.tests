@@ -31,10 +31,16 @@ test "a name can't add markup" {
 
 test "a lone signal can be drawn" { expect not picture("Oak", []).contains("NaN") }
 
+// Returns the number in the first attribute that has this name.
+fn attribute(svg: Str, name: Str) -> F64 {
+  quoted = svg.cut_text(" {name}=").1 else panic("there's no {name}")
+  quoted[1..].cut_text(quoted[..1]).0.to_float() else panic("{name} isn't a number")
+}
+
 // Returns the y of each label that shows `name`: those beside the bars, and then the rings.
 fn baselines(drawn: Str, name: Str) -> List<F64> {
   labels = drawn.lines().filter(line => line.ends_with(">{name}</text>"))
-  labels.filter_map(label => (try label.cut_text(` y="`).1).cut('"').0.to_float()).sorted()
+  labels.map(label => attribute(label, "y")).sorted()
 }
 
 test "a long name is shown whole in both diagrams" {
@@ -60,4 +66,13 @@ test "a name of over 60 columns loses its middle" {
   wide = each("東", "🇯🇵", "👨\u{200d}👩\u{200d}👧")
   expect shown_name(wide.repeat(30)) == wide.repeat(30)
   expect shown_name(wide.repeat(31)) == "{wide.repeat(14)}…{wide.repeat(15)}"
+}
+
+test "the label of a short phase at the end of a long cycle is inside the picture" {
+  signal = signal_with([(:p2, traffic(0)), (:p6, traffic(0)), (:p4, traffic(0))])
+  timed = planner.plan_at(street_with([signal], []), each(3600, 36_000), 50)
+  drawn = draw(timed else panic("6 minutes is plenty"))
+  label = drawn.lines().first_where(line => line.ends_with(">4: 10 s</text>"))
+    else panic("phase 4 has a label")
+  expect attribute(label, "x") + 8.0 * F64("4: 10 s".size) <= attribute(drawn, "width")
 }
