@@ -16,6 +16,7 @@ const max_name_columns = 60
 // The layout, in pixels.
 const least_left = 210.0  // where the plot starts, unless long names push it right
 const plot_width = 960.0
+const right_margin = 80.0  // for the label of a short phase at the end of a ring
 const plot_top = 130.0
 const margin = 24.0  // between the plot's edge and the signal nearest to it
 const bar_height = 5.0
@@ -38,7 +39,7 @@ table band_color(direction: Direction) -> Str {
 pub fn draw(timed: Plan) -> Text {
   left = plot_left(timed.street)
   legend = Direction.all.map(direction => report.band_line(timed, direction, shown_name))
-  page_width = left + max(plot_width, caption_indent + widest(legend)) + 30.0
+  page_width = left + max(plot_width, caption_indent + widest(legend)) + right_margin
   levels = signal_levels(timed.street)
   label_levels = spread_labels(levels)
   plot_bottom = levels[0] + margin
