@@ -117,23 +117,29 @@ Proved, for any street and any plan, found or loaded:
 - **The cycle.** The planner picks an allowed one, and its plan for no other is better, in the order
   of step 3. A v/c is over 1 exactly when more traffic arrives than the green lets through. Its
   exact value is only tested.
+- **The best mark.** `compare` rates a plan exactly when it's safe. A rated plan is picked for the
+  mark exactly when its cycle is allowed and no such plan beside it is better. Printing the mark on
+  that plan's row is only tested.
 - **Weights.** The counts leave a direction with no weight exactly when it has no through traffic
   and the other has some.
 - **Files.** Once a street's or a plan's JSON is decoded, every number goes to its own signal, phase
   or link unchanged. It's then refused exactly when it breaks a rule of its format, such as a phase
   that's listed twice, or time for one that the signal lacks. A saved plan's JSON has its exact times.
+- **Safety times.** A street is refused if it has a `null` crossing, a walk or a clearance of 0, or a
+  yellow of 0 in a phase that isn't for pedestrians only. The warnings of short times are only tested.
 
 The proofs start from decoded JSON and end at the plan, its bands and the text that `--save` writes.
 They're about calls that return. The rest is only tested:
-- Decoding: the fields' names, defaults and limits, that a misspelled one is refused, and that a
-  saved plan loads again.
+- Decoding: the fields' names, defaults and limits, that a misspelled one is refused, that a `null`
+  crossing is told from a missing one, and that a saved plan loads again.
 - That the planner's offsets and sequences give the widest bands, divided by the weights (against
   trying every one, on two or three signals), how spare time is shared among the splits, and the
   exact weights that come from the counts.
-- All that's printed or drawn: the timing sheets, the band lines, both diagrams, the tables and the
-  messages. test/drive.py runs all four commands on 300 random streets, and checks the figures and
-  the SVG's shapes against test/model.py, which has these rules in exact fractions. Nothing checks
-  how the SVG looks.
+- All that's printed or drawn: the timing sheets, the band lines, both diagrams, the tables, the
+  warnings and the messages. test/drive.py runs all four commands on 300 random streets, and checks
+  the figures, the warnings and the SVG's shapes against test/model.py, which has these rules in exact
+  fractions. It checks that signals' labels are apart and inside the picture, at 8 pixels a column.
+  Nothing checks how the SVG looks in a real font.
 - The options, the exit codes, and that no input is overwritten or file left half written.
 
 Checked as it runs: the limits on a file's numbers, and the program's own arithmetic and indexes. It
