@@ -12,6 +12,9 @@ None.
 6. A slip in an input file, such as a misspelled or `null` crossing, or a yellow, walk or clearance that's needed and is 0, is refused and never passed over.
 7. No timing sheet has drivers on a yellow under 3 s, or a crossing's walk or clearance under 4 s, without a warning that names it.
 8. A plan marked best is safe and has an allowed cycle, and no such plan beside it is better.
+9. If any safe plan with an allowed cycle keeps every v/c within 0.9 and every minor delay within `--max-delay`, then the planner's plan is within that limit. A minor phase has traffic, and isn't 2 or 6.
+10. No minor phase exceeds the limit without its warning, or its plan's remark in `cycles` and `compare`.
+11. A limit never cuts into a crossing or a clearance, or gets a street refused. Without one, delay has no part in any plan or rank.
 
 ## Other rules that a user would notice
 - Pedestrians finish before the yellow, in every cycle: the walk and its clearance both end before it starts, whether or not anybody has pushed the button.
@@ -23,6 +26,11 @@ None.
 - A weight of 100 or 0 gives one direction its widest possible band, and the other what is left, if that makes a band of 4 s.
 - A band under 4 s in a direction that has any weight, a phase over capacity, and a loaded plan whose cycle isn't an allowed one each get a warning, and the exit code is still 0.
 - Warnings of short times follow those, in the street's order of signals, then by phase number, then yellow, walk and clearance. `cycles`, `compare` and the picture don't show them.
+- Warnings of delays over the limit come last, by signal and then phase number. They name the limit that was given, even where a signal was timed for a higher one. `delay` shows no other warnings.
+- The remarks of `cycles` and `compare` come in this order: best, over capacity, over the delay limit, no useful two-way band, not an allowed cycle. A figure that's missing is "-".
+- Delays are worked out exactly and then rounded up to a tenth. Levels, ranks and the limit go by the rounded delay, so one that's just at the limit is within it. "On green" is rounded down, but only for printing.
+- A phase over capacity is level F whatever its delay, but a signal's or the street's level goes by its mean delay alone. The street's mean is taken over all its phases, and not over its signals' means.
+- `delay` accepts `--outbound-weight`, as every command does, but the weight has no part in a delay.
 - Trips are rounded against the band, so it can be a tenth or two of a second narrower than the true one, and is never wider. Bands' percentages and scores are rounded down, and v/c up.
 - Plans are ranked by their scores to a tenth of a percent, and their v/c to a thousandth, so a smaller difference is a tie.
 - A weight that comes from the counts is rounded to the nearest percent, but a direction with any through traffic gets at least 1. With no through traffic, the weights are even.
