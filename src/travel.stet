@@ -55,6 +55,11 @@ fn micros_up(units: Units, link: Link, direction: Direction) -> Int {
   (link.distance * micros_per_hour).ceil_div(hourly_distance(units, link, direction))
 }
 
+// Returns the trip along one link, rounded down to a tenth.
+pub fn link_trip(units: Units, link: Link, direction: Direction) -> Int {
+  micros_down(units, link, direction) / micros_per_tenth
+}
+
 spec fn links_before(street: Street, direction: Direction, at: Int) -> [Link] {
   if at < 0 or at > street.links.size { return [] }
   if direction is :outbound { street.links[..at] } else { street.links[at..] }
