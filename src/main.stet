@@ -3,8 +3,9 @@
 import cli
 import io
 import ./comparison
+import ./delay_report
 import ./offsets { Share }
-import ./plan { Draft }
+import ./plan { Draft, Plan }
 import ./plan_file
 import ./planner
 import ./problems
@@ -26,6 +27,7 @@ type Command =
   // check that a plan is safe, and measure its bands
   | check(street: cli.File, plan: cli.File, CheckOptions)
   | compare(street: cli.File, plans: PlanFiles)  // set saved plans side by side
+  | delay(street: cli.File, plan: cli.File)      // estimate a plan's delays and levels of service
 
 type PlanFiles = List<cli.File> where it.size > 0
 
@@ -71,6 +73,14 @@ fn read_street(file: cli.File) -> Street {
 fn read_draft(file: cli.File, road: Street) -> Draft {
   source = io.read(file.path()) catch e { fail bad_file(file, "{e.reason}") }
   plan_file.parse(source, road) catch e { fail bad_file(file, e.message) }
+}
+
+fn read_safe_plan(file: cli.File, road: Street) -> Plan {
+  draft = read_draft(file, road)
+  draft.approve(road) else {
+    lines = problems.faults(road, draft).join("\n")
+    fail Failure { trouble: :unsafe, message: "{file.text()} isn't safe:\n{lines}" }
+  }
 }
 
 data Output { file: cli.File, text: Text }
@@ -138,12 +148,7 @@ fn run_cycles(file: cli.File, weight: Share?) {
 
 fn run_check(file: cli.File, saved: cli.File, options: CheckOptions, weight: Share?) {
   road = read_street(file)
-  draft = read_draft(saved, road)
-  timed = draft.approve(road) else {
-    lines = problems.faults(road, draft).join("\n")
-    fail Failure { trouble: :unsafe, message: "{saved.text()} isn't safe:\n{lines}" }
-  }
-
+  timed = read_safe_plan(saved, road)
   if options.svg is some(target) {
     write([Output { file: target, text: svg_diagram.draw(timed) }], inputs: [file, saved])
   }
@@ -165,12 +170,17 @@ fn run_compare(file: cli.File, plans: [cli.File], weight: Share?) {
   }
 }
 
+fn run_delay(file: cli.File, saved: cli.File) {
+  print(delay_report.describe(read_safe_plan(saved, read_street(file))))
+}
+
 fn run(options: Options) {
   match options.command {
     :plan(file, plan_options) => run_plan(file, plan_options, options.weight)
     :cycles(file) => run_cycles(file, options.weight)
     :check(file, saved, check_options) => run_check(file, saved, check_options, options.weight)
     :compare(file, plans) => run_compare(file, plans, options.weight)
+    :delay(file, saved) => run_delay(file, saved)
   }
 }
 

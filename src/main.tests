@@ -299,6 +299,7 @@ fn expect_every_command_refuses(source: Str, reason: Str) {
     "cycles spoiled",
     "check spoiled saved --svg new.svg",
     "compare spoiled saved",
+    "delay spoiled saved",
   ] {
     expect run_command(command)
       == CommandResult { exit_code: 2, stderr: "greenwave: spoiled: {reason}\n" }
@@ -484,6 +485,146 @@ test "only a plan with an allowed cycle can be best" with scenarios {
         long.json (180 s)     125.0 s  115.0 s  66.6%       1.00  not an allowed cycle
 
         """,
+    }
+  })
+}
+
+// A street with turns and uneven counts, for the tests of delay.
+const with_turns = `
+  {"name": "Main Street", "units": "us", "speed": 30, "cycle": {"min": 50, "max": 120, "step": 10},
+   "signals": [
+    {"name": "Oak", "phases": [
+      {"phase": 1, "volume": 120, "yellow": 3, "all_red": 1, "order": "either"},
+      {"phase": 2, "volume": 1200, "yellow": 4, "all_red": 1, "lanes": 2},
+      {"phase": 6, "volume": 800, "yellow": 4, "all_red": 1, "lanes": 2},
+      {"phase": 4, "volume": 340, "yellow": 4, "all_red": 1,
+       "crossing": {"walk": 7, "clearance": 14}}]},
+    {"name": "Elm", "distance": 1320, "inbound_speed": 25, "phases": [
+      {"phase": 2, "volume": 900, "yellow": 4, "all_red": 1, "lanes": 2},
+      {"phase": 6, "volume": 600, "yellow": 4, "all_red": 1, "lanes": 2},
+      {"phase": 5, "volume": 90, "yellow": 3, "all_red": 1},
+      {"phase": 3, "volume": 60, "yellow": 3, "all_red": 1},
+      {"phase": 4, "volume": 150, "yellow": 4, "all_red": 1},
+      {"phase": 8, "volume": 200, "yellow": 4, "all_red": 1,
+       "crossing": {"walk": 7, "clearance": 14}}]}]}
+  `
+
+const by_hand = `
+  {"cycle": 80, "signals": [
+    {"name": "Oak", "offset": 0, "splits": {"1": 14, "2": 39, "4": 27, "6": 53, "8": 27},
+     "lagging": [1]},
+    {"name": "Elm", "offset": 55,
+     "splits": {"2": 50, "3": 10, "4": 20, "5": 12, "6": 38, "8": 30}}]}
+  `
+
+fn with_turning_street(scene: fn()) {
+  unsafe =
+    by_hand.replace(`"2": 39, "4": 27, "6": 53, "8": 27`, `"2": 41, "4": 25, "6": 55, "8": 25`)
+  files: [(Str, [u8])] = [("street.json", with_turns), ("a.json", by_hand), ("bad.json", unsafe)]
+  scenarios.run(main, autostart: false, files: files, scene)
+}
+
+test "delay rates the street, each signal and each phase" with scenarios {
+  with_turning_street(() => {
+    expect run_command("delay street.json a.json") == CommandResult {
+      stdout: """
+        Main Street: cycle 80 s, delay 20.9 s a car, level C
+
+        Oak: delay 20.5 s a car, level C
+          Phase               Volume   v/c  On green  Delay  Level
+          1 inbound left         120  0.54     12.5%   41.6      D
+          2 outbound through    1200  0.79     42.5%   24.0      C
+          4 side through         340  0.69     27.5%   33.5      C
+          6 inbound through      800  0.38     71.8%    6.3      A
+
+        Elm: delay 21.5 s a car, level C
+          Phase               Volume   v/c  On green  Delay  Level
+          2 outbound through     900  0.45     26.4%   17.9      B
+          3 side left             60  0.45      7.5%   45.7      D
+          4 side through         150  0.45     18.7%   33.1      C
+          5 outbound left         90  0.50     10.0%   43.7      D
+          6 inbound through      600  0.41     41.2%   17.4      B
+          8 side through         200  0.36     31.2%   23.1      C
+
+        """,
+    }
+  })
+}
+
+test "delay refuses what check does, in the same way" with scenarios {
+  with_turning_street(() => {
+    (inputs, exit_code) = each(
+      ("street.json bad.json", 1),
+      ("street.json street.json", 2),
+      ("street.json none", 2),
+      ("a.json a.json", 2),
+    )
+    refused = run_command("delay {inputs}")
+    expect refused == run_command("check {inputs}")
+    expect refused.exit_code == exit_code and refused.stdout == ""
+    expect exit_code == 2 or refused.stderr.contains("Oak: phase 4 needs 26 s")
+  })
+}
+
+// Lock's phase 2 is over capacity, and nobody drives at Yard.
+const canal = `
+  {"name": "Canal Road", "units": "metric", "speed": 50, "cycle": {"min": 60, "max": 60},
+   "signals": [
+    {"name": "Lock", "phases": [
+      {"phase": 2, "volume": 1000, "yellow": 4, "all_red": 1},
+      {"phase": 6, "volume": 300, "yellow": 4, "all_red": 1},
+      {"phase": 4, "volume": 400, "yellow": 4, "all_red": 1},
+      {"phase": 8, "volume": 0, "yellow": 4, "all_red": 1}]},
+    {"name": "School", "distance": 300, "phases": [
+      {"phase": 2, "volume": 500, "yellow": 4, "all_red": 1},
+      {"phase": 6, "volume": 350, "yellow": 4, "all_red": 1},
+      {"phase": 4, "volume": 0, "yellow": 0, "all_red": 2,
+       "crossing": {"walk": 7, "clearance": 14}}]},
+    {"name": "Yard", "distance": 200, "phases": [
+      {"phase": 2, "volume": 0, "yellow": 4, "all_red": 1},
+      {"phase": 6, "volume": 0, "yellow": 4, "all_red": 1},
+      {"phase": 4, "volume": 0, "yellow": 4, "all_red": 1}]}]}
+  `
+
+const canal_plan = `
+  {"cycle": 60, "signals": [
+    {"name": "Lock", "offset": 0, "splits": {"2": 38, "4": 22, "6": 38, "8": 22}},
+    {"name": "School", "offset": 30, "splits": {"2": 37, "4": 23, "6": 37, "8": 23}},
+    {"name": "Yard", "offset": 10, "splits": {"2": 45, "4": 15, "6": 45, "8": 15}}]}
+  `
+
+test "a phase over capacity is level F, and one with no traffic isn't listed" with scenarios {
+  with_tool(() => {
+    write_file("canal", canal)
+    write_file("saved", canal_plan)
+    expect run_command("delay canal saved") == CommandResult {
+      stdout: """
+        Canal Road: cycle 60 s, delay 25.7 s a car, level C
+
+        Lock: delay 34.6 s a car, level C
+          Phase               Volume   v/c  On green  Delay  Level
+          2 outbound through    1000  1.02     55.0%   44.7      F
+          4 side through         400  0.79     28.3%   31.3      C
+          6 inbound through      300  0.31     73.7%    5.1      A
+
+        School: delay 8 s a car, level A
+          Phase               Volume   v/c  On green  Delay  Level
+          2 outbound through     500  0.53     74.5%    7.0      A
+          6 inbound through      350  0.37     53.3%    9.2      A
+
+        Yard: no traffic
+
+        """,
+    }
+  })
+}
+
+test "a street with no traffic has no delay" with scenarios {
+  with_tool(() => {
+    write_file("empty", sound.replace("600", "0").replace("150", "0"))
+    write_file("saved", sound_plan(60))
+    expect run_command("delay empty saved") == CommandResult {
+      stdout: "Main Street: cycle 60 s, no traffic\n\nOak: no traffic\n\nElm: no traffic\n",
     }
   })
 }

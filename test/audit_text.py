@@ -1,13 +1,13 @@
-"""Audits what the plan and check commands print, against the street's file and the plan's."""
+"""Audits what the commands print, against the street's file and the plan's."""
 import math
 import re
 from fractions import Fraction
 
 import model
+from model import TENTH
 
 TITLES = {1: "inbound left", 2: "outbound through", 5: "outbound left", 6: "inbound through"}
 MARKS = {"green": "=", "yellow": "-", "red": "."}
-TENTH = Fraction(1, 10)
 
 
 def rounded_up(load):
@@ -19,7 +19,11 @@ def percent(fraction):
 
 
 def seconds(time):
-    return f"{float(time):g} s"
+    return f"{float(time):.1f}".removesuffix(".0") + " s"
+
+
+def phase_title(number):
+    return TITLES.get(number, "side left" if number % 2 else "side through")
 
 
 def sheet_row(signal, timing, cycle, number, start):
@@ -27,9 +31,8 @@ def sheet_row(signal, timing, cycle, number, start):
     phase = model.find_phase(signal, number)
     if phase is None:
         return [ring, number, "waits in red", start, split]
-    title = TITLES.get(number, "side left" if number % 2 else "side through")
     return [
-        *(ring, number, title, start, split),
+        *(ring, number, phase_title(number), start, split),
         *(model.minimum(signal, number), model.green(signal, timing, number)),
         *(phase["yellow"], phase["all_red"], rounded_up(model.load(signal, timing, cycle, number))),
     ]
@@ -134,6 +137,33 @@ def audit(printed, street, plan, share):
     bands = audit_summary(summary, street, plan, share)
     audit_diagram(diagram, street, plan, bands)
     return bands
+
+
+def verdict(phases):
+    mean = model.mean_delay(phases)
+    return f"delay {seconds(mean)} a car, level {model.level(mean)}" if phases else "no traffic"
+
+
+def audit_delay_table(table, signal, timing, cycle, phases):
+    heading, *lines = table.splitlines()
+    assert heading == f"{signal['name']}: {verdict(phases)}"
+    rows = [["Phase", "Volume", "v/c", "On green", "Delay", "Level"]] if phases else []
+    for number, volume, on_green, delay in phases:
+        load = model.load(signal, timing, cycle, number)
+        rows.append([
+            *(f"{number} {phase_title(number)}", str(volume), f"{float(rounded_up(load)):.2f}"),
+            *(percent(on_green), f"{float(delay):.1f}", "F" if load > 1 else model.level(delay)),
+        ])
+    assert [re.split("  +", line.strip()) for line in lines] == rows, table
+
+
+def audit_delay(printed, street, plan):
+    summary, *tables = printed.split("\n\n")
+    delays, cycle = model.delays(street, plan), plan["cycle"]
+    assert summary == f"{street['name']}: cycle {seconds(cycle)}, {verdict(sum(delays, []))}"
+    assert len(tables) == len(delays)
+    for table, signal, timing, phases in zip(tables, street["signals"], plan["signals"], delays):
+        audit_delay_table(table, signal, timing, cycle, phases)
 
 
 def table_rows(printed, share):

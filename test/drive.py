@@ -117,6 +117,12 @@ def audit_output(run, street, plan, share):
     return bands
 
 
+def audit_delay(name, street, options):
+    run = greenwave("delay", "street.json", name, *options)
+    assert (run.returncode, run.stderr) == (0, ""), run.stderr
+    audit_text.audit_delay(run.stdout, street, load(name))
+
+
 def audit_cycles(street, plan, bands, share, options):
     rows = audit_text.table_rows(greenwave("cycles", "street.json", *options).stdout, share)
     assert list(rows) == [f"{cycle} s" for cycle in allowed_cycles(street)]
@@ -163,6 +169,7 @@ def audit_street(street):
     bands = audit_output(run, street, plan, share)
     assert any(width for _, width in bands.values())
     audit_cycles(street, plan, bands, share, options)
+    audit_delay("plan.json", street, options)
 
     # An engineer moves some offsets by hand, so that the bands are no longer the planner's.
     for timing in rng.sample(plan["signals"], min(2, len(plan["signals"]))):
@@ -176,6 +183,7 @@ def audit_street(street):
     save("moved.json", plan)
     run = greenwave("check", "street.json", "moved.json", "--svg", "plan.svg", *options)
     moved_bands = audit_output(run, street, plan, share)
+    audit_delay("moved.json", street, options)
     audit_compare(street, {"moved.json": moved_bands, "plan.json": bands}, share, options)
 
 

@@ -3,9 +3,11 @@
 A street, a signal, a plan and a timing are just what the JSON files hold.
 """
 import math
+from collections import namedtuple
 from fractions import Fraction
 
 THROUGH = {"outbound": 2, "inbound": 6}
+TENTH = Fraction(1, 10)
 
 
 def find_phase(signal, number):
@@ -136,3 +138,65 @@ def is_lopsided(outbound, inbound, share):
 
 def score(outbound, inbound, share, cycle):
     return Fraction(outbound * share + inbound * (100 - share), 100 * cycle)
+
+
+def formula(phase, cycle, shown, on_green):
+    """Returns a phase's delay with a green of `shown`, rounded up to a tenth."""
+    capacity = Fraction(phase.get("lanes", 1) * phase.get("saturation_flow", 1800) * shown, cycle)
+    x = phase["volume"] / capacity
+    plain = (cycle - shown) * (1 - on_green) / (2 * (1 - min(1, x) * Fraction(shown, cycle)))
+    plain += 225 * (x - 1)
+    square = 225**2 * ((x - 1) ** 2 + 16 * x / capacity)
+    time = Fraction(math.floor(10 * plain) + math.isqrt(math.floor(100 * square)), 10)
+    while time < plain or (time - plain) ** 2 < square:
+        time += TENTH
+    return time
+
+
+def share_on_green(street, plan, at, number):
+    signals, timings, cycle = street["signals"], plan["signals"], plan["cycle"]
+    shown = green(signals[at], timings[at], number)
+    even = Fraction(shown, cycle)
+    upstream = {2: at - 1, 6: at + 1}.get(number)
+    if upstream not in range(len(signals)):
+        return even
+    times = trips(street, "outbound" if number == 2 else "inbound")
+    trip = (times[at] - times[upstream]) // TENTH * TENTH
+
+    # The platoon is followed a tenth of a second at a time.
+    leaves = timings[upstream]["offset"] + starts(timings[upstream])[number]
+    first = int(10 * since_green(plan, at, number, leaves + trip))
+    count = int(10 * green(signals[upstream], timings[upstream], number))
+    period, lit = int(10 * cycle), int(10 * shown)
+    lucky = Fraction(sum((first + tenth) % period < lit for tenth in range(count)), count)
+    volume = find_phase(signals[at], number)["volume"]
+    platoon = min(volume, find_phase(signals[upstream], number)["volume"])
+    return (platoon * lucky + (volume - platoon) * even) / volume
+
+
+PhaseDelay = namedtuple("PhaseDelay", "number volume on_green delay")
+
+
+def delays(street, plan):
+    """Returns a list for each signal, of its phases that have traffic."""
+    found = []
+    for at, (signal, timing) in enumerate(zip(street["signals"], plan["signals"])):
+        found.append([])
+        for number in range(1, 9):
+            phase = find_phase(signal, number)
+            if phase and phase["volume"]:
+                on_green = share_on_green(street, plan, at, number)
+                delay = formula(phase, plan["cycle"], green(signal, timing, number), on_green)
+                found[-1].append(PhaseDelay(number, phase["volume"], on_green, delay))
+    return found
+
+
+def mean_delay(phases):
+    if not phases:
+        return None
+    total = sum(phase.volume * phase.delay for phase in phases)
+    return math.ceil(10 * total / sum(phase.volume for phase in phases)) * TENTH
+
+
+def level(delay):
+    return "ABCDEF"[sum(delay > most for most in (10, 20, 35, 55, 80))]

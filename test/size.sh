@@ -30,6 +30,7 @@ run_every_command() {
   "$PROGRAM" cycles street.json > cycles
   [ "$(grep -c best cycles)" = 1 ]
   "$PROGRAM" compare street.json plan.json plan.json > compared
+  "$PROGRAM" delay street.json plan.json > delays
   echo "$1 took $(( $(date +%s) - start )) s"
 }
 
