@@ -117,15 +117,16 @@ test "cycles compares every allowed cycle" with scenarios {
     expect run_command("cycles street") == CommandResult {
       stdout: """
         Main: bands weighted 60% outbound and 40% inbound
-        Cycle  Outbound  Inbound  Score  Worst v/c
-        60 s          -        -      -          -  too short for Elm
-        70 s     35.0 s   35.0 s  50.0%       0.67
-        80 s     45.0 s   35.0 s  51.2%       0.60  best
+        Cycle  Outbound  Inbound  Score  Worst v/c  Delay  Worst minor
+        60 s          -        -      -          -      -            -  too short for Elm
+        70 s     35.0 s   35.0 s  50.0%       0.67  9.8 s       24.2 s
+        80 s     45.0 s   35.0 s  51.2%       0.60  9.1 s       29.8 s  best
 
         """,
     }
 
-    expect run_command("cycles busy").stdout.contains("1.49  best, over capacity\n")
+    expect run_command("cycles busy").stdout
+      .contains("1.49  180.3 s       29.8 s  best, over capacity\n")
     expect run_command("cycles tight") == run_command("plan tight")
     expect run_command("cycles tight").exit_code == 1
   })
@@ -184,10 +185,10 @@ test "compare marks the best plan, and gives an unsafe one no rating" with scena
       exit_code: 1,
       stdout: """
         Main: bands weighted 60% outbound and 40% inbound
-        Plan             Outbound  Inbound  Score  Worst v/c
-        together (70 s)     5.0 s   15.0 s  12.8%       0.67
-        best (80 s)        45.0 s   35.0 s  51.2%       0.60  best
-        unsafe (70 s)           -        -      -          -  unsafe
+        Plan             Outbound  Inbound  Score  Worst v/c   Delay  Worst minor
+        together (70 s)     5.0 s   15.0 s  12.8%       0.67  18.0 s       24.2 s
+        best (80 s)        45.0 s   35.0 s  51.2%       0.60   9.1 s       29.8 s  best
+        unsafe (70 s)           -        -      -          -       -            -  unsafe
 
         """,
       stderr: "greenwave: not every plan is safe; the check command says why\n",
@@ -469,10 +470,10 @@ test "only a plan with an allowed cycle can be best" with scenarios {
     expect run_command("compare sound long.json b.json a.json") == CommandResult {
       stdout: """
         Main Street: bands weighted 50% outbound and 50% inbound
-        Plan               Outbound  Inbound  Score  Worst v/c
-        long.json (180 s)   125.0 s  115.0 s  66.6%       1.00  not an allowed cycle
-        b.json (80 s)        45.0 s   30.0 s  46.8%       0.60  best
-        a.json (60 s)        25.0 s   25.0 s  41.6%       0.80
+        Plan               Outbound  Inbound  Score  Worst v/c   Delay  Worst minor
+        long.json (180 s)   125.0 s  115.0 s  66.6%       1.00  17.7 s      156.0 s  not an allowed cycle
+        b.json (80 s)        45.0 s   30.0 s  46.8%       0.60  11.4 s       33.1 s  best
+        a.json (60 s)        25.0 s   25.0 s  41.6%       0.80  13.6 s       20.4 s
 
         """,
     }
@@ -480,9 +481,9 @@ test "only a plan with an allowed cycle can be best" with scenarios {
     expect run_command("compare sound between.json long.json") == CommandResult {
       stdout: """
         Main Street: bands weighted 50% outbound and 50% inbound
-        Plan                 Outbound  Inbound  Score  Worst v/c
-        between.json (65 s)    30.0 s   30.0 s  46.1%       0.73  not an allowed cycle
-        long.json (180 s)     125.0 s  115.0 s  66.6%       1.00  not an allowed cycle
+        Plan                 Outbound  Inbound  Score  Worst v/c   Delay  Worst minor
+        between.json (65 s)    30.0 s   30.0 s  46.1%       0.73  11.7 s       23.5 s  not an allowed cycle
+        long.json (180 s)     125.0 s  115.0 s  66.6%       1.00  17.7 s      156.0 s  not an allowed cycle
 
         """,
     }
@@ -626,5 +627,15 @@ test "a street with no traffic has no delay" with scenarios {
     expect run_command("delay empty saved") == CommandResult {
       stdout: "Main Street: cycle 60 s, no traffic\n\nOak: no traffic\n\nElm: no traffic\n",
     }
+  })
+}
+
+test "a table has no figure for delays that nobody has" with scenarios {
+  with_tool(() => {
+    write_file("through", sound.replace("150", "0"))
+    write_file("empty", sound.replace("150", "0").replace("600", "0"))
+    write_file("saved", sound_plan(60))
+    expect run_command("compare through saved").stdout.ends_with(" s            -  best\n")
+    expect run_command("compare empty saved").stdout.ends_with("0.00      -            -  best\n")
   })
 }

@@ -79,3 +79,25 @@ pub fn of_street(timed: Plan) -> Int? {
   for at in 0..timed.timings.size { phases.append(at_signal(timed, at)) }
   mean(phases)
 }
+
+// Returns none unless the phase is a minor one of signal `at`.
+fn minor_delay(timed: Plan, at: Int, phase: Phase) -> Int? {
+  signal = timed.street.signals[at]
+  movement = try signal.movement(phase)
+  if not movement.is_minor(phase) { return none }
+  green = timing.green_time(signal, timed.timings[at].splits, phase)
+  delay.evenly(movement, timed.cycle, green).delay()
+}
+
+// Returns the longest delay of any minor phase, or none if there's no such phase.
+pub fn worst_minor(timed: Plan) -> Int? {
+  var worst: Int? = none
+  for at in 0..timed.timings.size {
+    for phase in Phase.all {
+      time = minor_delay(timed, at, phase) else continue
+      worst = max(time, worst else time)
+    }
+  }
+
+  worst
+}

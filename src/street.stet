@@ -65,6 +65,9 @@ pub fn Movement.is_for_pedestrians_only(self, phase: Phase) -> Bool {
   phase.is_side_street() and @volume == 0 and @has_crossing()
 }
 
+// A side street or a turn that has traffic.
+pub fn Movement.is_minor(self, phase: Phase) -> Bool { @volume > 0 and phase is not :p2 | :p6 }
+
 pub data Signal { name: Text, movements: [Movement?; 8] }
 
 pub fn Signal.movement(self, phase: Phase) -> Movement? { @movements[Int(phase)] }

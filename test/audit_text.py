@@ -178,13 +178,16 @@ def audit_rating(cells, street, plan, bands, share):
     widths = [width for _, width in bands.values()]
     score = model.score(*widths, share, plan["cycle"])
     worst = max(load for _, _, load in model.loads(street, plan))
-    assert cells[:4] == [
+    mean = model.mean_delay(sum(model.delays(street, plan), []))
+    worst_minor = max((delay for _, _, delay in model.minor_delays(street, plan)), default=None)
+    assert cells[:6] == [
         *(f"{float(width):.1f} s" for width in widths),
         *(percent(score), f"{float(rounded_up(worst)):.2f}"),
+        *("-" if delay is None else f"{float(delay):.1f} s" for delay in (mean, worst_minor)),
     ]
     overload = math.ceil(max(worst, 1) * 1000)
     return overload, model.is_lopsided(*widths, share), -math.floor(score * 1000), plan["cycle"]
 
 
 def is_marked_best(cells):
-    return len(cells) == 5 and "best" in cells[4].split(", ")
+    return len(cells) == 7 and "best" in cells[6].split(", ")

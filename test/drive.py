@@ -129,7 +129,7 @@ def audit_cycles(street, plan, bands, share, options):
     needs = {signal["name"]: shortest_cycle(signal) for signal in street["signals"]}
     for cycle, cells in zip(allowed_cycles(street), rows.values()):
         misfits = [name for name, need in needs.items() if need > cycle]
-        assert (cells == [*"----", f"too short for {', '.join(misfits)}"]) == bool(misfits)
+        assert (cells == [*"------", f"too short for {', '.join(misfits)}"]) == bool(misfits)
         assert audit_text.is_marked_best(cells) == (cycle == plan["cycle"])
         if cycle == plan["cycle"]:
             audit_text.audit_rating(cells, street, plan, bands, share)

@@ -200,3 +200,13 @@ def mean_delay(phases):
 
 def level(delay):
     return "ABCDEF"[sum(delay > most for most in (10, 20, 35, 55, 80))]
+
+
+def minor_delays(street, plan):
+    """Returns each minor phase's signal, number and delay."""
+    return [
+        (signal["name"], phase.number, phase.delay)
+        for signal, phases in zip(street["signals"], delays(street, plan))
+        for phase in phases
+        if phase.number not in (2, 6)
+    ]
