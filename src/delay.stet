@@ -4,7 +4,10 @@
 // make a guess, and whole numbers decide.
 
 import big { Integer }
-import ./street { Cycle, Movement, Time }
+import ./street { Cycle, Movement, Time, max_time }
+
+// The longest delay that a minor phase should have.
+pub type Limit = Int where 10 <= it <= max_time
 
 // A share of a phase's cars, kept exact. The largest whole is a volume times two times.
 pub data Fraction { part: Count, whole: Count }

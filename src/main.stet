@@ -3,6 +3,7 @@
 import cli
 import io
 import ./comparison
+import ./delay { Limit }
 import ./delay_report
 import ./offsets { Share }
 import ./plan { Draft, Plan }
@@ -18,6 +19,7 @@ import ./svg_diagram
 // Times a street's traffic signals for wide green bands in both directions.
 data Options {
   weight: Share?,  // outbound traffic's weight, if not its share of the through counts
+  max_delay: street_file.WholeSeconds?,  // limit the delay of side streets and turns
   command: Command,
 }
 
@@ -41,7 +43,9 @@ data CheckOptions {
   svg: cli.File?,  // also draw the plan
 }
 
-Options is cli.Cli { weight as "--outbound-weight PERCENT", command as "COMMAND" }
+Options is cli.Cli {
+  weight as "--outbound-weight PERCENT", max_delay as "--max-delay SECONDS", command as "COMMAND"
+}
 
 PlanOptions is cli.Cli {
   cycle as "--cycle SECONDS", save as "--save FILE", svg as "--svg FILE"
@@ -117,7 +121,7 @@ fn print(text: Str) {
   }
 }
 
-fn run_plan(file: cli.File, options: PlanOptions, weight: Share?) {
+fn run_plan(file: cli.File, options: PlanOptions, weight: Share?, limit: Limit?) {
   var road = read_street(file)
   if options.cycle is some(seconds) {
     road.cycles = CycleRange { ..road.cycles, first: seconds * 10, limit: seconds * 10 }
@@ -135,7 +139,7 @@ fn run_plan(file: cli.File, options: PlanOptions, weight: Share?) {
   }
 
   write(outputs, inputs: [file])
-  print(report.describe(best, share))
+  print(report.describe(best, share, limit))
 }
 
 fn run_cycles(file: cli.File, weight: Share?) {
@@ -146,14 +150,20 @@ fn run_cycles(file: cli.File, weight: Share?) {
   print(comparison.describe(road, share, "Cycle", entries))
 }
 
-fn run_check(file: cli.File, saved: cli.File, options: CheckOptions, weight: Share?) {
+fn run_check(
+  file: cli.File,
+  saved: cli.File,
+  options: CheckOptions,
+  weight: Share?,
+  limit: Limit?,
+) {
   road = read_street(file)
   timed = read_safe_plan(saved, road)
   if options.svg is some(target) {
     write([Output { file: target, text: svg_diagram.draw(timed) }], inputs: [file, saved])
   }
 
-  print(report.describe(timed, weight else rating.share_by_counts(road)))
+  print(report.describe(timed, weight else rating.share_by_counts(road), limit))
 }
 
 fn run_compare(file: cli.File, plans: [cli.File], weight: Share?) {
@@ -170,17 +180,19 @@ fn run_compare(file: cli.File, plans: [cli.File], weight: Share?) {
   }
 }
 
-fn run_delay(file: cli.File, saved: cli.File) {
-  print(delay_report.describe(read_safe_plan(saved, read_street(file))))
+fn run_delay(file: cli.File, saved: cli.File, limit: Limit?) {
+  print(delay_report.describe(read_safe_plan(saved, read_street(file)), limit))
 }
 
 fn run(options: Options) {
+  limit: Limit? = options.max_delay.map(seconds => seconds * 10)
   match options.command {
-    :plan(file, plan_options) => run_plan(file, plan_options, options.weight)
+    :plan(file, plan_options) => run_plan(file, plan_options, options.weight, limit)
     :cycles(file) => run_cycles(file, options.weight)
-    :check(file, saved, check_options) => run_check(file, saved, check_options, options.weight)
+    :check(file, saved, check_options) =>
+      run_check(file, saved, check_options, options.weight, limit)
     :compare(file, plans) => run_compare(file, plans, options.weight)
-    :delay(file, saved) => run_delay(file, saved)
+    :delay(file, saved) => run_delay(file, saved, limit)
   }
 }
 

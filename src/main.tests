@@ -639,3 +639,55 @@ test "a table has no figure for delays that nobody has" with scenarios {
     expect run_command("compare empty saved").stdout.ends_with("0.00      -            -  best\n")
   })
 }
+
+test "a limit is a whole number of seconds, up to an hour" with scenarios {
+  with_turning_street(() => {
+    command = each(
+      "plan street.json",
+      "cycles street.json",
+      "check street.json a.json",
+      "compare street.json a.json",
+      "delay street.json a.json",
+    )
+    for limit in ["1", "3600"] {
+      expect run_command("{command} --max-delay {limit}").exit_code == 0
+    }
+
+    for limit in ["0", "3601", "-5", "45.5", "45s", ""] {
+      ran = run_command("{command} --max-delay {limit}")
+      expect ran.exit_code == 2 and ran.stdout == "" and ran.stderr.contains("max-delay")
+    }
+  })
+}
+
+test "delay warns of minor phases over the limit, under its first line" with scenarios {
+  with_tool(() => {
+    write_file("canal", canal)
+    write_file("saved", canal_plan)
+    plain = run_command("delay canal saved")
+    warning = "Warning: Lock, phase 4 has a delay of 31.3 s, over the limit of 30 s"
+    expect run_command("delay canal saved --max-delay 30")
+      == CommandResult { stdout: plain.stdout.replace("C\n\nLock", "C\n{warning}\n\nLock") }
+
+    // Lock's phase 2 waits longer than this, but isn't minor.
+    expect run_command("delay canal saved --max-delay 32") == plain
+  })
+}
+
+test "check warns of long delays last, and a delay just at the limit is within it" with scenarios {
+  with_tool(() => {
+    // Oak's phase 4 is at capacity, and waits 15 s for its green and 30 s for the queue.
+    oak = `"volume": 900, "yellow": 2, "all_red": 1`
+    write_file("full", sound.replace(`"volume": 150, "yellow": 4, "all_red": 1`, oak))
+    write_file(
+      "saved",
+      sound_plan(60).replace(`30, "4": 30, "6": 30, "8": 30`, `27, "4": 33, "6": 27, "8": 33`),
+    )
+    plain = run_command("check full saved")
+    warning = "Warning: Oak, phase 4 has a delay of 45 s, over the limit of 44 s"
+    expect run_command("check full saved --max-delay 45") == plain
+    expect run_command("check full saved --max-delay 44")
+      == CommandResult { stdout: plain.stdout.replace("only 2 s\n\n", "only 2 s\n{warning}\n\n") }
+    expect plain.stdout.contains("only 2 s\n\n")
+  })
+}

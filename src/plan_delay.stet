@@ -1,6 +1,6 @@
 // Estimates the delays under a plan, in which each signal sends platoons of cars to the next.
 
-import ./delay { Approach, Fraction }
+import ./delay { Approach, Fraction, Limit }
 import ./plan { Plan }
 import ./street { Phase, Volume }
 import ./timing
@@ -100,4 +100,20 @@ pub fn worst_minor(timed: Plan) -> Int? {
   }
 
   worst
+}
+
+// A minor phase of signal `at`, whose delay is over the limit.
+pub data LongWait { at: Int, phase: Phase, delay: Int }
+
+// Returns them by signal, and then by phase number.
+pub fn long_waits(timed: Plan, limit: Limit) -> List<LongWait> {
+  var found = List<LongWait>()
+  for at in 0..timed.timings.size {
+    for phase in Phase.all {
+      time = minor_delay(timed, at, phase) else continue
+      if time > limit { found.push(LongWait { at, phase, delay: time }) }
+    }
+  }
+
+  found
 }

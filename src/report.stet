@@ -2,6 +2,8 @@
 
 import unicode { Align }
 import ./bands
+import ./delay { Limit }
+import ./delay_report
 import ./figures { percent, seconds, tenths }
 import ./offsets { Share, useful_width }
 import ./plan { Plan }
@@ -18,12 +20,12 @@ const least_usual_crossing_time = 40
 
 pub fn weights(share: Share) -> Text { "weighted {share}% outbound and {100 - share}% inbound" }
 
-pub fn describe(timed: Plan, share: Share) -> Text {
+pub fn describe(timed: Plan, share: Share, limit: Limit?) -> Text {
   sheets = List.filled_by(timed.timings.size, at => timing_sheet(timed, at))
-  ([summary(timed, share), text_diagram.draw(timed)] + sheets).join("\n")
+  ([summary(timed, share, limit), text_diagram.draw(timed)] + sheets).join("\n")
 }
 
-fn summary(timed: Plan, share: Share) -> Text {
+fn summary(timed: Plan, share: Share, limit: Limit?) -> Text {
   rated = rating.rate(timed, share)
   var text = "{timed.street.name}: cycle {seconds(timed.cycle)}\n"
   for direction in Direction.all { text.add("{band_line(timed, direction, name => name)}\n") }
@@ -55,7 +57,7 @@ fn summary(timed: Plan, share: Share) -> Text {
     }
   }
 
-  text
+  text + delay_report.warnings(timed, limit)
 }
 
 fn short_times(movement: Movement, phase: Phase) -> List<Text> {

@@ -77,7 +77,14 @@ def safety_times(phase):
         yield "pedestrian clearance", phase["crossing"]["clearance"], 4
 
 
-def warnings(street, plan, widths, share):
+def delay_warnings(street, plan, limit):
+    for name, number, delay in model.minor_delays(street, plan) if limit else []:
+        if delay > limit:
+            excess = f"a delay of {seconds(delay)}, over the limit of {limit} s"
+            yield f"{name}, phase {number} has {excess}"
+
+
+def warnings(street, plan, widths, share, limit):
     if plan["cycle"] not in model.allowed_cycles(street):
         yield "this isn't one of the street's allowed cycles"
     if model.is_lopsided(*widths, share):
@@ -92,9 +99,10 @@ def warnings(street, plan, widths, share):
             for title, time, enough in safety_times(phase):
                 if time < enough:
                     yield f"{place} has a {title} of only {seconds(time)}"
+    yield from delay_warnings(street, plan, limit)
 
 
-def audit_summary(summary, street, plan, share):
+def audit_summary(summary, street, plan, share, limit):
     heading, outbound, inbound, score, *rest = summary.splitlines()
     assert heading == f"{street['name']}: cycle {seconds(plan['cycle'])}"
     bands = {
@@ -106,7 +114,7 @@ def audit_summary(summary, street, plan, share):
         f"Score: {percent(model.score(*widths, share, plan['cycle']))} of the cycle, "
         f"weighted {share}% outbound and {100 - share}% inbound"
     )
-    assert rest == [f"Warning: {warning}" for warning in warnings(street, plan, widths, share)]
+    assert rest == [f"Warning: {line}" for line in warnings(street, plan, widths, share, limit)]
     return bands
 
 
@@ -128,13 +136,13 @@ def audit_diagram(diagram, street, plan, bands):
             assert next(lines).split() == [street["signals"][at]["name"], f"|{strip}|"], diagram
 
 
-def audit(printed, street, plan, share):
+def audit(printed, street, plan, share, limit):
     """Returns the start and the width of each direction's band."""
     summary, diagram, *sheets = printed.split("\n\n")
     assert len(sheets) == len(street["signals"])
     for sheet, signal, timing in zip(sheets, street["signals"], plan["signals"]):
         audit_sheet(sheet, signal, timing, plan["cycle"])
-    bands = audit_summary(summary, street, plan, share)
+    bands = audit_summary(summary, street, plan, share, limit)
     audit_diagram(diagram, street, plan, bands)
     return bands
 
@@ -157,10 +165,12 @@ def audit_delay_table(table, signal, timing, cycle, phases):
     assert [re.split("  +", line.strip()) for line in lines] == rows, table
 
 
-def audit_delay(printed, street, plan):
+def audit_delay(printed, street, plan, limit):
     summary, *tables = printed.split("\n\n")
     delays, cycle = model.delays(street, plan), plan["cycle"]
-    assert summary == f"{street['name']}: cycle {seconds(cycle)}, {verdict(sum(delays, []))}"
+    heading, *rest = summary.splitlines()
+    assert heading == f"{street['name']}: cycle {seconds(cycle)}, {verdict(sum(delays, []))}"
+    assert rest == [f"Warning: {line}" for line in delay_warnings(street, plan, limit)]
     assert len(tables) == len(delays)
     for table, signal, timing, phases in zip(tables, street["signals"], plan["signals"], delays):
         audit_delay_table(table, signal, timing, cycle, phases)

@@ -19,6 +19,7 @@ from model import allowed_cycles, find_phase, is_for_pedestrians_only
 from model import minimum, share_by_counts, shortest_cycle
 
 rng = random.Random(1)
+limit_rng = random.Random(2)
 seen = Counter()
 
 
@@ -101,9 +102,9 @@ def audit_splits(signal, timing, cycle):
         assert order == "either" or (left in timing["lagging"]) == (order == "lag")
 
 
-def audit_output(run, street, plan, share):
+def audit_output(run, street, plan, share, limit):
     assert (run.returncode, run.stderr) == (0, ""), run.stderr
-    bands = audit_text.audit(run.stdout, street, plan, share)
+    bands = audit_text.audit(run.stdout, street, plan, share, limit)
     band_lines = run.stdout.splitlines()[1:3]
     seen["moved labels"] += audit_svg.audit("plan.svg", street, plan, bands, band_lines)
     os.remove("plan.svg")
@@ -112,15 +113,16 @@ def audit_output(run, street, plan, share):
         seen["wrapped bands"] += start + width > plan["cycle"]
     seen["lagging turns"] += sum(len(timing["lagging"]) for timing in plan["signals"])
     seen["overloaded plans"] += "more traffic" in run.stdout
+    seen["plans over the limit"] += "over the limit" in run.stdout
     for time in ("yellow", "walk", "clearance"):
         seen[f"short {time}s"] += f"{time} of only" in run.stdout
     return bands
 
 
-def audit_delay(name, street, options):
+def audit_delay(name, street, limit, options):
     run = greenwave("delay", "street.json", name, *options)
     assert (run.returncode, run.stderr) == (0, ""), run.stderr
-    audit_text.audit_delay(run.stdout, street, load(name))
+    audit_text.audit_delay(run.stdout, street, load(name), limit)
 
 
 def audit_cycles(street, plan, bands, share, options):
@@ -153,6 +155,8 @@ def audit_street(street):
     weight = rng.choice([None, None, None, 0, 100, rng.randint(1, 99)])
     options = [] if weight is None else ["--outbound-weight", str(weight)]
     share = share_by_counts(street) if weight is None else weight
+    limit = limit_rng.choice([None, None, limit_rng.randint(1, 50), limit_rng.randint(30, 120)])
+    options += [] if limit is None else ["--max-delay", str(limit)]
     run = greenwave("plan", "street.json", "--save", "plan.json", "--svg", "plan.svg", *options)
     allowed = allowed_cycles(street)
     misfits = [s["name"] for s in street["signals"] if shortest_cycle(s) > allowed[-1]]
@@ -166,10 +170,10 @@ def audit_street(street):
     assert plan["cycle"] in allowed
     for signal, timing in zip(street["signals"], plan["signals"]):
         audit_splits(signal, timing, plan["cycle"])
-    bands = audit_output(run, street, plan, share)
+    bands = audit_output(run, street, plan, share, limit)
     assert any(width for _, width in bands.values())
     audit_cycles(street, plan, bands, share, options)
-    audit_delay("plan.json", street, options)
+    audit_delay("plan.json", street, limit, options)
 
     # An engineer moves some offsets by hand, so that the bands are no longer the planner's.
     for timing in rng.sample(plan["signals"], min(2, len(plan["signals"]))):
@@ -182,8 +186,8 @@ def audit_street(street):
         timing["splits"]["6"] += extra
     save("moved.json", plan)
     run = greenwave("check", "street.json", "moved.json", "--svg", "plan.svg", *options)
-    moved_bands = audit_output(run, street, plan, share)
-    audit_delay("moved.json", street, options)
+    moved_bands = audit_output(run, street, plan, share, limit)
+    audit_delay("moved.json", street, limit, options)
     audit_compare(street, {"moved.json": moved_bands, "plan.json": bands}, share, options)
 
 
@@ -197,4 +201,5 @@ for kind in ["refused streets", "wrapped bands", "missing bands", "overloaded pl
     assert seen[kind] > 20, kind
 for kind in ["short yellows", "short walks", "short clearances", "moved labels"]:
     assert seen[kind] > 100, kind
+assert seen["plans over the limit"] > 20
 assert seen["better plans that aren't allowed"] > 0
