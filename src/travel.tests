@@ -17,6 +17,11 @@ test "a trip that isn't whole tenths is rounded both ways" {
     == [(0, 0), (120, 120), (241, 242)]
 }
 
+test "a trip of whole tenths is rounded both ways if its links aren't whole microseconds" {
+  // 100 ft and 340 ft take 10 s together.
+  expect trips(:us, [samples.link(1000), samples.link(3400)], :outbound).last() == (99, 101)
+}
+
 test "the rounding doesn't grow along the street" {
   expect trips(:us, List.filled(1000, samples.link(10_000)), :outbound).last() == (227_272, 227_273)
 }

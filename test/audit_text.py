@@ -125,8 +125,8 @@ def audit_diagram(diagram, street, plan, bands):
     lines = iter(diagram.splitlines())
     for direction, (start, width) in bands.items():
         assert next(lines).split() == f"{direction.title()} 0 s {seconds(cycle)}".split()
-        for at, trip in model.trips(street, direction).items():
-            arrival = start + trip // TENTH * TENTH
+        for at, trip in model.earliest_arrivals(street, direction).items():
+            arrival = start + trip
             strip = "".join(
                 "#"
                 if (time - arrival) % cycle < width

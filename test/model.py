@@ -78,6 +78,15 @@ def trips(street, direction):
     return found
 
 
+def earliest_arrivals(street, direction):
+    """Returns the trips, with each stretch rounded down to a microsecond and the sum to a tenth."""
+    found, before, micros = {}, 0, 0
+    for at, trip in trips(street, direction).items():
+        micros += math.floor((trip - before) * 1_000_000)
+        found[at], before = micros // 100_000 * TENTH, trip
+    return found
+
+
 def since_green(plan, at, number, time):
     """Returns how long ago, at a time on the street's clock, a phase last turned green."""
     timing = plan["signals"][at]
