@@ -1,6 +1,7 @@
 // Sets plans side by side, and marks the best.
 
 import unicode
+import ./delay { Limit }
 import ./figures { percent, seconds, tenths }
 import ./offsets { Share }
 import ./plan { Draft, Plan }
@@ -19,21 +20,21 @@ pub type Outcome = rated(Rating, Delays) | refused(reason: Text)
 
 pub data Entry { label: Text, outcome: Outcome }
 
-fn outcome_of(timed: Plan, share: Share) -> Outcome {
+fn outcome_of(timed: Plan, share: Share, limit: Limit?) -> Outcome {
   delays = Delays {
     street: plan_delay.of_street(timed),
     worst_minor: plan_delay.worst_minor(timed),
   }
 
-  :rated(rating.rate(timed, share), delays)
+  :rated(rating.rate(timed, share, limit), delays)
 }
 
 // Returns the best plan's rating at each allowed cycle.
-pub fn by_cycle(road: Street, share: Share) -> List<Entry> {
+pub fn by_cycle(road: Street, share: Share, limit: Limit?) -> List<Entry> {
   var entries = List<Entry>()
   for cycle in road.cycles.first..=road.cycles.limit by road.cycles.step {
     outcome: Outcome = if planner.plan_at(road, cycle, share) is some(timed) {
-      outcome_of(timed, share)
+      outcome_of(timed, share, limit)
     } else {
       names = planner.misfits(road, cycle).map(at => road.signals[at].name)
       :refused("too short for {names.join(", ")}")
@@ -45,18 +46,18 @@ pub fn by_cycle(road: Street, share: Share) -> List<Entry> {
   entries
 }
 
-pub fn of_draft(name: Str, draft: Draft, road: Street, share: Share) -> Entry {
+pub fn of_draft(name: Str, draft: Draft, road: Street, share: Share, limit: Limit?) -> Entry {
   // Only a safe plan is rated, so no other can be marked best.
   claim (result.outcome is :rated(_, _)) == plan.all_are_safe(road, draft.cycle, draft.timings)
   claim if result.outcome is :rated(rated, _) {
     rated.cycle == draft.cycle
       and draft.approve(road) is some(timed)
-      and rated == rating.rate(timed, share)
+      and rated == rating.rate(timed, share, limit)
   }
 
   label = "{name} ({seconds(draft.cycle)})"
   timed = draft.approve(road) else return Entry { label, outcome: :refused("unsafe") }
-  Entry { label, outcome: outcome_of(timed, share) }
+  Entry { label, outcome: outcome_of(timed, share, limit) }
 }
 
 spec fn deserves_the_mark(entry: Entry, road: Street, entries: [Entry]) -> Bool {
@@ -115,6 +116,7 @@ fn remarks(road: Street, rated: Rating, is_best: Bool) -> Text {
   var found = List<Text>()
   if is_best { found.push("best") }
   if rated.worst_load > full_load { found.push("over capacity") }
+  if rated.excess_delay > 0 { found.push("over the delay limit") }
   if rated.is_lopsided { found.push("no useful two-way band") }
   if not road.cycles.allows(rated.cycle) { found.push("not an allowed cycle") }
   found.join(", ")

@@ -128,7 +128,7 @@ fn run_plan(file: cli.File, options: PlanOptions, weight: Share?, limit: Limit?)
   }
 
   share = weight else rating.share_by_counts(road)
-  best = planner.best_plan(road, share) else fail no_cycle_fits(road)
+  best = planner.best_plan(road, share, limit) else fail no_cycle_fits(road)
   var outputs = List<Output>()
   if options.save is some(target) {
     outputs.push(Output { file: target, text: plan_file.encode(best) })
@@ -142,10 +142,10 @@ fn run_plan(file: cli.File, options: PlanOptions, weight: Share?, limit: Limit?)
   print(report.describe(best, share, limit))
 }
 
-fn run_cycles(file: cli.File, weight: Share?) {
+fn run_cycles(file: cli.File, weight: Share?, limit: Limit?) {
   road = read_street(file)
   share = weight else rating.share_by_counts(road)
-  entries = comparison.by_cycle(road, share)
+  entries = comparison.by_cycle(road, share, limit)
   if entries.all(entry => entry.outcome is :refused(_)) { fail no_cycle_fits(road) }
   print(comparison.describe(road, share, "Cycle", entries))
 }
@@ -166,12 +166,12 @@ fn run_check(
   print(report.describe(timed, weight else rating.share_by_counts(road), limit))
 }
 
-fn run_compare(file: cli.File, plans: [cli.File], weight: Share?) {
+fn run_compare(file: cli.File, plans: [cli.File], weight: Share?, limit: Limit?) {
   road = read_street(file)
   share = weight else rating.share_by_counts(road)
   var entries = List<comparison.Entry>()
   for saved in plans {
-    entries.push(comparison.of_draft(saved.text(), read_draft(saved, road), road, share))
+    entries.push(comparison.of_draft(saved.text(), read_draft(saved, road), road, share, limit))
   }
 
   print(comparison.describe(road, share, "Plan", entries))
@@ -188,10 +188,10 @@ fn run(options: Options) {
   limit: Limit? = options.max_delay.map(seconds => seconds * 10)
   match options.command {
     :plan(file, plan_options) => run_plan(file, plan_options, options.weight, limit)
-    :cycles(file) => run_cycles(file, options.weight)
+    :cycles(file) => run_cycles(file, options.weight, limit)
     :check(file, saved, check_options) =>
       run_check(file, saved, check_options, options.weight, limit)
-    :compare(file, plans) => run_compare(file, plans, options.weight)
+    :compare(file, plans) => run_compare(file, plans, options.weight, limit)
     :delay(file, saved) => run_delay(file, saved, limit)
   }
 }

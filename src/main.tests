@@ -691,3 +691,44 @@ test "check warns of long delays last, and a delay just at the limit is within i
     expect plain.stdout.contains("only 2 s\n\n")
   })
 }
+
+const wide = `
+  {"cycle": 100, "signals": [
+    {"name": "Oak", "offset": 0, "splits": {"1": 11.5, "2": 62.5, "4": 26, "6": 74, "8": 26}},
+    {"name": "Elm", "offset": 41.5,
+     "splits": {"2": 74, "3": 9, "4": 17, "5": 9.6, "6": 64.4, "8": 26}}]}
+  `
+
+const fair = `
+  {"cycle": 90, "signals": [
+    {"name": "Oak", "offset": 0, "splits": {"1": 13.3, "2": 50.7, "4": 26, "6": 64, "8": 26}},
+    {"name": "Elm", "offset": 42.3,
+     "splits": {"2": 64, "3": 10, "4": 16, "5": 11.7, "6": 52.3, "8": 26}}]}
+  `
+
+test "of plans within the limit, the widest bands win, and of others the least delay"
+    with scenarios {
+  with_turning_street(() => {
+    write_file("wide.json", wide)
+    write_file("fair.json", fair)
+    expect run_command("compare street.json wide.json a.json fair.json bad.json --max-delay 55")
+      == CommandResult {
+        exit_code: 1,
+        stdout: """
+          Main Street: bands weighted 60% outbound and 40% inbound
+          Plan               Outbound  Inbound  Score  Worst v/c   Delay  Worst minor
+          wide.json (100 s)    57.5 s   46.5 s  53.1%       0.90  21.2 s      110.9 s  over the delay limit
+          a.json (80 s)         9.0 s   25.0 s  19.2%       0.79  20.9 s       45.7 s
+          fair.json (90 s)     45.7 s   47.3 s  51.4%       0.81  17.5 s       54.9 s  best
+          bad.json (80 s)           -        -      -          -       -            -  unsafe
+
+          """,
+        stderr: "greenwave: not every plan is safe; the check command says why\n",
+      }
+
+    expect run_command("compare street.json wide.json a.json fair.json --max-delay 40").stdout
+      .contains("45.7 s  best, over the delay limit\n")
+    expect run_command("compare street.json wide.json a.json fair.json").stdout
+      .contains("110.9 s  best\n")
+  })
+}

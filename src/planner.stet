@@ -1,6 +1,7 @@
 // Times a whole street at each allowed cycle, and picks the best plan.
 
 import ./bands
+import ./delay { Limit }
 import ./offsets { Choice, Choices, Share }
 import ./plan { Plan }
 import ./rating { Rating }
@@ -72,12 +73,18 @@ pub fn plan_at(road: Street, cycle: Cycle, share: Share) -> Plan? {
 }
 
 // The rating of the plan for one cycle. Only claims and tests call this.
-fn rating_at(road: Street, cycle: Cycle, share: Share) -> Rating? {
-  rating.rate(try plan_at(road, cycle, share), share)
+fn rating_at(road: Street, cycle: Cycle, share: Share, limit: Limit?) -> Rating? {
+  rating.rate(try plan_at(road, cycle, share), share, limit)
 }
 
-spec fn is_beaten_at(rated: Rating, road: Street, cycle: Cycle, share: Share) -> Bool {
-  rating_at(road, cycle, share) is some(rival) and rating.is_better(rival, rated)
+spec fn is_beaten_at(
+  rated: Rating,
+  road: Street,
+  cycle: Cycle,
+  share: Share,
+  limit: Limit?,
+) -> Bool {
+  rating_at(road, cycle, share, limit) is some(rival) and rating.is_better(rival, rated)
 }
 
 proof fn cycles_are_a_step_apart(range: CycleRange, shorter: Int, longer: Int) {
@@ -86,7 +93,7 @@ proof fn cycles_are_a_step_apart(range: CycleRange, shorter: Int, longer: Int) {
 }
 
 // Returns the best plan of all, or none if no allowed cycle fits every signal.
-pub fn best_plan(road: Street, share: Share) -> Plan? {
+pub fn best_plan(road: Street, share: Share, limit: Limit?) -> Plan? {
   claim (result is none)
     == road.signals.any(signal => shortest_cycle(signal) > longest_cycle(road.cycles))
   claim if result is some(timed) { timed.street == road and road.cycles.allows(timed.cycle) }
@@ -98,21 +105,22 @@ pub fn best_plan(road: Street, share: Share) -> Plan? {
 
   // No allowed cycle has a better plan.
   claim if result is some(timed) {
-    chosen = rating.rate(timed, share)
+    chosen = rating.rate(timed, share, limit)
     every other: Cycle {
-      if road.cycles.allows(other) { not is_beaten_at(chosen, road, other, share) }
+      if road.cycles.allows(other) { not is_beaten_at(chosen, road, other, share, limit) }
     }
   }
 
   // If the longest cycle doesn't fit, no other can.
   longest = longest_cycle(road.cycles)
   var best = try plan_at(road, longest, share)
-  var best_rating = rating.rate(best, share)
+  var best_rating = rating.rate(best, share, limit)
   for cycle in road.cycles.first..longest by road.cycles.step {
-    invariant rating.rate(best, share) returns _ and best_rating == rating.rate(best, share)
+    invariant rating.rate(best, share, limit) returns _
+      and best_rating == rating.rate(best, share, limit)
     invariant every other: Cycle {
       if road.cycles.allows(other) and (other < cycle or other == longest) {
-        not is_beaten_at(best_rating, road, other, share)
+        not is_beaten_at(best_rating, road, other, share, limit)
       }
     }
 
@@ -125,7 +133,7 @@ pub fn best_plan(road: Street, share: Share) -> Plan? {
     }
 
     candidate = plan_at(road, cycle, share) else continue
-    rated = rating.rate(candidate, share)
+    rated = rating.rate(candidate, share, limit)
     if rated.rank() < best_rating.rank() {
       best = candidate
       best_rating = rated

@@ -6,7 +6,7 @@ fn simple(cross: Movement) -> Signal {
 }
 
 fn best_rating(road: Street) -> rating.Rating {
-  rating.rate(best_plan(road, 50) else panic("a cycle fits"), 50)
+  rating.rate(best_plan(road, 50, none) else panic("a cycle fits"), 50, none)
 }
 
 test "evenly spaced signals get a cycle of twice the trip between them" {
@@ -35,20 +35,21 @@ test "a cycle with a band each way beats one that scores more with one band" {
   ])
   var road = street_with([signal, signal], [link(6600)])
   road.cycles = CycleRange { first: 600, limit: 700, step: 100 }
-  expect rating_at(road, 600, 90) is some(Rating { outbound: 100, inbound: 0, score: 150, .. })
-  expect rating_at(road, 700, 90) is some(Rating { outbound: 60, inbound: 40, score: 82, .. })
-  expect best_plan(road, 90)?.cycle == 700
+  expect rating_at(road, 600, 90, none)
+    is some(Rating { outbound: 100, inbound: 0, score: 150, .. })
+  expect rating_at(road, 700, 90, none) is some(Rating { outbound: 60, inbound: 40, score: 82, .. })
+  expect best_plan(road, 90, none)?.cycle == 700
 
   // With no weight on inbound traffic, its band doesn't matter.
-  expect rating_at(road, 600, 100) is some(Rating { inbound: 0, is_lopsided: false, .. })
+  expect rating_at(road, 600, 100, none) is some(Rating { inbound: 0, is_lopsided: false, .. })
 }
 
 test "of cycles that score the same, the shortest wins" {
   // With no clearances, the main street's green is 80% of any cycle.
   phase = Movement { ..traffic(324), yellow: 0, all_red: 0 }
   road = street_with([signal_with([(:p2, phase), (:p6, phase), (:p4, phase)])], [])
-  for cycle in 600..=1200 by 100 { expect rating_at(road, cycle, 50)?.score == 800 }
-  expect best_plan(road, 50)?.cycle == 600
+  for cycle in 600..=1200 by 100 { expect rating_at(road, cycle, 50, none)?.score == 800 }
+  expect best_plan(road, 50, none)?.cycle == 600
 }
 
 test "lagging a turn can widen the bands" {
@@ -75,7 +76,7 @@ test "a turn doesn't lag where leading gives the same bands" {
     plan_at(street_with([plain, turning], [link(9900)]), 900, 50) else panic("90 s is plenty")
   })
 
-  expect rating.rate(plans[1], 50) == rating.rate(plans[0], 50)
+  expect rating.rate(plans[1], 50, none) == rating.rate(plans[0], 50, none)
   expect not plans[1].timings[1].sequence.p1_lags
 }
 
@@ -84,11 +85,11 @@ test "only a cycle that's on a step is allowed, so only the last of those decide
   slow = simple(Movement { ..crossing(0), ped_clearance: 1030 })
   var road = street_with([slow, simple(traffic(0)), slow], [link(4400), link(4400)])
   road.cycles = CycleRange { first: 600, limit: 1290, step: 100 }
-  expect best_plan(road, 50) is none
+  expect best_plan(road, 50, none) is none
   expect misfits(road, longest_cycle(road.cycles)) == [0, 2]
 
   road.cycles = CycleRange { first: 600, limit: 1290, step: 50 }
-  expect best_plan(road, 50)?.cycle == 1250
+  expect best_plan(road, 50, none)?.cycle == 1250
 }
 
 test "the directions are weighted by their through traffic" {
@@ -107,7 +108,7 @@ test "a direction with very little traffic still gets a band" {
   var road = street_with([signal, signal], [link(6600)])
   road.cycles = CycleRange { first: 600, limit: 700, step: 100 }
   share = rating.share_by_counts(road)
-  found = rating.rate(best_plan(road, share) else panic("a cycle fits"), share)
+  found = rating.rate(best_plan(road, share, none) else panic("a cycle fits"), share, none)
   expect [found.outbound, found.inbound].sorted() == [40, 60]
 }
 
@@ -137,7 +138,7 @@ test "any street gets a band, and its first signal starts the clock" (
   cycle =
     (road.signals.map(signal => shortest_cycle(signal)).max() else panic("there are 3")) + spare
   timed = plan_at(road, cycle, share) else panic("the cycle fits")
-  found = rating.rate(timed, share)
+  found = rating.rate(timed, share, none)
   expect timed.timings[0].offset == 0 and timed.timings.all(setting => setting.offset < cycle)
   expect if share >= 50 { found.outbound > 0 } else { found.inbound > 0 }
 }
@@ -185,7 +186,7 @@ test "a plan's bands are as wide as any offset gives, and divided by the weights
 ) {
   road = street_with(small.map(signal => signal.to_signal()), [road_link])
   timed = plan_at(road, 450, share) else panic("45 s fits")
-  found = rating.rate(timed, share)
+  found = rating.rate(timed, share, none)
   pairs = every_pair_of_widths(timed)
 
   // A direction is due 4 s, or its widest band if that's less or it has all of the weight.
@@ -243,8 +244,8 @@ test "a turn that may run either way lags only if leading would change the bands
     for at, setting in timed.timings {
       for (turn, lags) in turns(setting) {
         if lags and road.signals[at].movement(turn)?.order == :either {
-          expect rating_at(with_turn_leading(timed, at, turn), 450, share)
-            != rating.rate(timed, share)
+          expect rating_at(with_turn_leading(timed, at, turn), 450, share, none)
+            != rating.rate(timed, share, none)
         }
       }
     }

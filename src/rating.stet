@@ -1,8 +1,10 @@
 // Sums up how good a plan is, so that plans can be compared.
 
 import ./bands
+import ./delay { Limit }
 import ./offsets { Share, useful_width }
 import ./plan { Plan }
+import ./plan_delay
 import ./splits { full_load }
 import ./street { Cycle, Phase, Street }
 
@@ -13,12 +15,14 @@ pub data Rating {
   is_lopsided: Bool,  // a direction that has some weight has no useful band
   score: Size,        // the weighted mean of the bands, in thousandths of the cycle
   worst_load: Int,
+  excess_delay: Size,  // how far the worst minor delay is over the limit, or 0 if it isn't
 }
 
 // The order in which plans are preferred, in README.md's words. It shares nothing with `rank`.
 pub spec fn is_better(a: Rating, b: Rating) -> Bool {
   is_either_overloaded = a.worst_load > 1000 or b.worst_load > 1000
   if is_either_overloaded and a.worst_load != b.worst_load { return a.worst_load < b.worst_load }
+  if a.excess_delay != b.excess_delay { return a.excess_delay < b.excess_delay }
   if a.is_lopsided != b.is_lopsided { return b.is_lopsided }
   if a.score != b.score { return a.score > b.score }
   a.cycle < b.cycle
@@ -52,7 +56,7 @@ fn through_volume(road: Street, phase: Phase) -> Int {
   road.signals.sum(signal => Int(signal.movement(phase)?.volume else 0))
 }
 
-pub fn rate(timed: Plan, share: Share) -> Rating {
+pub fn rate(timed: Plan, share: Share, limit: Limit?) -> Rating {
   claim result.cycle == timed.cycle
   claim result.outbound == (bands.band(timed, :outbound)?.width else 0)
   claim result.inbound == (bands.band(timed, :inbound)?.width else 0)
@@ -96,14 +100,23 @@ pub fn rate(timed: Plan, share: Share) -> Rating {
       or (share < 100 and inbound < useful_width),
     score: (outbound * share + inbound * (100 - share)) * 10 / timed.cycle,
     worst_load,
+    excess_delay: excess_delay(timed, limit),
   }
 }
 
-pub type Rank = (Int, Bool, Int, Int)
+fn excess_delay(timed: Plan, limit: Limit?) -> Size {
+  most = limit else return 0
+  worst = plan_delay.worst_minor(timed) else return 0
+  max(worst - most, 0)
+}
+
+pub type Rank = (Int, Int, Bool, Int, Int)
 
 // The best plan has the lowest rank. Capacity comes first, since a queue that never clears blocks
 // any band, and a shorter cycle settles a tie, since everyone waits less in it.
-pub fn Rating.rank(self) -> Rank { (max(@worst_load, full_load), @is_lopsided, -@score, @cycle) }
+pub fn Rating.rank(self) -> Rank {
+  (max(@worst_load, full_load), @excess_delay, @is_lopsided, -@score, @cycle)
+}
 
 pub proof fn a_lower_rank_is_better(a: Rating, b: Rating) {
   claim (a.rank() < b.rank()) == is_better(a, b)

@@ -3,7 +3,7 @@ import ./street { Time, Volume }
 import ./timing { Splits, Timing }
 
 fn rated(worst_load: Int, is_lopsided: Bool, score: Size, cycle: Cycle) -> Rating {
-  Rating { cycle, outbound: 0, inbound: 0, is_lopsided, score, worst_load }
+  Rating { cycle, outbound: 0, inbound: 0, is_lopsided, score, worst_load, excess_delay: 0 }
 }
 
 test "capacity comes first, then a band each way, then the score, and then a short cycle" {
@@ -19,6 +19,17 @@ test "capacity comes first, then a band each way, then the score, and then a sho
   for at in 1..best_first.size { expect best_first[at - 1].rank() < best_first[at].rank() }
 }
 
+test "delay over the limit counts after capacity, and before the bands" {
+  best_first = [
+    rated(1000, true, 0, 900),
+    Rating { ..rated(500, true, 100, 800), excess_delay: 1 },
+    Rating { ..rated(500, false, 300, 600), excess_delay: 2 },
+    rated(1001, false, 800, 600),
+    Rating { ..rated(1001, false, 900, 500), excess_delay: 1 },
+  ]
+  for at in 1..best_first.size { expect best_first[at - 1].rank() < best_first[at].rank() }
+}
+
 // Two signals 30 s apart, with 30 s of green in 60 s. Both bands are as wide as the second offset.
 fn plan_with(offset: Time) -> Plan {
   signal = signal_with([(:p2, traffic(450)), (:p6, traffic(0)), (:p4, traffic(0))])
@@ -28,16 +39,21 @@ fn plan_with(offset: Time) -> Plan {
 }
 
 test "a band of 4 s is useful, and a tenth less isn't" {
-  expect rate(plan_with(40), 50) == Rating {
+  expect rate(plan_with(40), 50, none) == Rating {
     cycle: 600,
     outbound: 40,
     inbound: 40,
     is_lopsided: false,
     score: 66,
     worst_load: 500,
+    excess_delay: 0,
   }
 
-  expect rate(plan_with(39), each(0, 50, 100)).is_lopsided
+  expect rate(plan_with(39), each(0, 50, 100), none).is_lopsided
+}
+
+test "a plan with no minor phase is within any limit" {
+  expect rate(plan_with(40), 50, 10) == rate(plan_with(40), 50, none)
 }
 
 fn share_for(outbound: Volume, inbound: Volume) -> Share {

@@ -26,7 +26,7 @@ pub fn describe(timed: Plan, share: Share, limit: Limit?) -> Text {
 }
 
 fn summary(timed: Plan, share: Share, limit: Limit?) -> Text {
-  rated = rating.rate(timed, share)
+  rated = rating.rate(timed, share, limit)
   var text = "{timed.street.name}: cycle {seconds(timed.cycle)}\n"
   for direction in Direction.all { text.add("{band_line(timed, direction, name => name)}\n") }
   text.add("Score: {percent(rated.score)} of the cycle, {weights(share)}\n")

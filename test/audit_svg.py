@@ -110,8 +110,9 @@ def audit_band(polygons, street, cycle, levels, direction, start, width):
             for (x, y), (time, at) in zip(points, corners)
         )
 
+    # Very short links' shapes can pass for each other, so they're taken in the order they're drawn.
     stops = list(model.trips(street, direction).items())
-    for (near, leaves), (far, arrives) in zip(stops, stops[1:]):
+    for (near, leaves), (far, arrives) in sorted(zip(stops, stops[1:])):
         first_lap = math.floor(-(start + arrives + width) / cycle) + 1
         for lap in range(first_lap, math.ceil((shown - start - leaves) / cycle)):
             a, b = start + leaves + lap * cycle, start + arrives + lap * cycle

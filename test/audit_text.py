@@ -183,7 +183,7 @@ def table_rows(printed, share):
     return {label: cells for label, *cells in (re.split("  +", line) for line in lines)}
 
 
-def audit_rating(cells, street, plan, bands, share):
+def audit_rating(cells, street, plan, bands, share, limit):
     """Returns the plan's rank, which is lowest for the best."""
     widths = [width for _, width in bands.values()]
     score = model.score(*widths, share, plan["cycle"])
@@ -196,8 +196,21 @@ def audit_rating(cells, street, plan, bands, share):
         *("-" if delay is None else f"{float(delay):.1f} s" for delay in (mean, worst_minor)),
     ]
     overload = math.ceil(max(worst, 1) * 1000)
-    return overload, model.is_lopsided(*widths, share), -math.floor(score * 1000), plan["cycle"]
+    excess = max(worst_minor - limit, 0) if limit and worst_minor else 0
+    is_lopsided = model.is_lopsided(*widths, share)
+    faults = {
+        "over capacity": worst > 1,
+        "over the delay limit": excess > 0,
+        "no useful two-way band": is_lopsided,
+        "not an allowed cycle": plan["cycle"] not in model.allowed_cycles(street),
+    }
+    assert remarks(cells) == ["best"] * is_marked_best(cells) + list(filter(faults.get, faults))
+    return overload, excess, is_lopsided, -math.floor(score * 1000), plan["cycle"]
+
+
+def remarks(cells):
+    return cells[6].split(", ") if len(cells) == 7 else []
 
 
 def is_marked_best(cells):
-    return len(cells) == 7 and "best" in cells[6].split(", ")
+    return "best" in remarks(cells)

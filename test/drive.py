@@ -125,7 +125,7 @@ def audit_delay(name, street, limit, options):
     audit_text.audit_delay(run.stdout, street, load(name), limit)
 
 
-def audit_cycles(street, plan, bands, share, options):
+def audit_cycles(street, plan, bands, share, limit, options):
     rows = audit_text.table_rows(greenwave("cycles", "street.json", *options).stdout, share)
     assert list(rows) == [f"{cycle} s" for cycle in allowed_cycles(street)]
     needs = {signal["name"]: shortest_cycle(signal) for signal in street["signals"]}
@@ -134,15 +134,15 @@ def audit_cycles(street, plan, bands, share, options):
         assert (cells == [*"------", f"too short for {', '.join(misfits)}"]) == bool(misfits)
         assert audit_text.is_marked_best(cells) == (cycle == plan["cycle"])
         if cycle == plan["cycle"]:
-            audit_text.audit_rating(cells, street, plan, bands, share)
+            audit_text.audit_rating(cells, street, plan, bands, share, limit)
 
 
-def audit_compare(street, bands_by_file, share, options):
+def audit_compare(street, bands_by_file, share, limit, options):
     run = greenwave("compare", "street.json", *bands_by_file, *options)
     assert run.returncode == 0
     rows = audit_text.table_rows(run.stdout, share).values()
     ranks = [
-        audit_text.audit_rating(cells, street, load(name), bands, share)
+        audit_text.audit_rating(cells, street, load(name), bands, share, limit)
         for cells, (name, bands) in zip(rows, bands_by_file.items())
     ]
     allowed = [load(name)["cycle"] in allowed_cycles(street) for name in bands_by_file]
@@ -172,7 +172,7 @@ def audit_street(street):
         audit_splits(signal, timing, plan["cycle"])
     bands = audit_output(run, street, plan, share, limit)
     assert any(width for _, width in bands.values())
-    audit_cycles(street, plan, bands, share, options)
+    audit_cycles(street, plan, bands, share, limit, options)
     audit_delay("plan.json", street, limit, options)
 
     # An engineer moves some offsets by hand, so that the bands are no longer the planner's.
@@ -188,7 +188,7 @@ def audit_street(street):
     run = greenwave("check", "street.json", "moved.json", "--svg", "plan.svg", *options)
     moved_bands = audit_output(run, street, plan, share, limit)
     audit_delay("moved.json", street, limit, options)
-    audit_compare(street, {"moved.json": moved_bands, "plan.json": bands}, share, options)
+    audit_compare(street, {"moved.json": moved_bands, "plan.json": bands}, share, limit, options)
 
 
 for _ in range(300):
