@@ -33,7 +33,7 @@ fn outcome_of(timed: Plan, share: Share, limit: Limit?) -> Outcome {
 pub fn by_cycle(road: Street, share: Share, limit: Limit?) -> List<Entry> {
   var entries = List<Entry>()
   for cycle in road.cycles.first..=road.cycles.limit by road.cycles.step {
-    outcome: Outcome = if planner.plan_at(road, cycle, share) is some(timed) {
+    outcome: Outcome = if planner.plan_at(road, cycle, share, limit) is some(timed) {
       outcome_of(timed, share, limit)
     } else {
       names = planner.misfits(road, cycle).map(at => road.signals[at].name)

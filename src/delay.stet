@@ -34,6 +34,19 @@ pub fn Approach.delay(self) -> Int {
   time
 }
 
+// Returns the shortest green, from `least` up, in which cars that arrive evenly keep to the limit.
+// It's longer than the cycle if there's none.
+pub fn shortest_green(movement: Movement, cycle: Cycle, least: Int, limit: Limit) -> Int {
+  var low = least, high = cycle + 1
+  while low < high {
+    // The least is often enough, so it's tried first.
+    green = if low == least { low } else { (low + high) / 2 }
+    if evenly(movement, cycle, green).is_within(limit) { high = green } else { low = green + 1 }
+  }
+
+  low
+}
+
 fn Approach.guess(self) -> Int {
   (red_wait, scale) = @red_wait()
   capacity = F64(@movement.saturation_flow * @green) / F64(@cycle)

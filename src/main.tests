@@ -732,3 +732,104 @@ test "of plans within the limit, the widest bands win, and of others the least d
       .contains("110.9 s  best\n")
   })
 }
+
+test "a limit gives the turns and side streets time, and picks the cycle" with scenarios {
+  with_turning_street(() => {
+    expect run_command("plan street.json --max-delay 45") == CommandResult {
+      stdout: """
+        Main Street: cycle 90 s
+        Outbound band: 42.7 s (47.4%), passing Oak from 15.5 s to 58.2 s
+        Inbound band: 41 s (45.5%), passing Elm from 54 s to 5 s of the next cycle
+        Score: 46.6% of the cycle, weighted 60% outbound and 40% inbound
+
+        Outbound  0 s                                                       90 s
+          Oak     |..........#############################--...................|
+          Elm     |===---.....................===#############################=|
+        Inbound   0 s                                                       90 s
+          Elm     |###---..............................########################|
+          Oak     |###########################============--...................|
+        (# band, = other green, - yellow, . red)
+
+        Oak: offset 0 s
+          Ring  Phase               Start  Split  Minimum  Green  Yellow  All-red   v/c
+          1     1 inbound left        0.0   15.5      9.0   11.5     3.0      1.0  0.53
+          1     2 outbound through   15.5   47.7     10.0   42.7     4.0      1.0  0.71
+          1     4 side through       63.2   26.8     26.0   21.8     4.0      1.0  0.78
+          2     6 inbound through     0.0   63.2     10.0   58.2     4.0      1.0  0.35
+          2     8 waits in red       63.2   26.8
+
+        Elm: offset 40.1 s
+          Ring  Phase               Start  Split  Minimum  Green  Yellow  All-red   v/c
+          1     2 outbound through    0.0   59.9     10.0   54.9     4.0      1.0  0.41
+          1     3 side left          59.9   12.1      9.0    8.1     3.0      1.0  0.38
+          1     4 side through       72.0   18.0     10.0   13.0     4.0      1.0  0.58
+          2     5 outbound left       0.0   13.9      9.0    9.9     3.0      1.0  0.46
+          2     6 inbound through    13.9   46.0     10.0   41.0     4.0      1.0  0.37
+          2     8 side through       59.9   30.1     26.0   25.1     4.0      1.0  0.40
+
+        """,
+    }
+
+    expect run_command("cycles street.json --max-delay 45") == CommandResult {
+      stdout: """
+        Main Street: bands weighted 60% outbound and 40% inbound
+        Cycle  Outbound  Inbound  Score  Worst v/c   Delay  Worst minor
+        50 s      7.8 s    5.2 s  13.5%       1.67  99.5 s       39.6 s  over capacity
+        60 s     20.0 s   20.0 s  33.3%       1.00  21.6 s       61.7 s  over the delay limit
+        70 s     27.6 s   28.8 s  40.1%       0.85  16.5 s       44.9 s
+        80 s     35.8 s   37.2 s  45.4%       0.75  16.5 s       44.9 s
+        90 s     42.7 s   41.0 s  46.6%       0.78  17.4 s       45.0 s  best
+        100 s    46.1 s   42.1 s  44.5%       0.75  19.0 s       45.0 s
+        110 s    48.3 s   39.5 s  40.7%       0.76  21.3 s       45.0 s
+        120 s    49.3 s   34.7 s  36.2%       0.82  24.5 s       45.0 s
+
+        """,
+    }
+  })
+}
+
+test "a signal that's short of time is timed for the lowest limit that fits" with scenarios {
+  with_turning_street(() => {
+    write_file("street.json", with_turns.replace(`60, "yellow": 3`, `60, "yellow": 2.5`))
+    expect run_command("plan street.json --cycle 120 --max-delay 38") == CommandResult {
+      stdout: """
+        Main Street: cycle 120 s
+        Outbound band: 44.5 s (37.0%), passing Oak from 29.6 s to 74.1 s
+        Inbound band: 22.6 s (18.8%), passing Elm from 84 s to 106.6 s
+        Score: 29.7% of the cycle, weighted 60% outbound and 40% inbound
+        Warning: Elm, phase 3 has a yellow of only 2.5 s
+        Warning: Oak, phase 1 has a delay of 41.9 s, over the limit of 38 s
+        Warning: Oak, phase 4 has a delay of 41.9 s, over the limit of 38 s
+        Warning: Elm, phase 3 has a delay of 40 s, over the limit of 38 s
+        Warning: Elm, phase 4 has a delay of 40 s, over the limit of 38 s
+        Warning: Elm, phase 5 has a delay of 40 s, over the limit of 38 s
+
+        Outbound  0 s                                                      120 s
+          Oak     |...............######################--.....................|
+          Elm     |...........................===######################=--.....|
+        Inbound   0 s                                                      120 s
+          Elm     |..........................................###########--.....|
+          Oak     |###########==========================--.....................|
+        (# band, = other green, - yellow, . red)
+
+        Oak: offset 0 s
+          Ring  Phase               Start  Split  Minimum  Green  Yellow  All-red   v/c
+          1     1 inbound left        0.0   29.6      9.0   25.6     3.0      1.0  0.32
+          1     2 outbound through   29.6   49.5     10.0   44.5     4.0      1.0  0.90
+          1     4 side through       79.1   40.9     26.0   35.9     4.0      1.0  0.64
+          2     6 inbound through     0.0   79.1     10.0   74.1     4.0      1.0  0.36
+          2     8 waits in red       79.1   40.9
+
+        Elm: offset 53.8 s
+          Ring  Phase               Start  Split  Minimum  Green  Yellow  All-red   v/c
+          1     2 outbound through    0.0   57.8     10.0   52.8     4.0      1.0  0.57
+          1     3 side left          57.8   28.3      8.5   24.8     2.5      1.0  0.17
+          1     4 side through       86.1   33.9     10.0   28.9     4.0      1.0  0.35
+          2     5 outbound left       0.0   30.2      9.0   26.2     3.0      1.0  0.23
+          2     6 inbound through    30.2   27.6     10.0   22.6     4.0      1.0  0.89
+          2     8 side through       57.8   62.2     26.0   57.2     4.0      1.0  0.24
+
+        """,
+    }
+  })
+}

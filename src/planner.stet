@@ -42,7 +42,7 @@ pub fn misfits(road: Street, cycle: Cycle) -> List<Int> {
 }
 
 // Returns the best plan with this cycle, or none if some signal needs a longer one.
-pub fn plan_at(road: Street, cycle: Cycle, share: Share) -> Plan? {
+pub fn plan_at(road: Street, cycle: Cycle, share: Share, limit: Limit?) -> Plan? {
   claim (result is none) == road.signals.any(signal => shortest_cycle(signal) > cycle)
   claim if result is some(timed) { timed.street == road and timed.cycle == cycle }
 
@@ -52,7 +52,7 @@ pub fn plan_at(road: Street, cycle: Cycle, share: Share) -> Plan? {
   inbound = travel.arrivals(road, :inbound)
   var timings = List<Timing>(), choices = List<Choices>()
   for at, signal in road.signals {
-    shares = splits.divide(signal, cycle)
+    shares = splits.divide(signal, cycle, limit)
     sequences = timing.permitted_sequences(signal)
     timings.push(Timing { offset: 0, splits: shares, sequence: sequences[0] })
     choices.push(sequences.map(sequence => {
@@ -74,7 +74,7 @@ pub fn plan_at(road: Street, cycle: Cycle, share: Share) -> Plan? {
 
 // The rating of the plan for one cycle. Only claims and tests call this.
 fn rating_at(road: Street, cycle: Cycle, share: Share, limit: Limit?) -> Rating? {
-  rating.rate(try plan_at(road, cycle, share), share, limit)
+  rating.rate(try plan_at(road, cycle, share, limit), share, limit)
 }
 
 spec fn is_beaten_at(
@@ -113,7 +113,7 @@ pub fn best_plan(road: Street, share: Share, limit: Limit?) -> Plan? {
 
   // If the longest cycle doesn't fit, no other can.
   longest = longest_cycle(road.cycles)
-  var best = try plan_at(road, longest, share)
+  var best = try plan_at(road, longest, share, limit)
   var best_rating = rating.rate(best, share, limit)
   for cycle in road.cycles.first..longest by road.cycles.step {
     invariant rating.rate(best, share, limit) returns _
@@ -132,7 +132,7 @@ pub fn best_plan(road: Street, share: Share, limit: Limit?) -> Plan? {
       cycles_are_a_step_apart(road.cycles, cycle, other)
     }
 
-    candidate = plan_at(road, cycle, share) else continue
+    candidate = plan_at(road, cycle, share, limit) else continue
     rated = rating.rate(candidate, share, limit)
     if rated.rank() < best_rating.rank() {
       best = candidate

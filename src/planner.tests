@@ -1,4 +1,6 @@
 import ./samples { crossing, link, signal_with, street_with, traffic }
+import ./plan_delay
+import ./street_file
 import ./street { Link, Movement, Order, Phase, Signal }
 
 fn simple(cross: Movement) -> Signal {
@@ -73,7 +75,7 @@ test "a turn doesn't lag where leading gives the same bands" {
     through = [(Phase.p2, traffic(0)), (Phase.p6, traffic(0))]
     plain = signal_with(through + [(:p4, traffic(0))])
     turning = signal_with(through + [(:p1, Movement { ..traffic(0), order }), (:p4, traffic(200))])
-    plan_at(street_with([plain, turning], [link(9900)]), 900, 50) else panic("90 s is plenty")
+    plan_at(street_with([plain, turning], [link(9900)]), 900, 50, none) else panic("90 s is plenty")
   })
 
   expect rating.rate(plans[1], 50, none) == rating.rate(plans[0], 50, none)
@@ -112,6 +114,19 @@ test "a direction with very little traffic still gets a band" {
   expect [found.outbound, found.inbound].sorted() == [40, 60]
 }
 
+const harbor_avenue: [u8] = embed "../examples/harbor-avenue.json"
+
+test "Harbor Avenue's turns can wait 80 s, with bands just as wide" {
+  road = street_file.parse(harbor_avenue)
+  share = rating.share_by_counts(road)
+  starved = best_plan(road, share, none) else panic("a cycle fits")
+  held = best_plan(road, share, 800) else panic("a cycle fits")
+  expect plan_delay.worst_minor(starved) is some(worst) and worst > 1200
+  expect plan_delay.worst_minor(held) is some(fair) and fair <= 800
+  (before, after) = (rating.rate(starved, share, none), rating.rate(held, share, none))
+  expect after.outbound + after.inbound >= before.outbound + before.inbound
+}
+
 // Gives a generated signal the phases that a street file has to have, and times that fit an hour.
 fn completed(take signal: Signal) -> Signal {
   for at in [1, 3, 5] { signal.movements[at] = signal.movements[at] else traffic(0) }
@@ -137,7 +152,7 @@ test "any street gets a band, and its first signal starts the clock" (
   road = street_with(signals.map(signal => completed(signal)), links)
   cycle =
     (road.signals.map(signal => shortest_cycle(signal)).max() else panic("there are 3")) + spare
-  timed = plan_at(road, cycle, share) else panic("the cycle fits")
+  timed = plan_at(road, cycle, share, none) else panic("the cycle fits")
   found = rating.rate(timed, share, none)
   expect timed.timings[0].offset == 0 and timed.timings.all(setting => setting.offset < cycle)
   expect if share >= 50 { found.outbound > 0 } else { found.inbound > 0 }
@@ -185,7 +200,7 @@ test "a plan's bands are as wide as any offset gives, and divided by the weights
   share: Share,
 ) {
   road = street_with(small.map(signal => signal.to_signal()), [road_link])
-  timed = plan_at(road, 450, share) else panic("45 s fits")
+  timed = plan_at(road, 450, share, none) else panic("45 s fits")
   found = rating.rate(timed, share, none)
   pairs = every_pair_of_widths(timed)
 
@@ -240,7 +255,7 @@ test "a turn that may run either way lags only if leading would change the bands
   // The first trip takes each whole number of seconds in the cycle, since ties are rare.
   for trip in 1..=45 {
     road = street_with(small.map(signal => signal.to_signal()), [link(440 * trip), last_link])
-    timed = plan_at(road, 450, share) else panic("45 s fits")
+    timed = plan_at(road, 450, share, none) else panic("45 s fits")
     for at, setting in timed.timings {
       for (turn, lags) in turns(setting) {
         if lags and road.signals[at].movement(turn)?.order == :either {

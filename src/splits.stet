@@ -3,8 +3,11 @@
 // The side street and the left turns get what their traffic needs, and the main street's through
 // phases get the rest, since that's where the bands run. If there isn't enough for everyone, the
 // phases that compete for time end up equally loaded. No phase ever goes below its minimum.
+//
+// A limit on delay adds to what a minor phase needs, but only as far as there's time for everyone.
 
-import ./street { Cycle, Phase, Signal }
+import ./delay { Limit }
+import ./street { Cycle, Phase, Signal, max_time }
 import ./timing { Splits, minimum_split, splits_are_safe }
 
 // A load is a phase's volume over its capacity (v/c), in thousandths.
@@ -37,24 +40,37 @@ fn minimum(signal: Signal, part: Part) -> Int {
   part.duration(phase => minimum_split(signal, phase))
 }
 
-// Returns the split that carries a phase's traffic at the given load.
-fn needed_split(signal: Signal, phase: Phase, cycle: Cycle, load: Load) -> Int {
+// Returns the split that carries a phase's traffic at the given load, and within the limit.
+fn needed_split(signal: Signal, phase: Phase, cycle: Cycle, load: Load, limit: Limit?) -> Int {
   claim result >= minimum_split(signal, phase)
 
   movement = signal.movement(phase) else return 0
   green = (movement.volume * cycle * full_load).ceil_div(movement.saturation_flow * load)
-  max(green + timing.clearance(movement), minimum_split(signal, phase))
+  clearance = timing.clearance(movement)
+  split = max(green + clearance, minimum_split(signal, phase))
+  if limit is some(most) and movement.is_minor(phase) {
+    return delay.shortest_green(movement, cycle, least: split - clearance, most) + clearance
+  }
+
+  split
 }
 
-fn need(signal: Signal, part: Part, cycle: Cycle, load: Load) -> Int {
+fn need(signal: Signal, part: Part, cycle: Cycle, load: Load, limit: Limit?) -> Int {
   claim result >= minimum(signal, part)
 
-  part.duration(phase => needed_split(signal, phase, cycle, load))
+  part.duration(phase => needed_split(signal, phase, cycle, load, limit))
 }
 
 // Returns `part`'s share of `total`, the rest of which goes to `favored`. That's what it needs at
 // the lowest load, from the target up, at which both fit.
-fn share(signal: Signal, cycle: Cycle, total: Int, part: Part, favored: Part) -> Int {
+fn share(
+  signal: Signal,
+  cycle: Cycle,
+  limit: Limit?,
+  total: Int,
+  part: Part,
+  favored: Part,
+) -> Int {
   proved require minimum(signal, part) + minimum(signal, favored) <= total
   claim minimum(signal, part) <= result <= total - minimum(signal, favored)
 
@@ -62,8 +78,8 @@ fn share(signal: Signal, cycle: Cycle, total: Int, part: Part, favored: Part) ->
   while low <= high {
     // The target nearly always fits, so it's tried first.
     load = if low == target_load { low } else { (low + high) / 2 }
-    wanted = need(signal, part, cycle, load)
-    if wanted + need(signal, favored, cycle, load) <= total {
+    wanted = need(signal, part, cycle, load, limit)
+    if wanted + need(signal, favored, cycle, load, limit) <= total {
       time = wanted
       high = load - 1
     } else {
@@ -75,12 +91,19 @@ fn share(signal: Signal, cycle: Cycle, total: Int, part: Part, favored: Part) ->
 }
 
 // Returns the left turn's share of the `total` that its ring has on one side of the barrier.
-fn left_split(signal: Signal, cycle: Cycle, total: Int, left: Phase, through: Phase) -> Int {
+fn left_split(
+  signal: Signal,
+  cycle: Cycle,
+  limit: Limit?,
+  total: Int,
+  left: Phase,
+  through: Phase,
+) -> Int {
   proved require minimum_split(signal, left) + minimum_split(signal, through) <= total
   claim minimum_split(signal, left) <= result <= total - minimum_split(signal, through)
 
   if signal.has(left) and not signal.has(through) { return total }
-  share(signal, cycle, total, :phase(left), favored: :phase(through))
+  share(signal, cycle, limit, total, :phase(left), favored: :phase(through))
 }
 
 // Returns the shortest cycle in which a signal can be timed safely.
@@ -94,16 +117,40 @@ pub proof fn nothing_shorter_is_safe(signal: Signal, cycle: Int, splits: Splits)
   claim cycle >= shortest_cycle(signal)
 }
 
-pub fn divide(signal: Signal, cycle: Cycle) -> Splits {
+fn has_time_for(signal: Signal, cycle: Cycle, limit: Limit) -> Bool {
+  need(signal, :side(:main), cycle, target_load, limit)
+      + need(signal, :side(:cross), cycle, target_load, limit)
+    <= cycle
+}
+
+// Returns the limit if the signal has time for it, or else the lowest in whole seconds that it has
+// time for, or none if there's no such limit.
+fn fitting_limit(signal: Signal, cycle: Cycle, limit: Limit?) -> Limit? {
+  asked = try limit
+  if has_time_for(signal, cycle, asked) { return asked }
+
+  // At the target load nobody waits an hour, so no higher limit would help.
+  if not has_time_for(signal, cycle, max_time) { return none }
+  var low = asked / 10 + 1, high = max_time / 10
+  while low < high {
+    middle = (low + high) / 2
+    if has_time_for(signal, cycle, middle * 10) { high = middle } else { low = middle + 1 }
+  }
+
+  high * 10
+}
+
+pub fn divide(signal: Signal, cycle: Cycle, limit: Limit?) -> Splits {
   proved require shortest_cycle(signal) <= cycle
   claim splits_are_safe(signal, cycle, result)
 
-  cross = share(signal, cycle, cycle, :side(:cross), favored: :side(:main))
+  held_to = fitting_limit(signal, cycle, limit)
+  cross = share(signal, cycle, held_to, cycle, :side(:cross), favored: :side(:main))
   main = cycle - cross
-  p1 = left_split(signal, cycle, main, :p1, :p2)
-  p3 = left_split(signal, cycle, cross, :p3, :p4)
-  p5 = left_split(signal, cycle, main, :p5, :p6)
-  p7 = left_split(signal, cycle, cross, :p7, :p8)
+  p1 = left_split(signal, cycle, held_to, main, :p1, :p2)
+  p3 = left_split(signal, cycle, held_to, cross, :p3, :p4)
+  p5 = left_split(signal, cycle, held_to, main, :p5, :p6)
+  p7 = left_split(signal, cycle, held_to, cross, :p7, :p8)
   Splits { times: [p1, main - p1, p3, cross - p3, p5, main - p5, p7, cross - p7] }
 }
 

@@ -162,6 +162,10 @@ def formula(phase, cycle, shown, on_green):
     return time
 
 
+def even_delay(phase, cycle, shown):
+    return formula(phase, cycle, shown, Fraction(shown, cycle))
+
+
 def share_on_green(street, plan, at, number):
     signals, timings, cycle = street["signals"], plan["signals"], plan["cycle"]
     shown = green(signals[at], timings[at], number)
@@ -214,8 +218,8 @@ def level(delay):
 def minor_delays(street, plan):
     """Returns each minor phase's signal, number and delay."""
     return [
-        (signal["name"], phase.number, phase.delay)
-        for signal, phases in zip(street["signals"], delays(street, plan))
-        for phase in phases
-        if phase.number not in (2, 6)
+        (signal["name"], number, even_delay(phase, plan["cycle"], green(signal, timing, number)))
+        for signal, timing in zip(street["signals"], plan["signals"])
+        for number in (1, 3, 4, 5, 7, 8)
+        if (phase := find_phase(signal, number)) and phase["volume"]
     ]
