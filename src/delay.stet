@@ -3,6 +3,8 @@
 // The formula has a square root, and a float can land on the wrong side of a tenth. So floats only
 // make a guess, and whole numbers decide.
 
+part proofs/delay
+
 import big { Integer }
 import ./street { Cycle, Movement, Time, max_time }
 
@@ -19,6 +21,45 @@ pub data Approach {
   cycle: Cycle,
   green: Time,
   on_green: Fraction,  // the cars that arrive while it's green
+} where green <= cycle
+
+// The formula for the proofs, without its fractions and its root. `is_within` explains how.
+
+// Whether the second term is at most `slack` / `scale`.
+spec fn queue_fits(movement: Movement, cycle: Int, green: Int, slack: Int, scale: Int) -> Bool {
+  served = movement.saturation_flow * green
+  left = slack * served
+  root = scale * (9000 * cycle)
+  left > 0
+    and left * (left - scale * (4500 * (movement.volume * cycle - served)))
+      >= root * (root * movement.volume)
+}
+
+// Whether the delay is at most `time`, if `part` in `whole` of the cars arrive on green.
+spec fn is_at_most(
+  movement: Movement,
+  cycle: Int,
+  green: Int,
+  part: Int,
+  whole: Int,
+  time: Int,
+) -> Bool {
+  (volume, flow) = (movement.volume, movement.saturation_flow)
+  if volume * cycle >= flow * green {
+    return queue_fits(movement, cycle, green, 2 * whole * time - (whole - part) * cycle, 2 * whole)
+  }
+
+  scale = 2 * whole * (flow - volume)
+  queue_fits(movement, cycle, green, scale * time - (whole - part) * (cycle - green) * flow, scale)
+}
+
+// Whether cars that arrive evenly have a delay of at most `time`.
+pub spec fn keeps_to(movement: Movement, cycle: Int, green: Int, time: Int) -> Bool {
+  is_at_most(movement, cycle, green, green, cycle, time)
+}
+
+spec fn Approach.takes_at_most(self, time: Int) -> Bool {
+  is_at_most(@movement, @cycle, @green, @on_green.part, @on_green.whole, time)
 }
 
 // Returns an approach whose cars arrive evenly through the cycle.
@@ -28,20 +69,61 @@ pub fn evenly(movement: Movement, cycle: Cycle, green: Time) -> Approach {
 
 // Returns the delay for each car, rounded up to a tenth.
 pub fn Approach.delay(self) -> Int {
+  claim every other: Int { @takes_at_most(other) == (result <= other) }
+
   var time = @guess()
   while not @is_within(time) { time += 1 }
-  while @is_within(time - 1) { time -= 1 }
+  while @is_within(time - 1) {
+    invariant @takes_at_most(time)
+
+    time -= 1
+  }
+
+  prove every other: Int {
+    if time <= other { @takes_at_most(other) }
+  } by {
+    a_longer_time_is_kept_too(self, time, other)
+  }
+
+  prove every other: Int {
+    if @takes_at_most(other) { time <= other }
+  } by {
+    if other < time { a_longer_time_is_kept_too(self, other, time - 1) }
+  }
+
   time
 }
 
 // Returns the shortest green, from `least` up, in which cars that arrive evenly keep to the limit.
 // It's longer than the cycle if there's none.
 pub fn shortest_green(movement: Movement, cycle: Cycle, least: Int, limit: Limit) -> Int {
+  claim result >= least
+  claim if movement.volume * cycle < movement.saturation_flow * least {
+    every green in least..=cycle { keeps_to(movement, cycle, green, limit) == (green >= result) }
+  }
+
+  spec is_under_capacity = movement.volume * cycle < movement.saturation_flow * least
   var low = least, high = cycle + 1
   while low < high {
+    invariant least <= low and (low <= high or low == least) and high <= cycle + 1
+    invariant low == least or not keeps_to(movement, cycle, low - 1, limit)
+    invariant high == cycle + 1 or keeps_to(movement, cycle, high, limit)
+
     // The least is often enough, so it's tried first.
     green = if low == least { low } else { (low + high) / 2 }
     if evenly(movement, cycle, green).is_within(limit) { high = green } else { low = green + 1 }
+  }
+
+  prove every green in least..=cycle {
+    if is_under_capacity { keeps_to(movement, cycle, green, limit) == (green >= low) }
+  } by {
+    if is_under_capacity and green >= low {
+      more_green_never_hurts(movement, cycle, low, green, limit)
+    }
+
+    if is_under_capacity and green < low and keeps_to(movement, cycle, green, limit) {
+      more_green_never_hurts(movement, cycle, green, low - 1, limit)
+    }
   }
 
   low
@@ -71,17 +153,23 @@ fn Approach.red_wait(self) -> (i128, i128) {
 // If the first term leaves t tenths of that, the second fits when t·(t - 4500(X - 1)) is at least
 // 9000²·X/c. Here both sides are multiplied by the square of their denominators.
 fn Approach.is_within(self, time: Int) -> Bool {
+  claim result == @takes_at_most(time)
+
   (red_wait, scale) = @red_wait()
   served = @movement.saturation_flow * @green
   unserved = @movement.volume * @cycle - served
   left = (scale * time - red_wait) * served
   root = scale * (9000 * @cycle)
+  prove @takes_at_most(time)
+    == queue_fits(@movement, @cycle, @green, scale * time - red_wait, scale)
   left > 0
     and is_product_at_least(left, left - scale * (4500 * unserved), root, root * @movement.volume)
 }
 
 // Returns whether a·b is at least c·d. They usually fit an i128, which is much quicker.
 fn is_product_at_least(a: i128, b: i128, c: i128, d: i128) -> Bool {
+  claim result == (a * b >= c * d)
+
   if a.checked_mul(b) is some(first) and c.checked_mul(d) is some(second) { return first >= second }
   big_product(a, b).compare(big_product(c, d)) >= 0
 }

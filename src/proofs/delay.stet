@@ -1,0 +1,97 @@
+// Lemmas about the formula for delay.
+
+part of delay
+
+proof fn the_queue_still_fits(
+  movement: Movement,
+  cycle: Int,
+  scale: Int,
+  green: Int,
+  longer: Int,
+  slack: Int,
+  more_slack: Int,
+) {
+  require 0 <= scale, 0 <= green <= longer, slack <= more_slack
+  require queue_fits(movement, cycle, green, slack, scale)
+  claim queue_fits(movement, cycle, longer, more_slack, scale)
+
+  (served, more_served) = (movement.saturation_flow * green, movement.saturation_flow * longer)
+  (left, more_left) = (slack * served, more_slack * more_served)
+  unserved = 4500 * (movement.volume * cycle - served)
+  less_unserved = 4500 * (movement.volume * cycle - more_served)
+  root = scale * (9000 * cycle)
+  mul_monotonic(green, longer, movement.saturation_flow)
+  prove slack >= 0
+  product_grows(slack, served, more_slack, more_served)
+  mul_monotonic(less_unserved, unserved, scale)
+  prove root * (root * movement.volume) >= 0
+  prove left - scale * unserved >= 0
+  product_grows(left, left - scale * unserved, more_left, more_left - scale * less_unserved)
+}
+
+proof fn a_longer_time_is_kept_too(approach: Approach, time: Int, longer: Int) {
+  require time <= longer, approach.takes_at_most(time)
+  claim approach.takes_at_most(longer)
+
+  Approach { movement, cycle, green, on_green: Fraction { part, whole } } = approach
+  (volume, flow) = (movement.volume, movement.saturation_flow)
+  if volume * cycle >= flow * green {
+    red_wait = (whole - part) * cycle
+    mul_monotonic(time, longer, 2 * whole)
+    the_queue_still_fits(
+      movement,
+      cycle,
+      2 * whole,
+      green,
+      green,
+      2 * whole * time - red_wait,
+      2 * whole * longer - red_wait,
+    )
+  } else {
+    red_wait = (whole - part) * (cycle - green) * flow
+    scale = 2 * whole * (flow - volume)
+    prove flow > volume
+    mul_monotonic(time, longer, scale)
+    the_queue_still_fits(
+      movement,
+      cycle,
+      scale,
+      green,
+      green,
+      scale * time - red_wait,
+      scale * longer - red_wait,
+    )
+  }
+}
+
+// This is why spare time can go to any phase, and why the shortest green can be found by halving.
+proof fn more_green_never_hurts(
+  movement: Movement,
+  cycle: Cycle,
+  green: Int,
+  longer: Int,
+  time: Int,
+) {
+  require movement.volume * cycle < movement.saturation_flow * green, green <= longer <= cycle
+  require keeps_to(movement, cycle, green, time)
+  claim keeps_to(movement, cycle, longer, time)
+
+  (volume, flow) = (movement.volume, movement.saturation_flow)
+  scale = 2 * cycle * (flow - volume)
+  (red, shorter_red) = (cycle - green, cycle - longer)
+  mul_monotonic(green, longer, flow)
+  prove flow > volume
+  prove scale >= 0
+  prove green > 0
+  product_grows(shorter_red, shorter_red, red, red)
+  mul_monotonic(shorter_red * shorter_red, red * red, flow)
+  the_queue_still_fits(
+    movement,
+    cycle,
+    scale,
+    green,
+    longer,
+    scale * time - red * red * flow,
+    scale * time - shorter_red * shorter_red * flow,
+  )
+}
