@@ -2,6 +2,7 @@
 
 import ./delay { Approach, Fraction, Limit }
 import ./plan { Plan }
+import ./splits
 import ./street { Phase, Volume }
 import ./timing
 import ./travel { Direction }
@@ -80,8 +81,30 @@ pub fn of_street(timed: Plan) -> Int? {
   mean(phases)
 }
 
+spec fn waits_at_most(timed: Plan, at: Int, phase: Phase, time: Int) -> Bool {
+  splits.waits_at_most(
+    timed.street.signals[at],
+    timed.cycle,
+    phase,
+    timed.timings[at].splits.of(phase),
+    time,
+  )
+}
+
+// No minor phase's delay is over `time`.
+pub spec fn is_within(timed: Plan, time: Int) -> Bool {
+  every at in 0..timed.timings.size {
+    every phase in Phase.all { waits_at_most(timed, at, phase, time) }
+  }
+}
+
 // Returns none unless the phase is a minor one of signal `at`.
 fn minor_delay(timed: Plan, at: Int, phase: Phase) -> Int? {
+  proved require 0 <= at < timed.timings.size
+  claim every time: Int {
+    waits_at_most(timed, at, phase, time) == ((result else time) <= time)
+  }
+
   signal = timed.street.signals[at]
   movement = try signal.movement(phase)
   if not movement.is_minor(phase) { return none }
@@ -91,6 +114,8 @@ fn minor_delay(timed: Plan, at: Int, phase: Phase) -> Int? {
 
 // Returns the longest delay of any minor phase, or none if there's no such phase.
 pub fn worst_minor(timed: Plan) -> Int? {
+  claim every time: Int { is_within(timed, time) == ((result else time) <= time) }
+
   var worst: Int? = none
   for at in 0..timed.timings.size {
     for phase in Phase.all {
@@ -107,6 +132,18 @@ pub data LongWait { at: Int, phase: Phase, delay: Int }
 
 // Returns them by signal, and then by phase number.
 pub fn long_waits(timed: Plan, limit: Limit) -> List<LongWait> {
+  // A phase is listed exactly when it's a minor one that's over the limit.
+  claim every wait in result {
+    0 <= wait.at < timed.timings.size and not waits_at_most(timed, wait.at, wait.phase, limit)
+  }
+
+  claim every at in 0..timed.timings.size {
+    every phase in Phase.all {
+      waits_at_most(timed, at, phase, limit)
+        or any wait in result { wait.at == at and wait.phase == phase }
+    }
+  }
+
   var found = List<LongWait>()
   for at in 0..timed.timings.size {
     for phase in Phase.all {

@@ -4,6 +4,7 @@ import ./bands
 import ./delay { Limit }
 import ./offsets { Choice, Choices, Share }
 import ./plan { Plan }
+import ./plan_delay
 import ./rating { Rating }
 import ./splits { shortest_cycle }
 import ./street { Cycle, CycleRange, Street }
@@ -41,10 +42,26 @@ pub fn misfits(road: Street, cycle: Cycle) -> List<Int> {
   found
 }
 
+// Every v/c is within 0.9, and every minor delay is within the limit.
+spec fn all_are_served(road: Street, cycle: Int, timings: [Timing], limit: Int) -> Bool {
+  every at, signal in road.signals { splits.serves_all(signal, cycle, timings[at].splits, limit) }
+}
+
+spec fn can_serve_all(road: Street, cycle: Int, limit: Limit?) -> Bool {
+  limit is some(most) and any timings: List<Timing> {
+    plan.all_are_safe(road, cycle, timings) and all_are_served(road, cycle, timings, most)
+  }
+}
+
 // Returns the best plan with this cycle, or none if some signal needs a longer one.
 pub fn plan_at(road: Street, cycle: Cycle, share: Share, limit: Limit?) -> Plan? {
   claim (result is none) == road.signals.any(signal => shortest_cycle(signal) > cycle)
   claim if result is some(timed) { timed.street == road and timed.cycle == cycle }
+
+  // If any safe plan with this cycle serves everyone within the limit, this one does.
+  claim if limit is some(most) and can_serve_all(road, cycle, limit) {
+    result is some(timed) and all_are_served(road, cycle, timed.timings, most)
+  }
 
   if road.signals.any(signal => shortest_cycle(signal) > cycle) { return none }
 
@@ -92,6 +109,16 @@ proof fn cycles_are_a_step_apart(range: CycleRange, shorter: Int, longer: Int) {
   claim shorter + range.step <= longer
 }
 
+spec fn is_fair(rated: Rating) -> Bool { rated.worst_load <= 1000 and rated.excess_delay == 0 }
+
+proof fn serving_all_is_fair(timed: Plan, share: Share, limit: Limit?) {
+  claim if limit is some(most)
+      and all_are_served(timed.street, timed.cycle, timed.timings, most)
+      and rating.rate(timed, share, limit) returns rated {
+    is_fair(rated)
+  }
+}
+
 // Returns the best plan of all, or none if no allowed cycle fits every signal.
 pub fn best_plan(road: Street, share: Share, limit: Limit?) -> Plan? {
   claim (result is none)
@@ -111,16 +138,35 @@ pub fn best_plan(road: Street, share: Share, limit: Limit?) -> Plan? {
     }
   }
 
+  // If anyone could have kept every v/c within 0.9 and every minor delay within the limit, then
+  // this plan is within the limit.
+  claim if result is some(timed) and limit is some(most) {
+    every other: Cycle {
+      if road.cycles.allows(other) and can_serve_all(road, other, limit) {
+        plan_delay.is_within(timed, most)
+      }
+    }
+  }
+
   // If the longest cycle doesn't fit, no other can.
   longest = longest_cycle(road.cycles)
   var best = try plan_at(road, longest, share, limit)
   var best_rating = rating.rate(best, share, limit)
+  proof serving_all_is_fair(best, share, limit)
   for cycle in road.cycles.first..longest by road.cycles.step {
     invariant rating.rate(best, share, limit) returns _
       and best_rating == rating.rate(best, share, limit)
     invariant every other: Cycle {
       if road.cycles.allows(other) and (other < cycle or other == longest) {
         not is_beaten_at(best_rating, road, other, share, limit)
+      }
+    }
+
+    invariant every other: Cycle {
+      if road.cycles.allows(other)
+          and (other < cycle or other == longest)
+          and can_serve_all(road, other, limit) {
+        is_fair(best_rating)
       }
     }
 
@@ -134,6 +180,7 @@ pub fn best_plan(road: Street, share: Share, limit: Limit?) -> Plan? {
 
     candidate = plan_at(road, cycle, share, limit) else continue
     rated = rating.rate(candidate, share, limit)
+    proof serving_all_is_fair(candidate, share, limit)
     if rated.rank() < best_rating.rank() {
       best = candidate
       best_rating = rated

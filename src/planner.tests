@@ -1,5 +1,4 @@
 import ./samples { crossing, link, signal_with, street_with, traffic }
-import ./plan_delay
 import ./street_file
 import ./street { Link, Movement, Order, Phase, Signal }
 

@@ -82,6 +82,16 @@ pub fn rate(timed: Plan, share: Share, limit: Limit?) -> Rating {
     }
   }
 
+  // The excess is the least that would have to be added to the limit, for every minor phase to keep
+  // it.
+  claim if limit is some(most) {
+    every extra: Size {
+      plan_delay.is_within(timed, most + extra) == (extra >= result.excess_delay)
+    }
+  } else {
+    result.excess_delay == 0
+  }
+
   outbound = bands.band(timed, :outbound)?.width else 0
   inbound = bands.band(timed, :inbound)?.width else 0
   var worst_load = 0

@@ -40,9 +40,39 @@ fn minimum(signal: Signal, part: Part) -> Int {
   part.duration(phase => minimum_split(signal, phase))
 }
 
+// What a limit asks for, in README.md's words.
+
+// If the phase is a minor one, its delay is at most `time`.
+pub spec fn waits_at_most(signal: Signal, cycle: Int, phase: Phase, split: Int, time: Int) -> Bool {
+  movement = signal.movement(phase) else return true
+  movement.volume == 0
+    or phase.number is 2 | 6
+    or delay.keeps_to(movement, cycle, split - movement.yellow - movement.all_red, time)
+}
+
+// The phase has a v/c within 0.9, and keeps to the limit.
+pub spec fn is_served(signal: Signal, cycle: Int, phase: Phase, split: Int, limit: Int) -> Bool {
+  movement = signal.movement(phase) else return true
+  green = split - movement.yellow - movement.all_red
+  10 * movement.volume * cycle <= 9 * movement.saturation_flow * green
+    and waits_at_most(signal, cycle, phase, split, limit)
+}
+
+pub spec fn serves_all(signal: Signal, cycle: Int, splits: Splits, limit: Int) -> Bool {
+  every phase in Phase.all { is_served(signal, cycle, phase, splits.of(phase), limit) }
+}
+
 // Returns the split that carries a phase's traffic at the given load, and within the limit.
 fn needed_split(signal: Signal, phase: Phase, cycle: Cycle, load: Load, limit: Limit?) -> Int {
   claim result >= minimum_split(signal, phase)
+
+  // At the target load, this split and all longer ones are enough, and no shorter one is.
+  claim if load == target_load and limit is some(most) {
+    every given in 0..=cycle {
+      (given >= result)
+        == (timing.protects(signal, phase, given) and is_served(signal, cycle, phase, given, most))
+    }
+  }
 
   movement = signal.movement(phase) else return 0
   green = (movement.volume * cycle * full_load).ceil_div(movement.saturation_flow * load)
@@ -73,9 +103,20 @@ fn share(
 ) -> Int {
   proved require minimum(signal, part) + minimum(signal, favored) <= total
   claim minimum(signal, part) <= result <= total - minimum(signal, favored)
+  claim if need(signal, part, cycle, target_load, limit)
+        + need(signal, favored, cycle, target_load, limit)
+      <= total {
+    result == need(signal, part, cycle, target_load, limit)
+  }
 
+  spec at_target = need(signal, part, cycle, target_load, limit)
+  spec target_fits = at_target + need(signal, favored, cycle, target_load, limit) <= total
   var time = minimum(signal, part), low = target_load, high = highest_load
   while low <= high {
+    invariant if target_fits {
+      low == target_load and (high == highest_load or (high < low and time == at_target))
+    }
+
     // The target nearly always fits, so it's tried first.
     load = if low == target_load { low } else { (low + high) / 2 }
     wanted = need(signal, part, cycle, load, limit)
@@ -101,6 +142,11 @@ fn left_split(
 ) -> Int {
   proved require minimum_split(signal, left) + minimum_split(signal, through) <= total
   claim minimum_split(signal, left) <= result <= total - minimum_split(signal, through)
+  claim {
+    for_left = needed_split(signal, left, cycle, target_load, limit)
+    for_through = needed_split(signal, through, cycle, target_load, limit)
+    if for_left + for_through <= total { for_left <= result <= total - for_through }
+  }
 
   if signal.has(left) and not signal.has(through) { return total }
   share(signal, cycle, limit, total, :phase(left), favored: :phase(through))
@@ -126,6 +172,8 @@ fn has_time_for(signal: Signal, cycle: Cycle, limit: Limit) -> Bool {
 // Returns the limit if the signal has time for it, or else the lowest in whole seconds that it has
 // time for, or none if there's no such limit.
 fn fitting_limit(signal: Signal, cycle: Cycle, limit: Limit?) -> Limit? {
+  claim if limit is some(asked) and has_time_for(signal, cycle, asked) { result == asked }
+
   asked = try limit
   if has_time_for(signal, cycle, asked) { return asked }
 
@@ -143,6 +191,15 @@ fn fitting_limit(signal: Signal, cycle: Cycle, limit: Limit?) -> Limit? {
 pub fn divide(signal: Signal, cycle: Cycle, limit: Limit?) -> Splits {
   proved require shortest_cycle(signal) <= cycle
   claim splits_are_safe(signal, cycle, result)
+
+  // If any safe splits keep every v/c within 0.9 and every minor delay within the limit, these do.
+  claim if limit is some(most) {
+    every other: Splits {
+      if splits_are_safe(signal, cycle, other) and serves_all(signal, cycle, other, most) {
+        serves_all(signal, cycle, result, most)
+      }
+    }
+  }
 
   held_to = fitting_limit(signal, cycle, limit)
   cross = share(signal, cycle, held_to, cycle, :side(:cross), favored: :side(:main))
