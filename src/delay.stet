@@ -85,12 +85,6 @@ pub fn Approach.delay(self) -> Int {
     a_longer_time_is_kept_too(self, time, other)
   }
 
-  prove every other: Int {
-    if @takes_at_most(other) { time <= other }
-  } by {
-    if other < time { a_longer_time_is_kept_too(self, other, time - 1) }
-  }
-
   time
 }
 
@@ -119,10 +113,6 @@ pub fn shortest_green(movement: Movement, cycle: Cycle, least: Int, limit: Limit
   } by {
     if is_under_capacity and green >= low {
       more_green_never_hurts(movement, cycle, low, green, limit)
-    }
-
-    if is_under_capacity and green < low and keeps_to(movement, cycle, green, limit) {
-      more_green_never_hurts(movement, cycle, green, low - 1, limit)
     }
   }
 

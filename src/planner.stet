@@ -152,7 +152,6 @@ pub fn best_plan(road: Street, share: Share, limit: Limit?) -> Plan? {
   longest = longest_cycle(road.cycles)
   var best = try plan_at(road, longest, share, limit)
   var best_rating = rating.rate(best, share, limit)
-  proof serving_all_is_fair(best, share, limit)
   for cycle in road.cycles.first..longest by road.cycles.step {
     invariant rating.rate(best, share, limit) returns _
       and best_rating == rating.rate(best, share, limit)

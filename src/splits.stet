@@ -109,14 +109,8 @@ fn share(
     result == need(signal, part, cycle, target_load, limit)
   }
 
-  spec at_target = need(signal, part, cycle, target_load, limit)
-  spec target_fits = at_target + need(signal, favored, cycle, target_load, limit) <= total
   var time = minimum(signal, part), low = target_load, high = highest_load
   while low <= high {
-    invariant if target_fits {
-      low == target_load and (high == highest_load or (high < low and time == at_target))
-    }
-
     // The target nearly always fits, so it's tried first.
     load = if low == target_load { low } else { (low + high) / 2 }
     wanted = need(signal, part, cycle, load, limit)

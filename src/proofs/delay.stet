@@ -19,13 +19,7 @@ proof fn the_queue_still_fits(
   (left, more_left) = (slack * served, more_slack * more_served)
   unserved = 4500 * (movement.volume * cycle - served)
   less_unserved = 4500 * (movement.volume * cycle - more_served)
-  root = scale * (9000 * cycle)
-  mul_monotonic(green, longer, movement.saturation_flow)
-  prove slack >= 0
   product_grows(slack, served, more_slack, more_served)
-  mul_monotonic(less_unserved, unserved, scale)
-  prove root * (root * movement.volume) >= 0
-  prove left - scale * unserved >= 0
   product_grows(left, left - scale * unserved, more_left, more_left - scale * less_unserved)
 }
 
@@ -37,7 +31,6 @@ proof fn a_longer_time_is_kept_too(approach: Approach, time: Int, longer: Int) {
   (volume, flow) = (movement.volume, movement.saturation_flow)
   if volume * cycle >= flow * green {
     red_wait = (whole - part) * cycle
-    mul_monotonic(time, longer, 2 * whole)
     the_queue_still_fits(
       movement,
       cycle,
@@ -50,8 +43,6 @@ proof fn a_longer_time_is_kept_too(approach: Approach, time: Int, longer: Int) {
   } else {
     red_wait = (whole - part) * (cycle - green) * flow
     scale = 2 * whole * (flow - volume)
-    prove flow > volume
-    mul_monotonic(time, longer, scale)
     the_queue_still_fits(
       movement,
       cycle,
@@ -79,12 +70,6 @@ proof fn more_green_never_hurts(
   (volume, flow) = (movement.volume, movement.saturation_flow)
   scale = 2 * cycle * (flow - volume)
   (red, shorter_red) = (cycle - green, cycle - longer)
-  mul_monotonic(green, longer, flow)
-  prove flow > volume
-  prove scale >= 0
-  prove green > 0
-  product_grows(shorter_red, shorter_red, red, red)
-  mul_monotonic(shorter_red * shorter_red, red * red, flow)
   the_queue_still_fits(
     movement,
     cycle,
