@@ -22,20 +22,42 @@ street() {
   }'
 }
 
+# run_every_command TITLE [OPTION...]
 run_every_command() {
-  start=$(date +%s)
-  "$PROGRAM" plan street.json --save plan.json --svg plan.svg > planned
-  "$PROGRAM" check street.json plan.json > checked
+  title=$1 start=$(date +%s)
+  shift
+  "$PROGRAM" "$@" plan street.json --save plan.json --svg plan.svg > planned
+  "$PROGRAM" "$@" check street.json plan.json > checked
   cmp planned checked
-  "$PROGRAM" cycles street.json > cycles
+  "$PROGRAM" "$@" cycles street.json > cycles
   [ "$(grep -c best cycles)" = 1 ]
-  "$PROGRAM" compare street.json plan.json plan.json > compared
-  "$PROGRAM" delay street.json plan.json > delays
-  echo "$1 took $(( $(date +%s) - start )) s"
+  "$PROGRAM" "$@" compare street.json plan.json plan.json > compared
+  "$PROGRAM" "$@" delay street.json plan.json > delays
+  echo "$title took $(( $(date +%s) - start )) s"
 }
 
 street 1000 240 400 50 150 1800 > street.json
 run_every_command "1,000 signals and 240 cycles"
+run_every_command "the same, with a limit that no signal has time for" --max-delay 1
 
 street 20 3600 100000 1 100000 1 > street.json
 run_every_command "20 overloaded signals, far apart, and 3,600 cycles"
+run_every_command "the same, with the highest limit" --max-delay 3600
+
+# At every signal, 100,000 cars an hour get 5 s of green in the hour. Their total delay is too
+# large for 64 bits.
+street 1000 3600 100000 1 100000 1 > street.json
+awk 'BEGIN {
+  printf "{\"cycle\": 3600, \"signals\": ["
+  for (at = 0; at < 1000; at++) {
+    printf "%s{\"name\": \"S%d\", \"offset\": 0, \"splits\": {", at ? "," : "", at
+    for (phase = 1; phase <= 8; phase++) {
+      printf "%s\"%d\": %d", (phase > 1 ? "," : ""), phase, (phase % 4 == 2 ? 3570 : 10)
+    }
+    printf "}}"
+  }
+  print "]}"
+}' > starved.json
+"$PROGRAM" delay street.json starved.json --max-delay 3600 > delays
+[ "$(grep -c '^Warning' delays)" = 6000 ]
+head -1 delays | grep -q 'a car, level F$'
