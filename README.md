@@ -11,6 +11,8 @@ signal's offset.
     greenwave plan examples/harbor-avenue.json --cycle 90 --outbound-weight 70 --save tmp/peak.json
     greenwave check examples/harbor-avenue.json tmp/peak.json
     greenwave compare examples/harbor-avenue.json tmp/best.json tmp/peak.json
+    greenwave delay examples/harbor-avenue.json tmp/best.json
+    greenwave plan examples/harbor-avenue.json --max-delay 80
 
 - `plan` prints the best plan's bands, a diagram and a timing sheet for each signal. If no allowed
   cycle fits, it names each signal responsible, and the phases that take the time. `--svg` draws a
@@ -20,6 +22,13 @@ signal's offset.
 - `compare` rates saved plans side by side, in the order of step 3 below. That ignores how the bands
   are divided, so a plan that favors the heavier direction more can beat the planner's own. Only safe
   plans with an allowed cycle compete for "best". If there's none, no plan is marked.
+- `delay` estimates a saved plan's delay and level of service, for the street, each signal and each
+  phase with traffic. It refuses what `check` does.
+
+A *minor* phase has traffic, and isn't 2 or 6. `cycles` and `compare` show the street's delay, and
+the longest minor delay as "Worst minor". On every command, `--max-delay SECONDS` limits minor delays
+to a whole number from 1 to 3600. A phase over the limit gets a warning from `plan`, `check` and
+`delay`, and its plan gets a remark from `cycles` and `compare`. Neither changes the exit code.
 
 The picture shows a signal's name whole up to 60 columns, and cuts a longer one to 60 in its middle,
 with "…". Where signals are close, their labels move apart, and a thin line joins each that moved to
@@ -92,13 +101,47 @@ start. A ring with no side-street phase waits in red, in a dummy phase 4 or 8, a
 1. **Splits.** A phase's minimum is the longer of its minimum green and its crossing, plus its yellow
    and all-red. Side streets and left turns get enough to run at a volume-to-capacity ratio (v/c) of
    0.9, and the main street's through phases get the rest. If time is short, rivals get equal v/c.
+   With `--max-delay`, a minor phase needs the shortest split that keeps the limit too. If those
+   needs don't fit beside phases 2 and 6, at their minimums and a v/c of 0.9, that signal alone is
+   timed for the lowest whole-second limit that fits. If none does, it's timed as without a limit.
 2. **Offsets and left-turn order.** An exact search finds the widest total of the two bands for those
    splits. It's divided by the directions' weights, which are their shares of the through counts
    unless `--outbound-weight` is given. A band is all green, and assumes that no queue is waiting.
 3. **Cycle.** Every allowed cycle is tried. The least overloaded wins, where any v/c up to 1 counts
-   the same; then one with a band of at least 4 s each way; then the highest score, which is the
-   weighted mean band as a share of the cycle; then the shortest. Delay isn't modeled, so long cycles
-   tend to win: set `max` to the longest that you'd accept.
+   the same; then, with `--max-delay`, the lowest worst minor delay, where any up to the limit, or
+   none, counts the same; then one with a band of at least 4 s each way; then the highest score,
+   which is the weighted mean band as a share of the cycle; then the shortest. Without a limit, delay
+   doesn't count, so long cycles tend to win: give one, or set `max` to the longest that you'd accept.
+
+## How delay is estimated
+
+A phase with traffic has this delay, in seconds a car, rounded up to a tenth:
+
+    (C − g)(1 − P) / (2(1 − min(1, X)·g/C)) + 225(X − 1 + √((X − 1)² + 16X/c))
+
+C is the cycle and g the displayed green. The capacity c is lanes × saturation flow × g/C, and X is
+volume/c, unrounded. P is the share of cars that arrive on green.
+
+Cars arrive evenly through the cycle, except for a *platoon* at phases 2 and 6, after the direction's
+first signal. Its volume is the lesser of this phase's and the same phase's at the signal just
+upstream. It leaves there evenly throughout that green, and arrives after the stretch's trip at its
+given speed, rounded down to a tenth.
+
+A signal's or the street's delay is the mean of its phases' rounded delays, weighted by volume, and
+rounded up likewise. Levels A to E go up to and include 10, 20, 35, 55 and 80 s. Anything more is F,
+and so is a phase over capacity.
+
+**The estimate leaves out:**
+- Queues left from earlier. It covers 15 minutes that start with none, so a phase that stays over
+  capacity for longer has more delay than it shows.
+- Queues that block a turn's lane or the signal upstream, and traffic that an overloaded signal holds
+  back from the next.
+- A platoon's real shape. It doesn't bunch at the start of its green or spread out on the way, and
+  cars that turn onto the street form none.
+- Peaks within the hour, and greens that detectors extend or skip.
+- Turns on red or through gaps, and time lost to pedestrians, buses or parking, unless the saturation
+  flow allows for it. The time lost as a queue starts is taken to be made up in the yellow.
+- The delay of pedestrians and cyclists.
 
 ## What's proved, and what's only tested
 
@@ -117,6 +160,13 @@ Proved, for any street and any plan, found or loaded:
 - **The cycle.** The planner picks an allowed one, and its plan for no other is better, in the order
   of step 3. A v/c is over 1 exactly when more traffic arrives than the green lets through. Its
   exact value is only tested.
+- **The delay limit.** If any safe plan with an allowed cycle keeps every v/c within 0.9 and every
+  minor delay within the limit, the planner's plan is within the limit. The phases picked for a
+  warning are exactly the minor ones over the limit, and a plan is rated as over it exactly when it
+  has one. Printing those warnings and remarks is only tested. The rules above hold under any limit,
+  so it never cuts into a crossing or a clearance, or gets a street refused. These proofs use the
+  delay formula with its fractions and its root multiplied out. That it's the same formula is only
+  tested, against exact fractions.
 - **The best mark.** `compare` rates a plan exactly when it's safe. A rated plan is picked for the
   mark exactly when its cycle is allowed and no such plan beside it is better. Printing the mark on
   that plan's row is only tested.
@@ -135,8 +185,10 @@ They're about calls that return. The rest is only tested:
 - That the planner's offsets and sequences give the widest bands, divided by the weights (against
   trying every one, on two or three signals), how spare time is shared among the splits, and the
   exact weights that come from the counts.
+- Platoons, means and levels. That a limit takes no more time than it needs, and the limit that a
+  signal falls back on when it's short of time (against trying every limit and every split).
 - All that's printed or drawn: the timing sheets, the band lines, both diagrams, the tables, the
-  warnings and the messages. test/drive.py runs all four commands on 300 random streets, and checks
+  warnings and the messages. test/drive.py runs all five commands on 300 random streets, and checks
   the figures, the warnings and the SVG's shapes against test/model.py, which has these rules in exact
   fractions. It checks that signals' labels are apart and inside the picture, at 8 pixels a column.
   Nothing checks how the SVG looks in a real font.
