@@ -1,7 +1,9 @@
 # Notes
 
 ## Open questions about the spec
-None.
+- What should `--whole-seconds` do where the ticket's rounding would take phase 2 or 6 below its minimum? Rules 3 and 4 outrank it, so that signal's cycle is divided afresh in whole seconds. If its minimums, each rounded up, don't fit, the cycle is too short for it.
+- What if the rounding overloads phase 2 or 6, so that a cycle over the delay limit wins? Where that would break rule 9, every signal is divided afresh in whole seconds. Elsewhere the ticket's ranking stands.
+- With `--whole-seconds`, are rules 4 and 9 about plans in whole seconds? They're read that way, since a street can fit a cycle or keep a limit in tenths when no plan in whole seconds does.
 
 ## Rules that must always hold
 1. Conflicting traffic never has a green together: both rings cross each barrier at the same moment.
@@ -15,6 +17,8 @@ None.
 9. If any safe plan with an allowed cycle keeps every v/c within 0.9 and every minor delay within `--max-delay`, then the planner's plan is within that limit. A minor phase has traffic, and isn't 2 or 6.
 10. No minor phase exceeds the limit without its warning, or its plan's remark in `cycles` and `compare`.
 11. A limit never cuts into a crossing or a clearance, or gets a street refused. Without one, delay has no part in any plan or rank.
+12. With `--whole-seconds`, every split and offset that's printed, saved or drawn is a whole number of seconds. The rules above still hold, and in 4 and 9 only plans whose splits are whole count.
+13. Given a saved plan, and the same weight and delay limit, `check` prints the same bands and timing sheets that `plan` did.
 
 ## Other rules that a user would notice
 - Pedestrians finish before the yellow, in every cycle: the walk and its clearance both end before it starts, whether or not anybody has pushed the button.
@@ -24,6 +28,8 @@ None.
 - Input has no size limit.
 - Each direction keeps a band of at least 4 s, or all that its narrowest green allows if that's less. If there's no room for both, the direction with more weight (outbound in a tie) gets a one-way wave.
 - A weight of 100 or 0 gives one direction its widest possible band, and the other what is left, if that makes a band of 4 s.
+- With `--whole-seconds`, the rules here for the bands' widths, spare green and turn orders hold before the offsets are rounded. That can take up to 0.9 s from a band, and leave it under 4 s.
+- With `--whole-seconds`, a refusal gives what each signal needs in whole seconds, and says which phases' minimums were rounded up for that.
 - A band under 4 s in a direction that has any weight, a phase over capacity, and a loaded plan whose cycle isn't an allowed one each get a warning, and the exit code is still 0.
 - Warnings of short times follow those, in the street's order of signals, then by phase number, then yellow, walk and clearance. `cycles`, `compare` and the picture don't show them.
 - Warnings of delays over the limit come last, by signal and then phase number. They name the limit that was given, even where a signal was timed for a higher one. `delay` shows no other warnings.
