@@ -8,7 +8,7 @@
 
 import ./delay { Limit }
 import ./street { Cycle, Phase, Signal, max_time }
-import ./timing { Splits, minimum_split, splits_are_safe }
+import ./timing { Precision, Splits, can_key_in, minimum_split, splits_are_safe }
 
 // A load is a phase's volume over its capacity (v/c), in thousandths.
 pub const full_load = 1000
@@ -36,8 +36,8 @@ fn Part.duration(self, time: fn(Phase) -> Int) -> Int {
   }
 }
 
-fn minimum(signal: Signal, part: Part) -> Int {
-  part.duration(phase => minimum_split(signal, phase))
+fn minimum(signal: Signal, part: Part, precision: Precision) -> Int {
+  part.duration(phase => precision.round_up(minimum_split(signal, phase)))
 }
 
 // What a limit asks for, in README.md's words.
@@ -85,10 +85,18 @@ fn needed_split(signal: Signal, phase: Phase, cycle: Cycle, load: Load, limit: L
   split
 }
 
-fn need(signal: Signal, part: Part, cycle: Cycle, load: Load, limit: Limit?) -> Int {
-  claim result >= minimum(signal, part)
+fn need(
+  signal: Signal,
+  part: Part,
+  cycle: Cycle,
+  load: Load,
+  limit: Limit?,
+  precision: Precision,
+) -> Int {
+  claim result >= minimum(signal, part, precision)
+  claim can_key_in(result, precision)
 
-  part.duration(phase => needed_split(signal, phase, cycle, load, limit))
+  part.duration(phase => precision.round_up(needed_split(signal, phase, cycle, load, limit)))
 }
 
 // Returns `part`'s share of `total`, the rest of which goes to `favored`. That's what it needs at
@@ -97,24 +105,26 @@ fn share(
   signal: Signal,
   cycle: Cycle,
   limit: Limit?,
+  precision: Precision,
   total: Int,
   part: Part,
   favored: Part,
 ) -> Int {
-  proved require minimum(signal, part) + minimum(signal, favored) <= total
-  claim minimum(signal, part) <= result <= total - minimum(signal, favored)
-  claim if need(signal, part, cycle, target_load, limit)
-        + need(signal, favored, cycle, target_load, limit)
+  proved require minimum(signal, part, precision) + minimum(signal, favored, precision) <= total
+  claim minimum(signal, part, precision) <= result <= total - minimum(signal, favored, precision)
+  claim can_key_in(result, precision)
+  claim if need(signal, part, cycle, target_load, limit, precision)
+        + need(signal, favored, cycle, target_load, limit, precision)
       <= total {
-    result == need(signal, part, cycle, target_load, limit)
+    result == need(signal, part, cycle, target_load, limit, precision)
   }
 
-  var time = minimum(signal, part), low = target_load, high = highest_load
+  var time = minimum(signal, part, precision), low = target_load, high = highest_load
   while low <= high {
     // The target nearly always fits, so it's tried first.
     load = if low == target_load { low } else { (low + high) / 2 }
-    wanted = need(signal, part, cycle, load, limit)
-    if wanted + need(signal, favored, cycle, load, limit) <= total {
+    wanted = need(signal, part, cycle, load, limit, precision)
+    if wanted + need(signal, favored, cycle, load, limit, precision) <= total {
       time = wanted
       high = load - 1
     } else {
@@ -130,78 +140,126 @@ fn left_split(
   signal: Signal,
   cycle: Cycle,
   limit: Limit?,
+  precision: Precision,
   total: Int,
   left: Phase,
   through: Phase,
 ) -> Int {
-  proved require minimum_split(signal, left) + minimum_split(signal, through) <= total
+  proved require minimum(signal, :phase(left), precision)
+      + minimum(signal, :phase(through), precision)
+    <= total
   claim minimum_split(signal, left) <= result <= total - minimum_split(signal, through)
+  claim if can_key_in(total, precision) { can_key_in(result, precision) }
   claim {
-    for_left = needed_split(signal, left, cycle, target_load, limit)
-    for_through = needed_split(signal, through, cycle, target_load, limit)
+    for_left = need(signal, :phase(left), cycle, target_load, limit, precision)
+    for_through = need(signal, :phase(through), cycle, target_load, limit, precision)
     if for_left + for_through <= total { for_left <= result <= total - for_through }
   }
 
   if signal.has(left) and not signal.has(through) { return total }
-  share(signal, cycle, limit, total, :phase(left), favored: :phase(through))
+  share(signal, cycle, limit, precision, total, :phase(left), favored: :phase(through))
 }
 
 // Returns the shortest cycle in which a signal can be timed safely.
-pub fn shortest_cycle(signal: Signal) -> Int {
-  minimum(signal, :side(:main)) + minimum(signal, :side(:cross))
+pub fn shortest_cycle(signal: Signal, precision: Precision = :tenths) -> Int {
+  minimum(signal, :side(:main), precision) + minimum(signal, :side(:cross), precision)
 }
 
 // With `divide`, this shows that a signal can be timed safely in just the cycles from its shortest.
-pub proof fn nothing_shorter_is_safe(signal: Signal, cycle: Int, splits: Splits) {
-  require splits_are_safe(signal, cycle, splits)
-  claim cycle >= shortest_cycle(signal)
+pub proof fn nothing_shorter_is_safe(
+  signal: Signal,
+  cycle: Int,
+  splits: Splits,
+  precision: Precision,
+) {
+  require splits_are_safe(signal, cycle, splits), splits.are_in(precision)
+  claim cycle >= shortest_cycle(signal, precision)
 }
 
-fn has_time_for(signal: Signal, cycle: Cycle, limit: Limit) -> Bool {
-  need(signal, :side(:main), cycle, target_load, limit)
-      + need(signal, :side(:cross), cycle, target_load, limit)
+fn has_time_for(
+  signal: Signal,
+  cycle: Cycle,
+  limit: Limit,
+  precision: Precision,
+  load: Load = target_load,
+) -> Bool {
+  need(signal, :side(:main), cycle, load, limit, precision)
+      + need(signal, :side(:cross), cycle, load, limit, precision)
     <= cycle
 }
 
-// Returns the limit if the signal has time for it, or else the lowest in whole seconds that it has
-// time for, or none if there's no such limit.
-fn fitting_limit(signal: Signal, cycle: Cycle, limit: Limit?) -> Limit? {
-  claim if limit is some(asked) and has_time_for(signal, cycle, asked) { result == asked }
+// Returns the limit if the signal has time for it at this load, or else the lowest in whole seconds
+// that it has time for, or none if there's no such limit.
+fn fitting_limit(
+  signal: Signal,
+  cycle: Cycle,
+  limit: Limit?,
+  precision: Precision,
+  load: Load,
+) -> Limit? {
+  claim if limit is some(asked) and has_time_for(signal, cycle, asked, precision, load) {
+    result == asked
+  }
 
   asked = try limit
-  if has_time_for(signal, cycle, asked) { return asked }
+  if has_time_for(signal, cycle, asked, precision, load) { return asked }
 
-  // At the target load nobody waits an hour, so no higher limit would help.
-  if not has_time_for(signal, cycle, max_time) { return none }
+  // Up to a full load nobody waits an hour, so no higher limit would help.
+  if not has_time_for(signal, cycle, max_time, precision, load) { return none }
   var low = asked / 10 + 1, high = max_time / 10
   while low < high {
     middle = (low + high) / 2
-    if has_time_for(signal, cycle, middle * 10) { high = middle } else { low = middle + 1 }
+    if has_time_for(signal, cycle, middle * 10, precision, load) {
+      high = middle
+    } else {
+      low = middle + 1
+    }
   }
 
   high * 10
 }
 
-pub fn divide(signal: Signal, cycle: Cycle, limit: Limit?) -> Splits {
-  proved require shortest_cycle(signal) <= cycle
-  claim splits_are_safe(signal, cycle, result)
+// Returns the limit that a signal is timed for. Where whole seconds leave too little time for the
+// one that it has in tenths, its loads may rise as far as 1 before the limit does.
+fn held_limit(signal: Signal, cycle: Cycle, limit: Limit?, precision: Precision) -> Limit? {
+  claim if limit is some(asked) and has_time_for(signal, cycle, asked, precision) {
+    result == asked
+  }
 
-  // If any safe splits keep every v/c within 0.9 and every minor delay within the limit, these do.
+  in_tenths = try fitting_limit(signal, cycle, limit, :tenths, target_load)
+  if precision is :tenths or has_time_for(signal, cycle, in_tenths, precision) { return in_tenths }
+  fitting_limit(signal, cycle, in_tenths, precision, full_load)
+}
+
+pub fn divide(
+  signal: Signal,
+  cycle: Cycle,
+  limit: Limit?,
+  precision: Precision = :tenths,
+) -> Splits {
+  proved require shortest_cycle(signal, precision) <= cycle
+  claim splits_are_safe(signal, cycle, result)
+  claim if can_key_in(cycle, precision) { result.are_in(precision) }
+
+  // If any safe splits of this precision keep every v/c within 0.9 and every minor delay within the
+  // limit, these do.
   claim if limit is some(most) {
     every other: Splits {
-      if splits_are_safe(signal, cycle, other) and serves_all(signal, cycle, other, most) {
+      if splits_are_safe(signal, cycle, other)
+          and other.are_in(precision)
+          and serves_all(signal, cycle, other, most) {
         serves_all(signal, cycle, result, most)
       }
     }
   }
 
-  held_to = fitting_limit(signal, cycle, limit)
-  cross = share(signal, cycle, held_to, cycle, :side(:cross), favored: :side(:main))
+  held_to = held_limit(signal, cycle, limit, precision)
+  cross = share(signal, cycle, held_to, precision, cycle, :side(:cross), favored: :side(:main))
   main = cycle - cross
-  p1 = left_split(signal, cycle, held_to, main, :p1, :p2)
-  p3 = left_split(signal, cycle, held_to, cross, :p3, :p4)
-  p5 = left_split(signal, cycle, held_to, main, :p5, :p6)
-  p7 = left_split(signal, cycle, held_to, cross, :p7, :p8)
+  p1 = left_split(signal, cycle, held_to, precision, main, :p1, :p2)
+  p3 = left_split(signal, cycle, held_to, precision, cross, :p3, :p4)
+  p5 = left_split(signal, cycle, held_to, precision, main, :p5, :p6)
+  p7 = left_split(signal, cycle, held_to, precision, cross, :p7, :p8)
   Splits { times: [p1, main - p1, p3, cross - p3, p5, main - p5, p7, cross - p7] }
 }
 

@@ -44,9 +44,10 @@ test "a side-street turn with no through movement keeps its ring's whole side" {
 }
 
 test "any signal's splits have no faults" (signal: Signal, spare: u8, limit: Limit?) {
-  cycle = Cycle.of(shortest_cycle(signal) + spare) else return
+  precision = each(Precision.all)
+  cycle = Cycle.of(shortest_cycle(signal, precision) + spare) else return
   sequence = timing.permitted_sequences(signal)[0]
-  splits = divide(signal, cycle, limit)
+  splits = divide(signal, cycle, limit, precision)
   expect timing.faults(signal, cycle, Timing { offset: 0, splits, sequence }) == []
 }
 
@@ -55,9 +56,10 @@ type LightVolume = Int where 0 <= it <= 900
 test "no phase is overloaded if that can be avoided" (volumes: [LightVolume; 8], extra: u8) {
   signal = signal_with(Phase.all.map(phase => (phase, traffic(volumes[Int(phase)]))))
   cycle = 400 + Int(extra) * 10
-  needs = volumes.map(v => max((v * cycle).ceil_div(1800), 50) + 50)
+  (precision, step) = each((Precision.tenths, 1), (Precision.whole_seconds, 10))
+  needs = volumes.map(v => max((v * cycle).ceil_div(1800 * step) * step, 50) + 50)
   [a, b, c, d, e, f, g, h] = needs else panic("there are eight")
-  splits = divide(signal, cycle, none)
+  splits = divide(signal, cycle, none, precision)
   expect Phase.all.all(phase => load(signal, cycle, splits, phase) <= full_load)
     == (max(a + b, e + f) + max(c + d, g + h) <= cycle)
 }
@@ -82,10 +84,10 @@ test "a phase with no traffic needs no more under a limit" {
     == [0, 700, 0, 300, 0, 700, 0, 300]
 }
 
-test "at the target load, nobody waits for as long as the highest limit" {
+test "up to a full load, nobody waits for as long as the highest limit" {
   // One car an hour has the longest queue, and the longest cycle has the longest red.
   movement = Movement { ..traffic(1), saturation_flow: each(2, 4000) }
-  green = (36_000 * 10).ceil_div(movement.saturation_flow * 9)
+  green = (36_000 * 10).ceil_div(movement.saturation_flow * each(9, 10))
   expect delay.evenly(movement, 36_000, green).delay() < max_time
 }
 
@@ -139,4 +141,19 @@ test "the splits under a limit are those that trying everything finds" (seed: u6
   seconds = 1 + rng.below(80)
   expect divide(signal, cycle, seconds * 10).times.map(time => Int(time))
     == slowly_divide(signal, cycle, seconds)
+}
+
+test "in whole seconds, each phase's minimum is rounded up" {
+  phase = Movement { ..traffic(0), yellow: 41 }
+  signal = two_phase(phase, phase)
+  expect shortest_cycle(signal) == 202 and shortest_cycle(signal, :whole_seconds) == 220
+  expect divide(signal, 220, none, :whole_seconds).times == [0, 110, 0, 110, 0, 110, 0, 110]
+}
+
+test "in whole seconds, the main street passes the target load before a limit is given up" {
+  // The limit needs a green of 25.8 s, which leaves the main street just enough for its traffic.
+  signal = two_phase(traffic(1040), traffic(324))
+  expect divide(signal, 1000, 420).of(:p4) == 308
+  whole = divide(signal, 1000, 420, :whole_seconds)
+  expect whole.of(:p4) == 310 and load(signal, 1000, whole, :p2) == 903
 }

@@ -14,6 +14,13 @@ pub data Sequence { p1_lags: Bool = false, p5_lags: Bool = false }
 // The signal's cycle starts with its main-street phases, `offset` after the street's clock does.
 pub data Timing { offset: Time, splits: Splits, sequence: Sequence = Sequence {} }
 
+// What a controller takes its splits and offsets in.
+pub type Precision = tenths | whole_seconds
+
+pub fn Precision.round_up(self, time: Int) -> Int {
+  if self is :tenths { time } else { time.round_up(10) }
+}
+
 // The rules, in the spec's words. They share nothing with the code that they judge.
 
 pub spec fn rings_agree(cycle: Int, splits: Splits) -> Bool {
@@ -31,6 +38,14 @@ pub spec fn protects(signal: Signal, phase: Phase, split: Int) -> Bool {
 pub spec fn splits_are_safe(signal: Signal, cycle: Int, splits: Splits) -> Bool {
   rings_agree(cycle, splits)
     and every phase in Phase.all { protects(signal, phase, splits.of(phase)) }
+}
+
+pub spec fn can_key_in(time: Int, precision: Precision) -> Bool {
+  precision is :tenths or time % 10 == 0
+}
+
+pub spec fn Splits.are_in(self, precision: Precision) -> Bool {
+  every phase in Phase.all { can_key_in(@of(phase), precision) }
 }
 
 spec fn keeps_order(signal: Signal, phase: Phase, lags: Bool) -> Bool {
