@@ -6,9 +6,10 @@ import ./offsets { Choice, Choices, Share }
 import ./plan { Plan }
 import ./plan_delay
 import ./rating { Rating }
+import ./rounding { Method }
 import ./splits { shortest_cycle }
 import ./street { Cycle, CycleRange, Street }
-import ./timing { Splits, Timing }
+import ./timing { Precision, Splits, Timing, can_key_in }
 import ./travel
 
 pub fn longest_cycle(range: CycleRange) -> Cycle {
@@ -21,14 +22,14 @@ pub fn longest_cycle(range: CycleRange) -> Cycle {
 }
 
 // Returns the positions of the signals that need more than `cycle`.
-pub fn misfits(road: Street, cycle: Cycle) -> List<Int> {
-  claim result
-    == range_list(0, road.signals.size).filter(at => shortest_cycle(road.signals[at]) > cycle)
+pub fn misfits(road: Street, cycle: Cycle, precision: Precision = :tenths) -> List<Int> {
+  claim result == range_list(0, road.signals.size)
+    .filter(at => shortest_cycle(road.signals[at], precision) > cycle)
 
-  // A signal is never blamed if any splits at all would be safe in this cycle, or in a shorter one.
+  // A signal is never blamed if any splits of this precision are safe in this cycle, or a shorter.
   claim every at in result {
     every shorter: Cycle, shares: Splits {
-      if shorter <= cycle {
+      if shorter <= cycle and shares.are_in(precision) {
         not timing.splits_are_safe(road.signals[at], shorter, shares)
       }
     }
@@ -36,7 +37,7 @@ pub fn misfits(road: Street, cycle: Cycle) -> List<Int> {
 
   var found = List<Int>()
   for at, signal in road.signals {
-    if shortest_cycle(signal) > cycle { found.push(at) }
+    if shortest_cycle(signal, precision) > cycle { found.push(at) }
   }
 
   found
@@ -47,29 +48,51 @@ spec fn all_are_served(road: Street, cycle: Int, timings: [Timing], limit: Int) 
   every at, signal in road.signals { splits.serves_all(signal, cycle, timings[at].splits, limit) }
 }
 
-spec fn can_serve_all(road: Street, cycle: Int, limit: Limit?) -> Bool {
+spec fn splits_are_in(timings: [Timing], precision: Precision) -> Bool {
+  every setting in timings { setting.splits.are_in(precision) }
+}
+
+spec fn can_serve_all(road: Street, cycle: Int, limit: Limit?, precision: Precision) -> Bool {
   limit is some(most) and any timings: List<Timing> {
-    plan.all_are_safe(road, cycle, timings) and all_are_served(road, cycle, timings, most)
+    plan.all_are_safe(road, cycle, timings)
+      and splits_are_in(timings, precision)
+      and all_are_served(road, cycle, timings, most)
   }
 }
 
-// Returns the best plan with this cycle, or none if some signal needs a longer one.
-pub fn plan_at(road: Street, cycle: Cycle, share: Share, limit: Limit?) -> Plan? {
-  claim (result is none) == road.signals.any(signal => shortest_cycle(signal) > cycle)
-  claim if result is some(timed) { timed.street == road and timed.cycle == cycle }
+spec fn is_in(timed: Plan, precision: Precision) -> Bool {
+  splits_are_in(timed.timings, precision)
+    and every setting in timed.timings { can_key_in(setting.offset, precision) }
+}
 
-  // If any safe plan with this cycle serves everyone within the limit, this one does.
-  claim if limit is some(most) and can_serve_all(road, cycle, limit) {
+// Returns the best plan with this cycle, or none if some signal needs a longer one.
+pub fn plan_at(
+  road: Street,
+  cycle: Cycle,
+  share: Share,
+  limit: Limit?,
+  method: Method = :in_tenths,
+) -> Plan? {
+  claim (result is none)
+    == road.signals.any(signal => shortest_cycle(signal, method.precision) > cycle)
+  claim if result is some(timed) { timed.street == road and timed.cycle == cycle }
+  claim if result is some(timed) and cycle % 10 == 0 { is_in(timed, method.precision) }
+
+  // If any safe plan with this cycle serves everyone within the limit, this one does, unless
+  // rounding took the time from phase 2 or 6.
+  claim if method is not :rounded
+      and limit is some(most)
+      and can_serve_all(road, cycle, limit, method.precision) {
     result is some(timed) and all_are_served(road, cycle, timed.timings, most)
   }
 
-  if road.signals.any(signal => shortest_cycle(signal) > cycle) { return none }
+  if road.signals.any(signal => shortest_cycle(signal, method.precision) > cycle) { return none }
 
   outbound = travel.arrivals(road, :outbound)
   inbound = travel.arrivals(road, :inbound)
   var timings = List<Timing>(), choices = List<Choices>()
   for at, signal in road.signals {
-    shares = splits.divide(signal, cycle, limit)
+    shares = method.divide(signal, cycle, limit)
     sequences = timing.permitted_sequences(signal)
     timings.push(Timing { offset: 0, splits: shares, sequence: sequences[0] })
     choices.push(sequences.map(sequence => {
@@ -82,7 +105,7 @@ pub fn plan_at(road: Street, cycle: Cycle, share: Share, limit: Limit?) -> Plan?
   }
 
   for at, placed in offsets.place(choices, cycle, share) {
-    timings[at].offset = placed.offset
+    timings[at].offset = method.round_offset(placed.offset, cycle)
     timings[at].sequence = timing.permitted_sequences(road.signals[at])[placed.choice]
   }
 
@@ -90,8 +113,14 @@ pub fn plan_at(road: Street, cycle: Cycle, share: Share, limit: Limit?) -> Plan?
 }
 
 // The rating of the plan for one cycle. Only claims and tests call this.
-fn rating_at(road: Street, cycle: Cycle, share: Share, limit: Limit?) -> Rating? {
-  rating.rate(try plan_at(road, cycle, share, limit), share, limit)
+fn rating_at(
+  road: Street,
+  cycle: Cycle,
+  share: Share,
+  limit: Limit?,
+  method: Method = :in_tenths,
+) -> Rating? {
+  rating.rate(try plan_at(road, cycle, share, limit, method), share, limit)
 }
 
 spec fn is_beaten_at(
@@ -100,8 +129,9 @@ spec fn is_beaten_at(
   cycle: Cycle,
   share: Share,
   limit: Limit?,
+  method: Method,
 ) -> Bool {
-  rating_at(road, cycle, share, limit) is some(rival) and rating.is_better(rival, rated)
+  rating_at(road, cycle, share, limit, method) is some(rival) and rating.is_better(rival, rated)
 }
 
 proof fn cycles_are_a_step_apart(range: CycleRange, shorter: Int, longer: Int) {
@@ -120,29 +150,35 @@ proof fn serving_all_is_fair(timed: Plan, share: Share, limit: Limit?) {
 }
 
 // Returns the best plan of all, or none if no allowed cycle fits every signal.
-pub fn best_plan(road: Street, share: Share, limit: Limit?) -> Plan? {
-  claim (result is none)
-    == road.signals.any(signal => shortest_cycle(signal) > longest_cycle(road.cycles))
+pub fn best_plan(road: Street, share: Share, limit: Limit?, method: Method = :in_tenths) -> Plan? {
+  claim (result is none) == road.signals.any(
+    signal => shortest_cycle(signal, method.precision) > longest_cycle(road.cycles)
+  )
   claim if result is some(timed) { timed.street == road and road.cycles.allows(timed.cycle) }
+  claim if result is some(timed) and timed.cycle % 10 == 0 { is_in(timed, method.precision) }
 
-  // A street is never refused if anyone could have timed it safely.
+  // A street is never refused if anyone could have timed it safely, with this precision.
   claim every other: Cycle, timings: List<Timing> {
-    if road.cycles.allows(other) and plan.all_are_safe(road, other, timings) { result is not none }
+    if road.cycles.allows(other)
+        and plan.all_are_safe(road, other, timings)
+        and splits_are_in(timings, method.precision) {
+      result is not none
+    }
   }
 
   // No allowed cycle has a better plan.
   claim if result is some(timed) {
     chosen = rating.rate(timed, share, limit)
     every other: Cycle {
-      if road.cycles.allows(other) { not is_beaten_at(chosen, road, other, share, limit) }
+      if road.cycles.allows(other) { not is_beaten_at(chosen, road, other, share, limit, method) }
     }
   }
 
   // If anyone could have kept every v/c within 0.9 and every minor delay within the limit, then
   // this plan is within the limit.
-  claim if result is some(timed) and limit is some(most) {
+  claim if method is not :rounded and result is some(timed) and limit is some(most) {
     every other: Cycle {
-      if road.cycles.allows(other) and can_serve_all(road, other, limit) {
+      if road.cycles.allows(other) and can_serve_all(road, other, limit, method.precision) {
         plan_delay.is_within(timed, most)
       }
     }
@@ -150,21 +186,22 @@ pub fn best_plan(road: Street, share: Share, limit: Limit?) -> Plan? {
 
   // If the longest cycle doesn't fit, no other can.
   longest = longest_cycle(road.cycles)
-  var best = try plan_at(road, longest, share, limit)
+  var best = try plan_at(road, longest, share, limit, method)
   var best_rating = rating.rate(best, share, limit)
   for cycle in road.cycles.first..longest by road.cycles.step {
     invariant rating.rate(best, share, limit) returns _
       and best_rating == rating.rate(best, share, limit)
     invariant every other: Cycle {
       if road.cycles.allows(other) and (other < cycle or other == longest) {
-        not is_beaten_at(best_rating, road, other, share, limit)
+        not is_beaten_at(best_rating, road, other, share, limit, method)
       }
     }
 
     invariant every other: Cycle {
-      if road.cycles.allows(other)
+      if method is not :rounded
+          and road.cycles.allows(other)
           and (other < cycle or other == longest)
-          and can_serve_all(road, other, limit) {
+          and can_serve_all(road, other, limit, method.precision) {
         is_fair(best_rating)
       }
     }
@@ -177,7 +214,7 @@ pub fn best_plan(road: Street, share: Share, limit: Limit?) -> Plan? {
       cycles_are_a_step_apart(road.cycles, cycle, other)
     }
 
-    candidate = plan_at(road, cycle, share, limit) else continue
+    candidate = plan_at(road, cycle, share, limit, method) else continue
     rated = rating.rate(candidate, share, limit)
     proof serving_all_is_fair(candidate, share, limit)
     if rated.rank() < best_rating.rank() {

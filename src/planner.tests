@@ -265,3 +265,21 @@ test "a turn that may run either way lags only if leading would change the bands
     }
   }
 }
+
+test "where the splits are whole already, rounding the offsets costs each band under a second" (
+  small: [SmallSignal; 3],
+  links: [Link; 2],
+  share: Share,
+) {
+  signals = small.map(signal => SmallSignal { ..signal, spare: signal.spare / 10 * 10 }.to_signal())
+  road = street_with(signals, links)
+  exact = plan_at(road, 450, share, none) else panic("45 s fits")
+  whole = plan_at(road, 450, share, none, :rounded) else panic("45 s fits")
+  for at, setting in whole.timings {
+    expect setting.offset % 10 == 0 and setting.offset < 450
+    expect setting == Timing { ..exact.timings[at], offset: setting.offset }
+  }
+
+  (before, after) = (rating.rate(exact, share, none), rating.rate(whole, share, none))
+  expect after.outbound >= before.outbound - 9 and after.inbound >= before.inbound - 9
+}

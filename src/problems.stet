@@ -5,17 +5,22 @@ import ./plan { Draft }
 import ./planner
 import ./splits { Side }
 import ./street { Phase, Signal, Street }
-import ./timing { Fault, Timing, minimum_split }
+import ./timing { Fault, Precision, Timing, minimum_split }
 
 // Names each signal that needs more than the longest allowed cycle, and the phases that it's for.
-pub fn no_cycle_fits(road: Street) -> Text {
+pub fn no_cycle_fits(road: Street, precision: Precision = :tenths) -> Text {
   longest = planner.longest_cycle(road.cycles)
   var text = "no allowed cycle fits: the longest is {seconds(longest)}"
-  for at in planner.misfits(road, longest) {
+  for at in planner.misfits(road, longest, precision) {
     signal = road.signals[at]
-    text.add("\n{signal.name} needs at least {seconds(splits.shortest_cycle(signal))}:")
-    for phase in Side.all.flat_map(side => slower_ring(signal, side)) {
-      if signal.has(phase) { text.add("\n  {minimum_line(signal, phase)}") }
+    shortest = splits.shortest_cycle(signal, precision)
+    text.add("\n{signal.name} needs at least {seconds(shortest)}:")
+    for phase in Side.all.flat_map(side => slower_ring(signal, side, precision)) {
+      if not signal.has(phase) { continue }
+      text.add("\n  {minimum_line(signal, phase)}")
+      least = minimum_split(signal, phase)
+      rounded = precision.round_up(least)
+      if rounded > least { text.add(", so {seconds(rounded)} in whole seconds") }
     }
   }
 
@@ -50,9 +55,10 @@ fn fault_line(fault: Fault, signal: Signal, cycle: Int, setting: Timing) -> Text
   }
 }
 
-fn slower_ring(signal: Signal, side: Side) -> List<Phase> {
+fn slower_ring(signal: Signal, side: Side, precision: Precision) -> List<Phase> {
   rings: List<List<Phase>> = [[side.left_1, side.through_1], [side.left_2, side.through_2]]
-  rings.min_by(ring => -ring.sum(phase => minimum_split(signal, phase))) else panic("there are two")
+  rings.min_by(ring => -ring.sum(phase => precision.round_up(minimum_split(signal, phase))))
+    else panic("there are two")
 }
 
 fn minimum_line(signal: Signal, phase: Phase) -> Text {

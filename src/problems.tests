@@ -56,3 +56,19 @@ test "every fault of every signal is listed" {
     "Ash: phase 6 needs 30 s (walk 7 s + pedestrian clearance 18 s + yellow 4 s + all-red 1 s), but has 29.9 s",
   ]
 }
+
+test "in whole seconds, the slower ring is the one whose rounded minimums take longer" {
+  // Ring 1 needs 20.9 s for the main street, and ring 2 needs 20.2 s.
+  (longer, long) = (Movement { ..traffic(0), yellow: 49 }, Movement { ..traffic(0), yellow: 41 })
+  signal =
+    signal_with([(:p1, traffic(0)), (:p2, longer), (:p4, traffic(0)), (:p5, long), (:p6, long)])
+  var road = street_with([signal], [])
+  road.cycles = CycleRange { first: 310, limit: 310, step: 10 }
+  expect no_cycle_fits(road, :whole_seconds) == """
+    no allowed cycle fits: the longest is 31 s
+    Oak needs at least 32 s:
+      phase 5 needs 10.1 s (minimum green 5 s + yellow 4.1 s + all-red 1 s), so 11 s in whole seconds
+      phase 6 needs 10.1 s (minimum green 5 s + yellow 4.1 s + all-red 1 s), so 11 s in whole seconds
+      phase 4 needs 10 s (minimum green 5 s + yellow 4 s + all-red 1 s)
+    """
+}
