@@ -225,3 +225,46 @@ pub fn best_plan(road: Street, share: Share, limit: Limit?, method: Method = :in
 
   best
 }
+
+// Returns whether some allowed cycle has time for every phase's traffic, within the limit.
+fn has_time_for_all(road: Street, limit: Limit, precision: Precision) -> Bool {
+  claim result or every cycle: Cycle {
+    if road.cycles.allows(cycle) { not can_serve_all(road, cycle, limit, precision) }
+  }
+
+  for cycle in road.cycles.first..=road.cycles.limit {
+    if road.cycles.allows(cycle)
+        and road.signals.all(signal => splits.has_time_for(signal, cycle, limit, precision)) {
+      return true
+    }
+  }
+
+  false
+}
+
+// Whole seconds nearly always come from rounding. But that can overload phase 2 or 6 in each cycle
+// that has time for everyone, and then a plan that's over the delay limit may win.
+pub fn choose_method(road: Street, share: Share, limit: Limit?, precision: Precision) -> Method {
+  claim result.precision == precision
+
+  // If anyone could have kept every v/c within 0.9 and every minor delay within the limit, with
+  // this precision, then the best plan by this method is within the limit.
+  claim if limit is some(most) and best_plan(road, share, limit, result) is some(timed) {
+    every other: Cycle {
+      if road.cycles.allows(other) and can_serve_all(road, other, limit, precision) {
+        plan_delay.is_within(timed, most)
+      }
+    }
+  }
+
+  if precision is :tenths { return :in_tenths }
+  if limit is some(most)
+      and has_time_for_all(road, most, precision)
+      and best_plan(road, share, limit, :rounded) is some(timed)
+      and plan_delay.worst_minor(timed) is some(worst)
+      and worst > most {
+    return :afresh
+  }
+
+  :rounded
+}

@@ -176,13 +176,19 @@ pub proof fn nothing_shorter_is_safe(
   claim cycle >= shortest_cycle(signal, precision)
 }
 
-fn has_time_for(
+pub fn has_time_for(
   signal: Signal,
   cycle: Cycle,
   limit: Limit,
   precision: Precision,
   load: Load = target_load,
 ) -> Bool {
+  claim result or load != target_load or every other: Splits {
+    if splits_are_safe(signal, cycle, other) and other.are_in(precision) {
+      not serves_all(signal, cycle, other, limit)
+    }
+  }
+
   need(signal, :side(:main), cycle, load, limit, precision)
       + need(signal, :side(:cross), cycle, load, limit, precision)
     <= cycle
