@@ -11,6 +11,7 @@ import ./rating { Rating }
 import ./report
 import ./splits { full_load }
 import ./street { Street }
+import ./timing { Precision }
 
 // Each is none if no phase that it covers has traffic.
 pub data Delays { street: Int?, worst_minor: Int? }
@@ -30,13 +31,14 @@ fn outcome_of(timed: Plan, share: Share, limit: Limit?) -> Outcome {
 }
 
 // Returns the best plan's rating at each allowed cycle.
-pub fn by_cycle(road: Street, share: Share, limit: Limit?) -> List<Entry> {
+pub fn by_cycle(road: Street, share: Share, limit: Limit?, precision: Precision) -> List<Entry> {
+  method = planner.choose_method(road, share, limit, precision)
   var entries = List<Entry>()
   for cycle in road.cycles.first..=road.cycles.limit by road.cycles.step {
-    outcome: Outcome = if planner.plan_at(road, cycle, share, limit) is some(timed) {
+    outcome: Outcome = if planner.plan_at(road, cycle, share, limit, method) is some(timed) {
       outcome_of(timed, share, limit)
     } else {
-      names = planner.misfits(road, cycle).map(at => road.signals[at].name)
+      names = planner.misfits(road, cycle, precision).map(at => road.signals[at].name)
       :refused("too short for {names.join(", ")}")
     }
 

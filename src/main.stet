@@ -15,8 +15,10 @@ import ./report
 import ./street { CycleRange, Street }
 import ./street_file
 import ./svg_diagram
+import ./timing { Precision }
 
 // Times a street's traffic signals for wide green bands in both directions.
+// plan and cycles give splits and offsets in tenths, unless they're given --whole-seconds.
 data Options {
   weight: Share?,  // outbound traffic's weight, if not its share of the through counts
   max_delay: street_file.WholeSeconds?,  // limit the delay of side streets and turns
@@ -24,8 +26,8 @@ data Options {
 }
 
 type Command =
-  | plan(street: cli.File, PlanOptions)  // find the best plan
-  | cycles(street: cli.File)             // compare the best plans at each allowed cycle
+  | plan(street: cli.File, PlanOptions)      // find the best plan
+  | cycles(street: cli.File, CyclesOptions)  // compare the best plans at each allowed cycle
   // check that a plan is safe, and measure its bands
   | check(street: cli.File, plan: cli.File, CheckOptions)
   | compare(street: cli.File, plans: PlanFiles)  // set saved plans side by side
@@ -37,6 +39,11 @@ data PlanOptions {
   cycle: street_file.WholeSeconds?,  // use this cycle in place of the street's allowed ones
   save: cli.File?,                   // also write the plan as JSON
   svg: cli.File?,                    // also draw it
+  whole_seconds: Bool,               // give splits and offsets in whole seconds
+}
+
+data CyclesOptions {
+  whole_seconds: Bool,  // rate plans whose splits and offsets are whole seconds
 }
 
 data CheckOptions {
@@ -48,9 +55,13 @@ Options is cli.Cli {
 }
 
 PlanOptions is cli.Cli {
-  cycle as "--cycle SECONDS", save as "--save FILE", svg as "--svg FILE"
+  cycle as "--cycle SECONDS",
+  save as "--save FILE",
+  svg as "--svg FILE",
+  whole_seconds as "--whole-seconds"
 }
 
+CyclesOptions is cli.Cli { whole_seconds as "--whole-seconds" }
 CheckOptions is cli.Cli { svg as "--svg FILE" }
 
 table Trouble | exit_code: u8 {
@@ -65,8 +76,8 @@ fn bad_file(file: cli.File, reason: Str) -> Failure {
   Failure { trouble: :bad_input, message: "{file.text()}: {reason}" }
 }
 
-fn no_cycle_fits(road: Street) -> Failure {
-  Failure { trouble: :unsafe, message: problems.no_cycle_fits(road) }
+fn no_cycle_fits(road: Street, precision: Precision) -> Failure {
+  Failure { trouble: :unsafe, message: problems.no_cycle_fits(road, precision) }
 }
 
 fn read_street(file: cli.File) -> Street {
@@ -121,6 +132,10 @@ fn print(text: Str) {
   }
 }
 
+fn precision_for(whole_seconds: Bool) -> Precision {
+  if whole_seconds { :whole_seconds } else { :tenths }
+}
+
 fn run_plan(file: cli.File, options: PlanOptions, weight: Share?, limit: Limit?) {
   var road = read_street(file)
   if options.cycle is some(seconds) {
@@ -128,7 +143,9 @@ fn run_plan(file: cli.File, options: PlanOptions, weight: Share?, limit: Limit?)
   }
 
   share = weight else rating.share_by_counts(road)
-  best = planner.best_plan(road, share, limit) else fail no_cycle_fits(road)
+  precision = precision_for(options.whole_seconds)
+  method = planner.choose_method(road, share, limit, precision)
+  best = planner.best_plan(road, share, limit, method) else fail no_cycle_fits(road, precision)
   var outputs = List<Output>()
   if options.save is some(target) {
     outputs.push(Output { file: target, text: plan_file.encode(best) })
@@ -142,11 +159,12 @@ fn run_plan(file: cli.File, options: PlanOptions, weight: Share?, limit: Limit?)
   print(report.describe(best, share, limit))
 }
 
-fn run_cycles(file: cli.File, weight: Share?, limit: Limit?) {
+fn run_cycles(file: cli.File, options: CyclesOptions, weight: Share?, limit: Limit?) {
   road = read_street(file)
   share = weight else rating.share_by_counts(road)
-  entries = comparison.by_cycle(road, share, limit)
-  if entries.all(entry => entry.outcome is :refused(_)) { fail no_cycle_fits(road) }
+  precision = precision_for(options.whole_seconds)
+  entries = comparison.by_cycle(road, share, limit, precision)
+  if entries.all(entry => entry.outcome is :refused(_)) { fail no_cycle_fits(road, precision) }
   print(comparison.describe(road, share, "Cycle", entries))
 }
 
@@ -188,7 +206,7 @@ fn run(options: Options) {
   limit: Limit? = options.max_delay.map(seconds => seconds * 10)
   match options.command {
     :plan(file, plan_options) => run_plan(file, plan_options, options.weight, limit)
-    :cycles(file) => run_cycles(file, options.weight, limit)
+    :cycles(file, cycles_options) => run_cycles(file, cycles_options, options.weight, limit)
     :check(file, saved, check_options) =>
       run_check(file, saved, check_options, options.weight, limit)
     :compare(file, plans) => run_compare(file, plans, options.weight, limit)
