@@ -15,7 +15,7 @@ from itertools import compress
 
 import audit_svg
 import audit_text
-from model import allowed_cycles, find_phase, is_for_pedestrians_only
+from model import TENTH, allowed_cycles, find_phase, is_for_pedestrians_only
 from model import minimum, share_by_counts, shortest_cycle
 
 rng = random.Random(1)
@@ -125,10 +125,10 @@ def audit_delay(name, street, limit, options):
     audit_text.audit_delay(run.stdout, street, load(name), limit)
 
 
-def audit_cycles(street, plan, bands, share, limit, options):
+def audit_cycles(street, plan, bands, share, limit, options, unit=TENTH):
     rows = audit_text.table_rows(greenwave("cycles", "street.json", *options).stdout, share)
     assert list(rows) == [f"{cycle} s" for cycle in allowed_cycles(street)]
-    needs = {signal["name"]: shortest_cycle(signal) for signal in street["signals"]}
+    needs = {signal["name"]: shortest_cycle(signal, unit) for signal in street["signals"]}
     for cycle, cells in zip(allowed_cycles(street), rows.values()):
         misfits = [name for name, need in needs.items() if need > cycle]
         assert (cells == [*"------", f"too short for {', '.join(misfits)}"]) == bool(misfits)
@@ -191,15 +191,16 @@ def audit_street(street):
     audit_compare(street, {"moved.json": moved_bands, "plan.json": bands}, share, limit, options)
 
 
-for _ in range(300):
-    save("street.json", random_street())
-    audit_street(load("street.json"))
+if __name__ == "__main__":
+    for _ in range(300):
+        save("street.json", random_street())
+        audit_street(load("street.json"))
 
-print(", ".join(f"{count} {kind}" for kind, count in seen.items()))
-assert seen["bands"] > 200 and seen["lagging turns"] > 100
-for kind in ["refused streets", "wrapped bands", "missing bands", "overloaded plans"]:
-    assert seen[kind] > 20, kind
-for kind in ["short yellows", "short walks", "short clearances", "moved labels"]:
-    assert seen[kind] > 100, kind
-assert seen["plans over the limit"] > 20
-assert seen["better plans that aren't allowed"] > 0
+    print(", ".join(f"{count} {kind}" for kind, count in seen.items()))
+    assert seen["bands"] > 200 and seen["lagging turns"] > 100
+    for kind in ["refused streets", "wrapped bands", "missing bands", "overloaded plans"]:
+        assert seen[kind] > 20, kind
+    for kind in ["short yellows", "short walks", "short clearances", "moved labels"]:
+        assert seen[kind] > 100, kind
+    assert seen["plans over the limit"] > 20
+    assert seen["better plans that aren't allowed"] > 0

@@ -26,9 +26,9 @@ def minimum(signal, number):
     return max(phase.get("min_green", 5), crossing) + phase["yellow"] + phase["all_red"]
 
 
-def shortest_cycle(signal):
+def shortest_cycle(signal, unit=TENTH):
     def ring(left):
-        return minimum(signal, left) + minimum(signal, left + 1)
+        return sum(math.ceil(minimum(signal, number) / unit) * unit for number in (left, left + 1))
 
     return max(ring(1), ring(5)) + max(ring(3), ring(7))
 
