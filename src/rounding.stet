@@ -1,7 +1,7 @@
 // Gives splits and offsets in whole seconds, for controllers that take no tenths.
 
 import ./delay { Limit }
-import ./splits { shortest_cycle }
+import ./splits { serves_all, shortest_cycle }
 import ./street { Cycle, Phase, Signal, Time }
 import ./timing { Precision, Splits, can_key_in, minimum_split, splits_are_safe }
 
@@ -17,7 +17,15 @@ pub fn Method.divide(self, signal: Signal, cycle: Cycle, limit: Limit?) -> Split
   proved require shortest_cycle(signal, @precision) <= cycle
   claim splits_are_safe(signal, cycle, result)
   claim if can_key_in(cycle, @precision) { result.are_in(@precision) }
-  claim if self is not :rounded { result == splits.divide(signal, cycle, limit, @precision) }
+  claim if self is not :rounded and limit is some(most) {
+    every other: Splits {
+      if splits_are_safe(signal, cycle, other)
+          and other.are_in(@precision)
+          and serves_all(signal, cycle, other, most) {
+        serves_all(signal, cycle, result, most)
+      }
+    }
+  }
 
   if self is :rounded
       and round_splits(signal, cycle, splits.divide(signal, cycle, limit)) is some(whole) {

@@ -162,20 +162,32 @@ fn left_split(
 
 // Returns the shortest cycle in which a signal can be timed safely.
 pub fn shortest_cycle(signal: Signal, precision: Precision = :tenths) -> Int {
+  // With `divide`, this shows that it can be timed safely in just the cycles from this one up.
+  claim every cycle: Int, other: Splits {
+    if splits_are_safe(signal, cycle, other) and other.are_in(precision) { result <= cycle }
+  }
+
   minimum(signal, :side(:main), precision) + minimum(signal, :side(:cross), precision)
 }
 
-// With `divide`, this shows that a signal can be timed safely in just the cycles from its shortest.
-pub proof fn nothing_shorter_is_safe(
+proof fn nothing_less_serves(
   signal: Signal,
-  cycle: Int,
-  splits: Splits,
+  cycle: Cycle,
+  limit: Limit,
   precision: Precision,
+  splits: Splits,
 ) {
-  require splits_are_safe(signal, cycle, splits), splits.are_in(precision)
-  claim cycle >= shortest_cycle(signal, precision)
+  claim every phase in Phase.all {
+    if splits_are_safe(signal, cycle, splits)
+        and splits.are_in(precision)
+        and serves_all(signal, cycle, splits, limit)
+        and needed_split(signal, phase, cycle, target_load, limit) returns needed {
+      precision.round_up(needed) <= splits.of(phase)
+    }
+  }
 }
 
+// Returns whether every phase can have what it needs for this load and this limit.
 pub fn has_time_for(
   signal: Signal,
   cycle: Cycle,
@@ -183,10 +195,15 @@ pub fn has_time_for(
   precision: Precision,
   load: Load = target_load,
 ) -> Bool {
-  claim result or load != target_load or every other: Splits {
-    if splits_are_safe(signal, cycle, other) and other.are_in(precision) {
+  claim every other: Splits {
+    if not result
+        and load == target_load
+        and splits_are_safe(signal, cycle, other)
+        and other.are_in(precision) {
       not serves_all(signal, cycle, other, limit)
     }
+  } by {
+    nothing_less_serves(signal, cycle, limit, precision, other)
   }
 
   need(signal, :side(:main), cycle, load, limit, precision)
@@ -228,7 +245,9 @@ fn fitting_limit(
 // Returns the limit that a signal is timed for. Where whole seconds leave too little time for the
 // one that it has in tenths, its loads may rise as far as 1 before the limit does.
 fn held_limit(signal: Signal, cycle: Cycle, limit: Limit?, precision: Precision) -> Limit? {
-  claim if limit is some(asked) and has_time_for(signal, cycle, asked, precision) {
+  claim if limit is some(asked)
+      and has_time_for(signal, cycle, asked, :tenths)
+      and has_time_for(signal, cycle, asked, precision) {
     result == asked
   }
 
@@ -266,7 +285,24 @@ pub fn divide(
   p3 = left_split(signal, cycle, held_to, precision, cross, :p3, :p4)
   p5 = left_split(signal, cycle, held_to, precision, main, :p5, :p6)
   p7 = left_split(signal, cycle, held_to, precision, cross, :p7, :p8)
-  Splits { times: [p1, main - p1, p3, cross - p3, p5, main - p5, p7, cross - p7] }
+  found = Splits { times: [p1, main - p1, p3, cross - p3, p5, main - p5, p7, cross - p7] }
+  prove every phase in Phase.all {
+    if limit is some(most)
+        and has_time_for(signal, cycle, most, :tenths)
+        and has_time_for(signal, cycle, most, precision) {
+      needed_split(signal, phase, cycle, target_load, limit) <= found.of(phase) <= cycle
+    }
+  } by {
+    cases phase
+  }
+
+  prove if limit is some(most)
+      and has_time_for(signal, cycle, most, :tenths)
+      and has_time_for(signal, cycle, most, precision) {
+    serves_all(signal, cycle, found, most)
+  }
+
+  found
 }
 
 // Returns a phase's load under safe splits, rounded up. Its displayed green counts as its effective
