@@ -19,6 +19,8 @@ proof fn the_queue_still_fits(
   (left, more_left) = (slack * served, more_slack * more_served)
   unserved = 4500 * (movement.volume * cycle - served)
   less_unserved = 4500 * (movement.volume * cycle - more_served)
+
+  // The left factor grows, and so the whole product does.
   product_grows(slack, served, more_slack, more_served)
   product_grows(left, left - scale * unserved, more_left, more_left - scale * less_unserved)
 }
