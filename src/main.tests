@@ -1103,3 +1103,26 @@ test "a cycle that fits only in tenths is too short in whole seconds" with scena
     expect run_command("cycles street --whole-seconds") == refused
   })
 }
+
+// In 60 s, rounding takes one of the five seconds of green that phase 2's traffic needs.
+const long_crossing = `
+  {"name": "Main", "units": "us", "speed": 30, "cycle": {"min": 60, "max": 120, "step": 60},
+   "signals": [
+    {"name": "Oak", "phases": [
+      {"phase": 2, "volume": 130, "yellow": 4, "all_red": 1, "min_green": 4},
+      {"phase": 6, "volume": 100, "yellow": 4, "all_red": 1, "min_green": 4},
+      {"phase": 3, "volume": 100, "yellow": 4, "all_red": 1},
+      {"phase": 4, "volume": 100, "yellow": 4, "all_red": 1},
+      {"phase": 8, "volume": 0, "yellow": 4, "all_red": 1,
+       "crossing": {"walk": 7, "clearance": 38}}]}]}
+  `
+
+test "plan and cycles both keep a delay limit that rounding would lose" with scenarios {
+  with_tool(() => {
+    write_file("street", long_crossing)
+    planned = run_command("plan street --whole-seconds --max-delay 18").stdout
+    expect planned.starts_with("Main: cycle 60 s\n") and not planned.contains("Warning")
+    rated = run_command("cycles street --whole-seconds --max-delay 18").stdout
+    expect rated.contains(" s  best\n120 s") and rated.ends_with(" s  over the delay limit\n")
+  })
+}
