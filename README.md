@@ -13,6 +13,7 @@ signal's offset.
     greenwave compare examples/harbor-avenue.json tmp/best.json tmp/peak.json
     greenwave delay examples/harbor-avenue.json tmp/best.json
     greenwave plan examples/harbor-avenue.json --max-delay 80
+    greenwave plan examples/harbor-avenue.json --whole-seconds
 
 - `plan` prints the best plan's bands, a diagram and a timing sheet for each signal. If no allowed
   cycle fits, it names each signal responsible, and the phases that take the time. `--svg` draws a
@@ -29,6 +30,10 @@ A *minor* phase has traffic, and isn't 2 or 6. `cycles` and `compare` show the s
 the longest minor delay as "Worst minor". On every command, `--max-delay SECONDS` limits minor delays
 to a whole number from 1 to 3600. A phase over the limit gets a warning from `plan`, `check` and
 `delay`, and its plan gets a remark from `cycles` and `compare`. Neither changes the exit code.
+
+`--whole-seconds`, on `plan` and `cycles` only, gives every split and offset in whole seconds, for
+controllers that take no tenths. All that's printed, saved or drawn is then of the rounded plan.
+Yellows, all-reds and the Minimum column keep their tenths, so a green may have them too.
 
 The picture shows a signal's name whole up to 60 columns, and cuts a longer one to 60 in its middle,
 with "…". Where signals are close, their labels move apart, and a thin line joins each that moved to
@@ -113,6 +118,25 @@ start. A ring with no side-street phase waits in red, in a dummy phase 4 or 8, a
    which is the weighted mean band as a share of the cycle; then the shortest. Without a limit, delay
    doesn't count, so long cycles tend to win: give one, or set `max` to the longest that you'd accept.
 
+### In whole seconds
+
+With `--whole-seconds`, each cycle's plan is rounded before it's ranked, so another cycle may win,
+and the bands may be a little narrower.
+- After step 1, phases 1, 3, 4, 5, 7 and 8 are rounded up. If a ring then has less side-street time
+  than the other, its last side-street phase, or its wait in red, gains the difference. Phases 2 and
+  6 each give up what the rest of their ring gained, which can put them over capacity.
+- After step 2, each offset is rounded to the nearest second, with a half going up. One that reaches
+  the cycle's length becomes 0.
+
+Rounding gives way in three cases:
+- If a signal's minimums don't fit a cycle once each is rounded up, that cycle is too short for it.
+  So a street that only just fits in tenths can be refused.
+- If they fit, but rounding would leave phase 2 or 6 under its minimum, that signal is *divided
+  afresh*: by step 1, with each minimum and need rounded up. It keeps the delay limit that it has in
+  tenths if that puts no v/c over 1, and otherwise gets the lowest limit that doesn't, if any.
+- If the best rounded plan is over `--max-delay`, though whole splits in some allowed cycle could
+  keep that limit with every v/c within 0.9, then every signal is divided afresh, in every cycle.
+
 ## How delay is estimated
 
 A phase with traffic has this delay, in seconds a car, rounded up to a tenth:
@@ -167,6 +191,9 @@ Proved, for any street and any plan, found or loaded:
   so it never cuts into a crossing or a clearance, or gets a street refused. These proofs use the
   delay formula with its fractions and its root multiplied out. That it's the same formula is only
   tested, against exact fractions.
+- **Whole seconds.** Asked for them, in a cycle that's whole, the planner gives only whole splits and
+  offsets. The rules above still hold, but in those on refusals and the delay limit, only timings
+  with whole splits count. That it follows the steps for rounding is only tested.
 - **The best mark.** `compare` rates a plan exactly when it's safe. A rated plan is picked for the
   mark exactly when its cycle is allowed and no such plan beside it is better. Printing the mark on
   that plan's row is only tested.
@@ -191,7 +218,8 @@ They're about calls that return. The rest is only tested:
   warnings and the messages. test/drive.py runs all five commands on 300 random streets, and checks
   the figures, the warnings and the SVG's shapes against test/model.py, which has these rules in exact
   fractions. It checks that signals' labels are apart and inside the picture, at 8 pixels a column.
-  Nothing checks how the SVG looks in a real font.
+  Nothing checks how the SVG looks in a real font. test/whole_seconds.py audits `plan` and `cycles`
+  with that option on 200 more streets, and that `check` prints the same for the saved plan.
 - The options, the exit codes, and that no input is overwritten or file left half written.
 
 Checked as it runs: the limits on a file's numbers, and the program's own arithmetic and indexes. It
