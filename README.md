@@ -173,37 +173,36 @@ Proved, for any street and any plan, found or loaded:
 - **Rings.** Both cross each barrier together and fill the cycle exactly. Each runs its phases back
   to back, with left turns only in a permitted order. A loaded plan is accepted exactly when it keeps
   these rules and every split holds its minimum.
-- **Lights.** Of two movements that cross, one always has a red. Every phase gets a green in every
-  cycle, which lasts for its minimum and its whole crossing. Its whole yellow follows, and its
-  all-red passes before crossing traffic moves.
+- **Lights.** Of two phases in the same ring, or on opposite sides of a barrier, one always has a
+  red, and its all-red passes before the other moves. Every phase gets a green in every cycle, which
+  lasts for its minimum and its whole crossing, and its whole yellow follows. A crossing is protected
+  just as its phase is: even in a phase for pedestrians only, the other ring's cars can have a green.
 - **Bands.** A car that enters a band at any microsecond, and keeps to the given speeds, meets a
-  green at every signal, even where a green wraps past the cycle's end. The plan has no wider band,
-  once trips are rounded out to tenths of a second.
+  green at every signal, even where a green wraps past the cycle's end. That plan's greens hold no
+  wider band, once trips are rounded out to tenths of a second.
 - **Refusals.** The planner gives up only when some signal has no safe timing in any allowed cycle,
   and the signals that it picks out are exactly those.
-- **The cycle.** The planner picks an allowed one, and its plan for no other is better, in the order
-  of step 3. A v/c is over 1 exactly when more traffic arrives than the green lets through. Its
-  exact value is only tested.
+- **The cycle.** The planner picks an allowed one. None of the plans that it makes for the other
+  allowed cycles is better, in the order of step 3. A plan with other splits may be.
 - **The delay limit.** If any safe plan with an allowed cycle keeps every v/c within 0.9 and every
-  minor delay within the limit, the planner's plan is within the limit. The phases picked for a
-  warning are exactly the minor ones over the limit, and a plan is rated as over it exactly when it
-  has one. Printing those warnings and remarks is only tested. The rules above hold under any limit,
-  so it never cuts into a crossing or a clearance, or gets a street refused. These proofs use the
-  delay formula with its fractions and its root multiplied out. That it's the same formula is only
-  tested, against exact fractions.
-- **Whole seconds.** Asked for them, in a cycle that's whole, the planner gives only whole splits and
-  offsets. The rules above still hold, but in those on refusals and the delay limit, only timings
-  with whole splits count. That it follows the steps for rounding is only tested.
+  minor delay within the limit, the planner's plan is within the limit. A limit never cuts into a
+  crossing or a clearance, or gets a street refused.
+- **Over capacity, or over the limit.** A v/c is over 1 exactly when more traffic arrives than the
+  green lets through. The phases picked for a delay warning are exactly the minor ones over the
+  limit, and a plan is rated as over the limit exactly when it has such a phase.
+- **Whole seconds.** With `--whole-seconds`, the planner gives only whole splits and offsets. The
+  rules above still hold, but "Refusals" and "The delay limit" then count only plans with whole
+  splits. So a street can be refused, or miss a limit, where it wouldn't in tenths. Rounding can also
+  put a plan over capacity, even one that keeps the limit.
 - **The best mark.** `compare` rates a plan exactly when it's safe. A rated plan is picked for the
-  mark exactly when its cycle is allowed and no such plan beside it is better. Printing the mark on
-  that plan's row is only tested.
+  mark exactly when its cycle is allowed and no such plan beside it is better.
 - **Weights.** The counts leave a direction with no weight exactly when it has no through traffic
   and the other has some.
 - **Files.** Once a street's or a plan's JSON is decoded, every number goes to its own signal, phase
   or link unchanged. It's then refused exactly when it breaks a rule of its format, such as a phase
   that's listed twice, or time for one that the signal lacks. A saved plan's JSON has its exact times.
 - **Safety times.** A street is refused if it has a `null` crossing, a walk or a clearance of 0, or a
-  yellow of 0 in a phase that isn't for pedestrians only. The warnings of short times are only tested.
+  yellow of 0 in a phase that isn't for pedestrians only.
 
 The proofs start from decoded JSON and end at the plan, its bands and the text that `--save` writes.
 They're about calls that return. The rest is only tested:
@@ -212,12 +211,16 @@ They're about calls that return. The rest is only tested:
 - That the planner's offsets and sequences give the widest bands, divided by the weights (against
   trying every one, on two or three signals), how spare time is shared among the splits, and the
   exact weights that come from the counts.
+- The figures that ranks and the delay limit go by: a v/c's exact value, and that the delay in the
+  proofs is the same as the formula above (against exact fractions).
+- That `--whole-seconds` follows the steps under "In whole seconds".
 - Platoons, means and levels. That a limit takes no more time than it needs, and the limit that a
   signal falls back on when it's short of time (against trying every limit and every split).
-- All that's printed or drawn: the timing sheets, the band lines, both diagrams, the tables, the
-  warnings and the messages. test/drive.py runs all five commands on 300 random streets, and checks
-  the figures, the warnings and the SVG's shapes against test/model.py, which has these rules in exact
-  fractions. It checks that signals' labels are apart and inside the picture, at 8 pixels a column.
+- All that's printed or drawn: the timing sheets, the band lines, both diagrams, the tables with their
+  remarks and best mark, the messages, and every warning, including those of short safety times.
+  test/drive.py runs all five commands on 300 random streets, and checks the figures, the warnings
+  and the SVG's shapes against test/model.py, which has these rules in exact fractions. It checks
+  that signals' labels are apart and inside the picture, at 8 pixels a column.
   Nothing checks how the SVG looks in a real font. test/whole_seconds.py audits `plan` and `cycles`
   with that option on 200 more streets, and that `check` prints the same for the saved plan.
 - The options, the exit codes, and that no input is overwritten or file left half written.
