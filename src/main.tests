@@ -422,7 +422,8 @@ const footpath = `
        "crossing": {"walk": 7, "clearance": 11}}]}]}
   `
 
-test "a phase for pedestrians only gets a warning for its walk, but not its yellow" with scenarios {
+test "a phase for pedestrians only gets a warning for any short time but a yellow of 0"
+    with scenarios {
   with_tool(() => {
     write_file("footpath", footpath)
     expect run_command("plan footpath --cycle 60") == CommandResult {
@@ -432,6 +433,7 @@ test "a phase for pedestrians only gets a warning for its walk, but not its yell
         Inbound band: 25 s (41.6%), passing Elm from 30 s to 55 s
         Score: 41.6% of the cycle, weighted 50% outbound and 50% inbound
         Warning: Elm, phase 4 has a walk of only 3 s
+        Warning: Elm, phase 8 has a yellow of only 1 s
 
         Outbound  0 s                                                       60 s
           Oak     |#########################----...............................|
@@ -457,6 +459,69 @@ test "a phase for pedestrians only gets a warning for its walk, but not its yell
 
         """,
     }
+  })
+}
+
+// No side street has a count. Oak's phase 4 has a yellow of 0.4 s, typed for 4 s.
+const quiet = `
+  {"name": "Main Street", "units": "us", "speed": 30, "cycle": {"min": 80, "max": 80},
+   "signals": [
+    {"name": "Oak", "phases": [
+      {"phase": 2, "volume": 600, "yellow": 4, "all_red": 1},
+      {"phase": 6, "volume": 400, "yellow": 4, "all_red": 1},
+      {"phase": 4, "volume": 0, "yellow": 0.4, "all_red": 1,
+       "crossing": {"walk": 3, "clearance": 14}},
+      {"phase": 8, "volume": 0, "yellow": 3, "all_red": 1,
+       "crossing": {"walk": 7, "clearance": 12}}]},
+    {"name": "Elm", "distance": 1320, "phases": [
+      {"phase": 2, "volume": 600, "yellow": 4, "all_red": 1},
+      {"phase": 6, "volume": 400, "yellow": 4, "all_red": 1},
+      {"phase": 4, "volume": 0, "yellow": 0, "all_red": 2,
+       "crossing": {"walk": 7, "clearance": 12}},
+      {"phase": 8, "volume": 0, "yellow": 2.9, "all_red": 1,
+       "crossing": {"walk": 7, "clearance": 12}}]}]}
+  `
+
+test "a count of 0 doesn't hide a short yellow" with scenarios {
+  with_tool(() => {
+    write_file("quiet", quiet)
+    planned = run_command("plan quiet --save saved")
+    expect planned == CommandResult {
+      stdout: """
+        Main Street: cycle 80 s
+        Outbound band: 50.5 s (63.1%), passing Oak from 1.5 s to 52 s
+        Inbound band: 33.6 s (42.0%), passing Elm from 50 s to 3.6 s of the next cycle
+        Score: 54.6% of the cycle, weighted 60% outbound and 40% inbound
+        Warning: Oak, phase 4 has a yellow of only 0.4 s
+        Warning: Oak, phase 4 has a walk of only 3 s
+        Warning: Elm, phase 8 has a yellow of only 2.9 s
+
+        Outbound  0 s                                                       80 s
+          Oak     |=######################################---..................|
+          Elm     |#==---..................####################################|
+        Inbound   0 s                                                       80 s
+          Elm     |###---..................=============#######################|
+          Oak     |#########################==============---..................|
+        (# band, = other green, - yellow, . red)
+
+        Oak: offset 0 s
+          Ring  Phase               Start  Split  Minimum  Green  Yellow  All-red   v/c
+          1     2 outbound through    0.0   57.0     10.0   52.0     4.0      1.0  0.52
+          1     4 side through       57.0   23.0     18.4   21.6     0.4      1.0  0.00
+          2     6 inbound through     0.0   57.0     10.0   52.0     4.0      1.0  0.35
+          2     8 side through       57.0   23.0     23.0   19.0     3.0      1.0  0.00
+
+        Elm: offset 31.5 s
+          Ring  Phase               Start  Split  Minimum  Green  Yellow  All-red   v/c
+          1     2 outbound through    0.0   57.1     10.0   52.1     4.0      1.0  0.52
+          1     4 side through       57.1   22.9     21.0   20.9     0.0      2.0  0.00
+          2     6 inbound through     0.0   57.1     10.0   52.1     4.0      1.0  0.35
+          2     8 side through       57.1   22.9     22.9   19.0     2.9      1.0  0.00
+
+        """,
+    }
+
+    expect run_command("check quiet saved") == planned
   })
 }
 
