@@ -1,3 +1,4 @@
+import ./planner
 import ./samples { crossing, signal_with, street_with, traffic }
 import ./street { Movement }
 import ./timing { Sequence, Splits, Timing }
@@ -29,4 +30,29 @@ test "a timing sheet lists a lagging turn after its through movement, with the s
       2     7 side left          50.0   30.0     10.0   25.0     4.0      1.0  0.09
 
     """
+}
+
+type Yellow = Int where 1 <= it <= 60
+data SmallPhase { yellow: Yellow, is_counted: Bool, has_crossing: Bool }
+
+fn SmallPhase.to_movement(self) -> Movement {
+  volume = if @is_counted { 50 } else { 0 }
+  Movement { ..if @has_crossing { crossing(volume) } else { traffic(volume) }, yellow: @yellow }
+}
+
+test "the yellows that are warned of are those that a sheet shows as under 3 s" (
+  phases: [SmallPhase; 8],
+) {
+  signal = signal_with(Phase.all.map(phase => (phase, phases[Int(phase)].to_movement())))
+  timed = planner.plan_at(street_with([signal], []), 1500, 50, none) else panic("150 s is plenty")
+  lines = describe(timed, 50, none).lines()
+  var due = List<Text>()
+  for row in lines.last_items(8) {
+    [_, number, _, _, _, _, _, _, yellow, _, _] = row.words().list() else panic("it's a full row")
+    if yellow.to_float() is some(time) and time < 3.0 {
+      due.push("Warning: Oak, phase {number} has a yellow of only {time} s")
+    }
+  }
+
+  expect lines.filter(line => line.contains("a yellow of")).join("\n") == due.join("\n")
 }

@@ -70,7 +70,7 @@ def audit_band(line, street, plan, direction):
 
 def safety_times(phase):
     """Yields each time that somebody relies on, and the least that needs no warning."""
-    if not model.is_for_pedestrians_only(phase):
+    if phase["yellow"] > 0:
         yield "yellow", phase["yellow"], 3
     if "crossing" in phase:
         yield "walk", phase["crossing"]["walk"], 4
