@@ -12,7 +12,7 @@
 4. A street whose file has no slip is refused only if no allowed cycle fits, and then the signals named are exactly those that don't fit.
 5. A reported band can be driven: a car that enters it and keeps to the given speeds meets a green at every signal, even where a green wraps past the cycle's end.
 6. A slip in an input file, such as a misspelled or `null` crossing, or a yellow, walk or clearance that's needed and is 0, is refused and never passed over.
-7. No timing sheet has drivers on a yellow under 3 s, or a crossing's walk or clearance under 4 s, without a warning that names it.
+7. No timing sheet has a yellow over 0 and under 3 s, or a crossing's walk or clearance under 4 s, without a warning that names it.
 8. A plan marked best is safe and has an allowed cycle, and no such plan beside it is better.
 9. If any safe plan with an allowed cycle keeps every v/c within 0.9 and every minor delay within `--max-delay`, then the planner's plan is within that limit. A minor phase has traffic, and isn't 2 or 6.
 10. No minor phase exceeds the limit without its warning, or its plan's remark in `cycles` and `compare`.

@@ -87,8 +87,8 @@ Leave out `crossing` where nobody crosses. A `null` one is refused, and so is a 
 `clearance` of 0. A `yellow` of 0 is refused unless the phase is *for pedestrians only*: a
 side-street phase with a `volume` of 0 and a crossing. An `all_red` may be 0.
 
-`plan` and `check` warn of a yellow under 3 s, unless the phase is for pedestrians only, and of any
-walk or clearance under 4 s. A warning changes no timing, rank or exit code.
+`plan` and `check` warn of every yellow that's over 0 and under 3 s, even in a phase for pedestrians
+only, and of any walk or clearance under 4 s. A warning changes no timing, rank or exit code.
 
 ## The plan file
 

@@ -51,7 +51,7 @@ fn summary(timed: Plan, share: Share, limit: Limit?) -> Text {
   for signal in timed.street.signals {
     for phase in Phase.all {
       movement = signal.movement(phase) else continue
-      for short in short_times(movement, phase) {
+      for short in short_times(movement) {
         text.add("Warning: {signal.name}, phase {phase.number} has {short}\n")
       }
     }
@@ -60,9 +60,9 @@ fn summary(timed: Plan, share: Share, limit: Limit?) -> Text {
   text + delay_report.warnings(timed, limit)
 }
 
-fn short_times(movement: Movement, phase: Phase) -> List<Text> {
+fn short_times(movement: Movement) -> List<Text> {
   var found = List<Text>()
-  if movement.yellow < least_usual_yellow and not movement.is_for_pedestrians_only(phase) {
+  if 0 < movement.yellow < least_usual_yellow {
     found.push("a yellow of only {seconds(movement.yellow)}")
   }
 
