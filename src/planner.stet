@@ -78,6 +78,15 @@ pub fn plan_at(
   claim if result is some(timed) { timed.street == road and timed.cycle == cycle }
   claim if result is some(timed) and cycle % 10 == 0 { is_in(timed, method.precision) }
 
+  // No signal is over capacity if any safe splits of this precision would keep it within capacity.
+  claim if result is some(timed) {
+    every at, signal in road.signals {
+      if splits.can_carry_all(signal, cycle, method.precision) {
+        splits.carries_all(signal, cycle, timed.timings[at].splits)
+      }
+    }
+  }
+
   // If any safe plan with this cycle serves everyone within the limit, this one does, unless
   // rounding took the time from phase 2 or 6.
   claim if method is not :rounded

@@ -62,6 +62,24 @@ pub spec fn serves_all(signal: Signal, cycle: Int, splits: Splits, limit: Int) -
   every phase in Phase.all { is_served(signal, cycle, phase, splits.of(phase), limit) }
 }
 
+// No more vehicles arrive in a cycle than the phase's green can let through.
+pub spec fn carries(signal: Signal, cycle: Int, phase: Phase, split: Int) -> Bool {
+  movement = signal.movement(phase) else return true
+  movement.volume * cycle <= movement.saturation_flow * (split - movement.yellow - movement.all_red)
+}
+
+pub spec fn carries_all(signal: Signal, cycle: Int, splits: Splits) -> Bool {
+  every phase in Phase.all { carries(signal, cycle, phase, splits.of(phase)) }
+}
+
+pub spec fn can_carry_all(signal: Signal, cycle: Int, precision: Precision) -> Bool {
+  any other: Splits {
+    splits_are_safe(signal, cycle, other)
+      and other.are_in(precision)
+      and carries_all(signal, cycle, other)
+  }
+}
+
 // Returns the split that carries a phase's traffic at the given load, and within the limit.
 fn needed_split(signal: Signal, phase: Phase, cycle: Cycle, load: Load, limit: Limit?) -> Int {
   claim result >= minimum_split(signal, phase)

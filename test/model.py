@@ -18,6 +18,10 @@ def is_for_pedestrians_only(phase):
     return phase["phase"] in (3, 4, 7, 8) and phase["volume"] == 0 and "crossing" in phase
 
 
+def flow(phase):
+    return phase.get("lanes", 1) * phase.get("saturation_flow", 1800)
+
+
 def minimum(signal, number):
     phase = find_phase(signal, number)
     if phase is None:
@@ -31,6 +35,20 @@ def shortest_cycle(signal, unit=TENTH):
         return sum(math.ceil(minimum(signal, number) / unit) * unit for number in (left, left + 1))
 
     return max(ring(1), ring(5)) + max(ring(3), ring(7))
+
+
+def can_carry(signal, cycle):
+    """Returns whether any safe splits in whole seconds keep every v/c within 1."""
+
+    def need(number):
+        phase = find_phase(signal, number)
+        if phase is None:
+            return 0
+        shown = Fraction(phase["volume"] * cycle, flow(phase))
+        return math.ceil(max(shown + phase["yellow"] + phase["all_red"], minimum(signal, number)))
+
+    sides = (max(need(left) + need(left + 1) for left in side) for side in ((1, 5), (3, 7)))
+    return sum(sides) <= cycle
 
 
 def allowed_cycles(street):
@@ -61,8 +79,7 @@ def green(signal, timing, number):
 
 def load(signal, timing, cycle, number):
     phase = find_phase(signal, number)
-    flow = phase.get("lanes", 1) * phase.get("saturation_flow", 1800)
-    return Fraction(phase["volume"] * cycle, flow * green(signal, timing, number))
+    return Fraction(phase["volume"] * cycle, flow(phase) * green(signal, timing, number))
 
 
 def trips(street, direction):
@@ -151,7 +168,7 @@ def score(outbound, inbound, share, cycle):
 
 def formula(phase, cycle, shown, on_green):
     """Returns a phase's delay with a green of `shown`, rounded up to a tenth."""
-    capacity = Fraction(phase.get("lanes", 1) * phase.get("saturation_flow", 1800) * shown, cycle)
+    capacity = Fraction(flow(phase) * shown, cycle)
     x = phase["volume"] / capacity
     plain = (cycle - shown) * (1 - on_green) / (2 * (1 - min(1, x) * Fraction(shown, cycle)))
     plain += 225 * (x - 1)

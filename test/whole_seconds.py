@@ -4,11 +4,16 @@
 Most have hardly enough time for their slowest signal, since that's where rounding can do harm.
 """
 import math
+import random
 import re
 
+import audit_text
+import model
 from drive import audit_cycles, audit_output, audit_splits, greenwave, load, random_street
 from drive import rng, save, seen
 from model import allowed_cycles, find_phase, minimum, share_by_counts, shortest_cycle, split
+
+row_rng = random.Random(3)
 
 
 def rounded_splits(signal, timing):
@@ -36,6 +41,24 @@ def audit_rounding(street, plan, exact):
             seen["signals divided afresh"] += 1
 
 
+def is_overloaded(signal, timing, cycle, numbers):
+    return any(model.load(signal, timing, cycle, number) > 1 for number in numbers)
+
+
+def audit_rows(street, share, limit, whole):
+    """A row of `cycles` rates what `plan --cycle` gives, which overloads no signal needlessly."""
+    rows = audit_text.table_rows(greenwave("cycles", "street.json", *whole).stdout, share)
+    fitting = [cycle for cycle in allowed_cycles(street) if rows[f"{cycle} s"][0] != "-"]
+    for cycle in row_rng.sample(fitting, min(3, len(fitting))):
+        run = greenwave("plan", "street.json", "--save", "row.json", "--cycle", str(cycle), *whole)
+        plan = load("row.json")
+        bands = audit_text.audit(run.stdout, street, plan, share, limit)
+        audit_text.audit_rating(rows[f"{cycle} s"], street, plan, bands, share, limit)
+        for signal, timing in zip(street["signals"], plan["signals"]):
+            numbers = [phase["phase"] for phase in signal["phases"]]
+            assert is_overloaded(signal, timing, cycle, numbers) != model.can_carry(signal, cycle)
+
+
 def audit_street(street):
     weight = rng.choice([None, None, 0, 100, rng.randint(1, 99)])
     share = share_by_counts(street) if weight is None else weight
@@ -56,6 +79,7 @@ def audit_street(street):
     assert plan["cycle"] in allowed_cycles(street)
     bands = audit_output(run, street, plan, share, limit)
     audit_cycles(street, plan, bands, share, limit, whole, unit=1)
+    audit_rows(street, share, limit, whole)
     assert greenwave("check", "street.json", "plan.json", *options).stdout == run.stdout
 
     cycle = ["--cycle", str(plan["cycle"])]
