@@ -1,9 +1,7 @@
 # Notes
 
 ## Open questions about the spec
-- What should `--whole-seconds` do where the ticket's rounding would take phase 2 or 6 below its minimum? Rules 3 and 4 outrank it, so that signal's cycle is divided afresh in whole seconds. If its minimums, each rounded up, don't fit, the cycle is too short for it.
-- What if the rounding overloads phase 2 or 6, so that a cycle over the delay limit wins? Where that would break rule 9, every signal is divided afresh in whole seconds. Elsewhere the ticket's ranking stands.
-- With `--whole-seconds`, are rules 4 and 9 about plans in whole seconds? They're read that way, since a street can fit a cycle or keep a limit in tenths when no plan in whole seconds does.
+None.
 
 ## Rules that must always hold
 1. Conflicting traffic never has a green together: both rings cross each barrier at the same moment.
@@ -19,6 +17,8 @@
 11. A limit never cuts into a crossing or a clearance, or gets a street refused. Without one, delay has no part in any plan or rank.
 12. With `--whole-seconds`, every split and offset that's printed, saved or drawn is a whole number of seconds. The rules above still hold, and in 4 and 9 only plans whose splits are whole count.
 13. Given a saved plan, and the same weight and delay limit, `check` prints the same bands and timing sheets that `plan` did.
+14. No signal is over capacity if any safe splits in that cycle would keep it within capacity. With `--whole-seconds`, only whole splits count.
+15. Given the same options, `plan --cycle N` gives the plan on that row of `cycles`.
 
 ## Other rules that a user would notice
 - Pedestrians finish before the yellow, in every cycle: the walk and its clearance both end before it starts, whether or not anybody has pushed the button.

@@ -124,18 +124,17 @@ With `--whole-seconds`, each cycle's plan is rounded before it's ranked, so anot
 and the bands may be a little narrower.
 - After step 1, phases 1, 3, 4, 5, 7 and 8 are rounded up. If a ring then has less side-street time
   than the other, its last side-street phase, or its wait in red, gains the difference. Phases 2 and
-  6 each give up what the rest of their ring gained, which can put them over capacity.
+  6 each give up what the rest of their ring gained.
 - After step 2, each offset is rounded to the nearest second, with a half going up. One that reaches
   the cycle's length becomes 0.
 
-Rounding gives way in three cases:
+Rounding gives way in two cases, which are decided for each signal and each cycle alone:
 - If a signal's minimums don't fit a cycle once each is rounded up, that cycle is too short for it.
   So a street that only just fits in tenths can be refused.
-- If they fit, but rounding would leave phase 2 or 6 under its minimum, that signal is *divided
-  afresh*: by step 1, with each minimum and need rounded up. It keeps the delay limit that it has in
-  tenths if that puts no v/c over 1, and otherwise gets the lowest limit that doesn't, if any.
-- If the best rounded plan is over `--max-delay`, though whole splits in some allowed cycle could
-  keep that limit with every v/c within 0.9, then every signal is divided afresh, in every cycle.
+- If they fit, but rounding would leave phase 2 or 6 under its minimum, or with a v/c over 1, that
+  signal is *divided afresh*: by step 1, with each minimum and need rounded up. It keeps the delay
+  limit that it has in tenths if that puts no v/c over 1, and otherwise gets the lowest limit that
+  doesn't, if any.
 
 ## How delay is estimated
 
@@ -184,6 +183,8 @@ Proved, for any street and any plan, found or loaded:
   and the signals that it picks out are exactly those.
 - **The cycle.** The planner picks an allowed one. None of the plans that it makes for the other
   allowed cycles is better, in the order of step 3. A plan with other splits may be.
+- **Capacity.** In a plan that the planner makes, no signal is over capacity if any safe splits in
+  that cycle would keep it within capacity, with a delay limit or without.
 - **The delay limit.** If any safe plan with an allowed cycle keeps every v/c within 0.9 and every
   minor delay within the limit, the planner's plan is within the limit. A limit never cuts into a
   crossing or a clearance, or gets a street refused.
@@ -191,9 +192,8 @@ Proved, for any street and any plan, found or loaded:
   green lets through. The phases picked for a delay warning are exactly the minor ones over the
   limit, and a plan is rated as over the limit exactly when it has such a phase.
 - **Whole seconds.** With `--whole-seconds`, the planner gives only whole splits and offsets. The
-  rules above still hold, but "Refusals" and "The delay limit" then count only plans with whole
-  splits. So a street can be refused, or miss a limit, where it wouldn't in tenths. Rounding can also
-  put a plan over capacity, even one that keeps the limit.
+  rules above still hold, but "Refusals", "Capacity" and "The delay limit" then count only whole
+  splits. So a street can be refused, overloaded or over a limit where it wouldn't be in tenths.
 - **The best mark.** `compare` rates a plan exactly when it's safe. A rated plan is picked for the
   mark exactly when its cycle is allowed and no such plan beside it is better.
 - **Weights.** The counts leave a direction with no weight exactly when it has no through traffic
@@ -213,7 +213,8 @@ They're about calls that return. The rest is only tested:
   exact weights that come from the counts.
 - The figures that ranks and the delay limit go by: a v/c's exact value, and that the delay in the
   proofs is the same as the formula above (against exact fractions).
-- That `--whole-seconds` follows the steps under "In whole seconds".
+- That `--whole-seconds` follows the steps under "In whole seconds", and that `plan --cycle` then
+  gives the plan on that row of `cycles`.
 - Platoons, means and levels. That a limit takes no more time than it needs, and the limit that a
   signal falls back on when it's short of time (against trying every limit and every split).
 - All that's printed or drawn: the timing sheets, the band lines, both diagrams, the tables with their

@@ -32,10 +32,9 @@ fn outcome_of(timed: Plan, share: Share, limit: Limit?) -> Outcome {
 
 // Returns the best plan's rating at each allowed cycle.
 pub fn by_cycle(road: Street, share: Share, limit: Limit?, precision: Precision) -> List<Entry> {
-  method = planner.choose_method(road, share, limit, precision)
   var entries = List<Entry>()
   for cycle in road.cycles.first..=road.cycles.limit by road.cycles.step {
-    outcome: Outcome = if planner.plan_at(road, cycle, share, limit, method) is some(timed) {
+    outcome: Outcome = if planner.plan_at(road, cycle, share, limit, precision) is some(timed) {
       outcome_of(timed, share, limit)
     } else {
       names = planner.misfits(road, cycle, precision).map(at => road.signals[at].name)

@@ -90,13 +90,12 @@ pub fn Approach.delay(self) -> Int {
 
 // Returns the shortest green, from `least` up, in which cars that arrive evenly keep to the limit.
 // It's longer than the cycle if there's none.
-pub fn shortest_green(movement: Movement, cycle: Cycle, least: Int, limit: Limit) -> Int {
-  claim result >= least
-  claim if movement.volume * cycle < movement.saturation_flow * least {
-    every green in least..=cycle { keeps_to(movement, cycle, green, limit) == (green >= result) }
+pub fn shortest_green(movement: Movement, cycle: Cycle, least: Size, limit: Limit) -> Int {
+  claim least <= result <= max(least, cycle + 1)
+  claim every green in least..=cycle {
+    keeps_to(movement, cycle, green, limit) == (green >= result)
   }
 
-  spec is_under_capacity = movement.volume * cycle < movement.saturation_flow * least
   var low = least, high = cycle + 1
   while low < high {
     invariant least <= low and (low <= high or low == least) and high <= cycle + 1
@@ -109,10 +108,12 @@ pub fn shortest_green(movement: Movement, cycle: Cycle, least: Int, limit: Limit
   }
 
   prove every green in least..=cycle {
-    if is_under_capacity { keeps_to(movement, cycle, green, limit) == (green >= low) }
+    keeps_to(movement, cycle, green, limit) == (green >= low)
   } by {
-    if is_under_capacity and green >= low {
+    if green >= low {
       more_green_never_hurts(movement, cycle, low, green, limit)
+    } else if keeps_to(movement, cycle, green, limit) {
+      more_green_never_hurts(movement, cycle, green, low - 1, limit)
     }
   }
 

@@ -144,8 +144,7 @@ fn run_plan(file: cli.File, options: PlanOptions, weight: Share?, limit: Limit?)
 
   share = weight else rating.share_by_counts(road)
   precision = precision_for(options.whole_seconds)
-  method = planner.choose_method(road, share, limit, precision)
-  best = planner.best_plan(road, share, limit, method) else fail no_cycle_fits(road, precision)
+  best = planner.best_plan(road, share, limit, precision) else fail no_cycle_fits(road, precision)
   var outputs = List<Output>()
   if options.save is some(target) {
     outputs.push(Output { file: target, text: plan_file.encode(best) })

@@ -1169,7 +1169,7 @@ test "a cycle that fits only in tenths is too short in whole seconds" with scena
   })
 }
 
-// In 60 s, rounding takes one of the five seconds of green that phase 2's traffic needs.
+// In 60 s, rounding would take one of the five seconds of green that phase 2's traffic needs.
 const long_crossing = `
   {"name": "Main", "units": "us", "speed": 30, "cycle": {"min": 60, "max": 120, "step": 60},
    "signals": [

@@ -6,7 +6,7 @@ import ./offsets { Choice, Choices, Share }
 import ./plan { Plan }
 import ./plan_delay
 import ./rating { Rating }
-import ./rounding { Method }
+import ./rounding
 import ./splits { shortest_cycle }
 import ./street { Cycle, CycleRange, Street }
 import ./timing { Precision, Splits, Timing, can_key_in }
@@ -48,6 +48,13 @@ spec fn all_are_served(road: Street, cycle: Int, timings: [Timing], limit: Int) 
   every at, signal in road.signals { splits.serves_all(signal, cycle, timings[at].splits, limit) }
 }
 
+// Every v/c is within 1, and every minor delay is within the limit.
+spec fn all_are_fair(road: Street, cycle: Int, timings: [Timing], limit: Int) -> Bool {
+  every at, signal in road.signals {
+    splits.is_fair_to_all(signal, cycle, timings[at].splits, limit)
+  }
+}
+
 spec fn splits_are_in(timings: [Timing], precision: Precision) -> Bool {
   every setting in timings { setting.splits.are_in(precision) }
 }
@@ -71,37 +78,36 @@ pub fn plan_at(
   cycle: Cycle,
   share: Share,
   limit: Limit?,
-  method: Method = :in_tenths,
+  precision: Precision = :tenths,
 ) -> Plan? {
-  claim (result is none)
-    == road.signals.any(signal => shortest_cycle(signal, method.precision) > cycle)
+  claim (result is none) == road.signals.any(signal => shortest_cycle(signal, precision) > cycle)
   claim if result is some(timed) { timed.street == road and timed.cycle == cycle }
-  claim if result is some(timed) and cycle % 10 == 0 { is_in(timed, method.precision) }
+  claim if result is some(timed) and cycle % 10 == 0 { is_in(timed, precision) }
 
   // No signal is over capacity if any safe splits of this precision would keep it within capacity.
   claim if result is some(timed) {
     every at, signal in road.signals {
-      if splits.can_carry_all(signal, cycle, method.precision) {
+      if splits.can_carry_all(signal, cycle, precision) {
         splits.carries_all(signal, cycle, timed.timings[at].splits)
       }
     }
   }
 
-  // If any safe plan with this cycle serves everyone within the limit, this one does, unless
-  // rounding took the time from phase 2 or 6.
-  claim if method is not :rounded
-      and limit is some(most)
-      and can_serve_all(road, cycle, limit, method.precision) {
-    result is some(timed) and all_are_served(road, cycle, timed.timings, most)
+  // If any safe plan with this cycle serves everyone within the limit, this one does, except that
+  // rounding may take phases 2 and 6 as far as a v/c of 1.
+  claim if limit is some(most) and can_serve_all(road, cycle, limit, precision) {
+    result is some(timed)
+      and all_are_fair(road, cycle, timed.timings, most)
+      and (precision is :whole_seconds or all_are_served(road, cycle, timed.timings, most))
   }
 
-  if road.signals.any(signal => shortest_cycle(signal, method.precision) > cycle) { return none }
+  if road.signals.any(signal => shortest_cycle(signal, precision) > cycle) { return none }
 
   outbound = travel.arrivals(road, :outbound)
   inbound = travel.arrivals(road, :inbound)
   var timings = List<Timing>(), choices = List<Choices>()
   for at, signal in road.signals {
-    shares = method.divide(signal, cycle, limit)
+    shares = rounding.divide(signal, cycle, limit, precision)
     sequences = timing.permitted_sequences(signal)
     timings.push(Timing { offset: 0, splits: shares, sequence: sequences[0] })
     choices.push(sequences.map(sequence => {
@@ -114,7 +120,7 @@ pub fn plan_at(
   }
 
   for at, placed in offsets.place(choices, cycle, share) {
-    timings[at].offset = method.round_offset(placed.offset, cycle)
+    timings[at].offset = rounding.round_offset(placed.offset, cycle, precision)
     timings[at].sequence = timing.permitted_sequences(road.signals[at])[placed.choice]
   }
 
@@ -127,9 +133,9 @@ fn rating_at(
   cycle: Cycle,
   share: Share,
   limit: Limit?,
-  method: Method = :in_tenths,
+  precision: Precision = :tenths,
 ) -> Rating? {
-  rating.rate(try plan_at(road, cycle, share, limit, method), share, limit)
+  rating.rate(try plan_at(road, cycle, share, limit, precision), share, limit)
 }
 
 spec fn is_beaten_at(
@@ -138,9 +144,9 @@ spec fn is_beaten_at(
   cycle: Cycle,
   share: Share,
   limit: Limit?,
-  method: Method,
+  precision: Precision,
 ) -> Bool {
-  rating_at(road, cycle, share, limit, method) is some(rival) and rating.is_better(rival, rated)
+  rating_at(road, cycle, share, limit, precision) is some(rival) and rating.is_better(rival, rated)
 }
 
 proof fn cycles_are_a_step_apart(range: CycleRange, shorter: Int, longer: Int) {
@@ -150,27 +156,36 @@ proof fn cycles_are_a_step_apart(range: CycleRange, shorter: Int, longer: Int) {
 
 spec fn is_fair(rated: Rating) -> Bool { rated.worst_load <= 1000 and rated.excess_delay == 0 }
 
-proof fn serving_all_is_fair(timed: Plan, share: Share, limit: Limit?) {
+proof fn a_fair_plan_is_rated_fair(timed: Plan, share: Share, limit: Limit?) {
   claim if limit is some(most)
-      and all_are_served(timed.street, timed.cycle, timed.timings, most)
+      and all_are_fair(timed.street, timed.cycle, timed.timings, most)
       and rating.rate(timed, share, limit) returns rated {
     is_fair(rated)
   }
 }
 
 // Returns the best plan of all, or none if no allowed cycle fits every signal.
-pub fn best_plan(road: Street, share: Share, limit: Limit?, method: Method = :in_tenths) -> Plan? {
-  claim (result is none) == road.signals.any(
-    signal => shortest_cycle(signal, method.precision) > longest_cycle(road.cycles)
-  )
+pub fn best_plan(
+  road: Street,
+  share: Share,
+  limit: Limit?,
+  precision: Precision = :tenths,
+) -> Plan? {
+  claim (result is none)
+    == road.signals.any(signal => shortest_cycle(signal, precision) > longest_cycle(road.cycles))
   claim if result is some(timed) { timed.street == road and road.cycles.allows(timed.cycle) }
-  claim if result is some(timed) and timed.cycle % 10 == 0 { is_in(timed, method.precision) }
+  claim if result is some(timed) and timed.cycle % 10 == 0 { is_in(timed, precision) }
+
+  // It's the plan that `plan_at` makes for its cycle, so it keeps all that's claimed of those.
+  claim if result is some(timed) {
+    result == plan_at(road, timed.cycle, share, limit, precision)
+  }
 
   // A street is never refused if anyone could have timed it safely, with this precision.
   claim every other: Cycle, timings: List<Timing> {
     if road.cycles.allows(other)
         and plan.all_are_safe(road, other, timings)
-        and splits_are_in(timings, method.precision) {
+        and splits_are_in(timings, precision) {
       result is not none
     }
   }
@@ -179,15 +194,17 @@ pub fn best_plan(road: Street, share: Share, limit: Limit?, method: Method = :in
   claim if result is some(timed) {
     chosen = rating.rate(timed, share, limit)
     every other: Cycle {
-      if road.cycles.allows(other) { not is_beaten_at(chosen, road, other, share, limit, method) }
+      if road.cycles.allows(other) {
+        not is_beaten_at(chosen, road, other, share, limit, precision)
+      }
     }
   }
 
   // If anyone could have kept every v/c within 0.9 and every minor delay within the limit, then
   // this plan is within the limit.
-  claim if method is not :rounded and result is some(timed) and limit is some(most) {
+  claim if result is some(timed) and limit is some(most) {
     every other: Cycle {
-      if road.cycles.allows(other) and can_serve_all(road, other, limit, method.precision) {
+      if road.cycles.allows(other) and can_serve_all(road, other, limit, precision) {
         plan_delay.is_within(timed, most)
       }
     }
@@ -195,22 +212,21 @@ pub fn best_plan(road: Street, share: Share, limit: Limit?, method: Method = :in
 
   // If the longest cycle doesn't fit, no other can.
   longest = longest_cycle(road.cycles)
-  var best = try plan_at(road, longest, share, limit, method)
+  var best = try plan_at(road, longest, share, limit, precision)
   var best_rating = rating.rate(best, share, limit)
   for cycle in road.cycles.first..longest by road.cycles.step {
     invariant rating.rate(best, share, limit) returns _
       and best_rating == rating.rate(best, share, limit)
     invariant every other: Cycle {
       if road.cycles.allows(other) and (other < cycle or other == longest) {
-        not is_beaten_at(best_rating, road, other, share, limit, method)
+        not is_beaten_at(best_rating, road, other, share, limit, precision)
       }
     }
 
     invariant every other: Cycle {
-      if method is not :rounded
-          and road.cycles.allows(other)
+      if road.cycles.allows(other)
           and (other < cycle or other == longest)
-          and can_serve_all(road, other, limit, method.precision) {
+          and can_serve_all(road, other, limit, precision) {
         is_fair(best_rating)
       }
     }
@@ -223,9 +239,9 @@ pub fn best_plan(road: Street, share: Share, limit: Limit?, method: Method = :in
       cycles_are_a_step_apart(road.cycles, cycle, other)
     }
 
-    candidate = plan_at(road, cycle, share, limit, method) else continue
+    candidate = plan_at(road, cycle, share, limit, precision) else continue
     rated = rating.rate(candidate, share, limit)
-    proof serving_all_is_fair(candidate, share, limit)
+    proof a_fair_plan_is_rated_fair(candidate, share, limit)
     if rated.rank() < best_rating.rank() {
       best = candidate
       best_rating = rated
@@ -233,47 +249,4 @@ pub fn best_plan(road: Street, share: Share, limit: Limit?, method: Method = :in
   }
 
   best
-}
-
-// Returns whether some allowed cycle has time for every phase's traffic, within the limit.
-fn has_time_for_all(road: Street, limit: Limit, precision: Precision) -> Bool {
-  claim result or every cycle: Cycle {
-    if road.cycles.allows(cycle) { not can_serve_all(road, cycle, limit, precision) }
-  }
-
-  for cycle in road.cycles.first..=road.cycles.limit {
-    if road.cycles.allows(cycle)
-        and road.signals.all(signal => splits.has_time_for(signal, cycle, limit, precision)) {
-      return true
-    }
-  }
-
-  false
-}
-
-// Whole seconds nearly always come from rounding. But that can overload phase 2 or 6 in each cycle
-// that has time for everyone, and then a plan that's over the delay limit may win.
-pub fn choose_method(road: Street, share: Share, limit: Limit?, precision: Precision) -> Method {
-  claim result.precision == precision
-
-  // If anyone could have kept every v/c within 0.9 and every minor delay within the limit, with
-  // this precision, then the best plan by this method is within the limit.
-  claim if limit is some(most) and best_plan(road, share, limit, result) is some(timed) {
-    every other: Cycle {
-      if road.cycles.allows(other) and can_serve_all(road, other, limit, precision) {
-        plan_delay.is_within(timed, most)
-      }
-    }
-  }
-
-  if precision is :tenths { return :in_tenths }
-  if limit is some(most)
-      and has_time_for_all(road, most, precision)
-      and best_plan(road, share, limit, :rounded) is some(timed)
-      and plan_delay.worst_minor(timed) is some(worst)
-      and worst > most {
-    return :afresh
-  }
-
-  :rounded
 }

@@ -274,7 +274,7 @@ test "where the splits are whole already, rounding the offsets costs each band u
   signals = small.map(signal => SmallSignal { ..signal, spare: signal.spare / 10 * 10 }.to_signal())
   road = street_with(signals, links)
   exact = plan_at(road, 450, share, none) else panic("45 s fits")
-  whole = plan_at(road, 450, share, none, :rounded) else panic("45 s fits")
+  whole = plan_at(road, 450, share, none, :whole_seconds) else panic("45 s fits")
   for at, setting in whole.timings {
     expect setting.offset % 10 == 0 and setting.offset < 450
     expect setting == Timing { ..exact.timings[at], offset: setting.offset }
@@ -284,8 +284,8 @@ test "where the splits are whole already, rounding the offsets costs each band u
   expect after.outbound >= before.outbound - 9 and after.inbound >= before.inbound - 9
 }
 
-test "rounding is given up only where it would lose a delay limit that whole seconds can keep" {
-  // In 60 s, the crossing leaves the main street a green of 5 s, and rounding takes one of those.
+test "a delay limit that whole seconds can keep isn't lost to rounding" {
+  // In 60 s, the crossing leaves the main street a green of 5 s, and rounding would take one.
   through = Movement { ..traffic(130), min_green: 40 }
   signal = signal_with([
     (:p2, through),
@@ -296,18 +296,10 @@ test "rounding is given up only where it would lose a delay limit that whole sec
   ])
   var road = street_with([signal], [])
   road.cycles = CycleRange { first: 600, limit: 1200, step: 600 }
-  expect rating_at(road, 600, 50, 180, :rounded)
-    is some(Rating { worst_load: 1084, excess_delay: 0, .. })
-  expect best_plan(road, 50, 180, :rounded) is some(slow)
-    and rating.rate(slow, 50, 180).excess_delay > 0
-
-  method = choose_method(road, 50, 180, :whole_seconds)
-  fair = best_plan(road, 50, 180, method) else panic("a cycle fits")
+  fair = best_plan(road, 50, 180, :whole_seconds) else panic("a cycle fits")
   expect rating.rate(fair, 50, 180) is Rating { cycle: 600, worst_load: 867, excess_delay: 0, .. }
 
-  // Rounding stands if no cycle has time for the limit, or if its own best plan keeps it.
-  expect choose_method(road, 50, 100, :whole_seconds) == :rounded
-  expect choose_method(road, 50, 600, :whole_seconds) == :rounded
+  // The other allowed cycles have no part in it.
   road.cycles = CycleRange { first: 600, limit: 600, step: 600 }
-  expect choose_method(road, 50, 180, :whole_seconds) == :rounded
+  expect best_plan(road, 50, 180, :whole_seconds)?.timings == fair.timings
 }

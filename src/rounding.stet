@@ -1,46 +1,71 @@
 // Gives splits and offsets in whole seconds, for controllers that take no tenths.
 
 import ./delay { Limit }
-import ./splits { serves_all, shortest_cycle }
+import ./splits {
+  can_carry_all, carries_all, full_load, is_fair_to_all, serves_all, shortest_cycle,
+}
 import ./street { Cycle, Phase, Signal, Time }
 import ./timing { Precision, Splits, can_key_in, minimum_split, splits_are_safe }
 
-// How a plan gets its splits. They're left in tenths, rounded from those, or divided in whole
-// seconds from the start.
-pub table Method | precision: Precision {
-  in_tenths      | :tenths
-  rounded        | :whole_seconds
-  afresh         | :whole_seconds
-}
-
-pub fn Method.divide(self, signal: Signal, cycle: Cycle, limit: Limit?) -> Splits {
-  proved require shortest_cycle(signal, @precision) <= cycle
+// Whole seconds are rounded from the splits in tenths. If phase 2 or 6 can't spare the time for
+// that, the cycle is divided afresh.
+pub fn divide(signal: Signal, cycle: Cycle, limit: Limit?, precision: Precision) -> Splits {
+  proved require shortest_cycle(signal, precision) <= cycle
   claim splits_are_safe(signal, cycle, result)
-  claim if can_key_in(cycle, @precision) { result.are_in(@precision) }
-  claim if self is not :rounded and limit is some(most) {
+  claim if can_key_in(cycle, precision) { result.are_in(precision) }
+  claim if can_carry_all(signal, cycle, precision) { carries_all(signal, cycle, result) }
+  claim if limit is some(most) {
     every other: Splits {
       if splits_are_safe(signal, cycle, other)
-          and other.are_in(@precision)
+          and other.are_in(precision)
           and serves_all(signal, cycle, other, most) {
-        serves_all(signal, cycle, result, most)
+        is_fair_to_all(signal, cycle, result, most)
+          and (precision is :whole_seconds or serves_all(signal, cycle, result, most))
       }
     }
   }
 
-  if self is :rounded
-      and round_splits(signal, cycle, splits.divide(signal, cycle, limit)) is some(whole) {
-    return whole
+  exact = splits.divide(signal, cycle, limit)
+  if precision is :tenths { return exact }
+  whole =
+    round_splits(signal, cycle, exact) else return splits.divide(signal, cycle, limit, precision)
+  prove every phase in Phase.all {
+    if limit is some(most) and serves_all(signal, cycle, exact, most) {
+      splits.waits_at_most(signal, cycle, phase, whole.of(phase), most)
+    }
+  } by {
+    if limit is some(most) {
+      splits.a_longer_split_never_hurts(
+        signal,
+        cycle,
+        phase,
+        exact.of(phase),
+        whole.of(phase),
+        most,
+      )
+    }
   }
 
-  splits.divide(signal, cycle, limit, @precision)
+  whole
 }
 
 // Rounds the side street and the turns up, at the expense of phases 2 and 6. Returns none if either
-// of those would be left with less than its minimum.
+// of those would be left under its minimum, or over capacity.
 fn round_splits(signal: Signal, cycle: Cycle, exact: Splits) -> Splits? {
   proved require splits_are_safe(signal, cycle, exact)
   claim if result is some(whole) { splits_are_safe(signal, cycle, whole) }
   claim if result is some(whole) and cycle % 10 == 0 { whole.are_in(:whole_seconds) }
+
+  // Phases 2 and 6 are within capacity, and no other phase loses any time.
+  claim if result is some(whole) {
+    every phase in Phase.all {
+      if phase is :p2 | :p6 {
+        splits.carries(signal, cycle, phase, whole.of(phase))
+      } else {
+        not signal.has(phase) or whole.of(phase) >= exact.of(phase)
+      }
+    }
+  }
 
   (p1, p3, p4) = (rounded_up(exact, :p1), rounded_up(exact, :p3), rounded_up(exact, :p4))
   (p5, p7, p8) = (rounded_up(exact, :p5), rounded_up(exact, :p7), rounded_up(exact, :p8))
@@ -53,15 +78,20 @@ fn round_splits(signal: Signal, cycle: Cycle, exact: Splits) -> Splits? {
   // Each ring's last side-street phase lasts until the barrier.
   left_3 = if signal.has(:p3) and not signal.has(:p4) { cross } else { p3 }
   left_7 = if signal.has(:p7) and not signal.has(:p8) { cross } else { p7 }
-  Splits { times: [p1, main - p1, left_3, cross - left_3, p5, main - p5, left_7, cross - left_7] }
+  whole = Splits {
+    times: [p1, main - p1, left_3, cross - left_3, p5, main - p5, left_7, cross - left_7],
+  }
+
+  through_load = max(splits.load(signal, cycle, whole, :p2), splits.load(signal, cycle, whole, :p6))
+  if through_load > full_load { none } else { whole }
 }
 
 fn rounded_up(exact: Splits, phase: Phase) -> Int { exact.of(phase).round_up(10) }
 
-pub fn Method.round_offset(self, offset: Time, cycle: Cycle) -> Time {
-  claim can_key_in(result, @precision)
+pub fn round_offset(offset: Time, cycle: Cycle, precision: Precision) -> Time {
+  claim can_key_in(result, precision)
 
-  if self is :in_tenths { return offset }
+  if precision is :tenths { return offset }
   nearest = (offset + 5) / 10 * 10
   if nearest < cycle { nearest } else { 0 }
 }

@@ -6,6 +6,8 @@
 //
 // A limit on delay adds to what a minor phase needs, but only as far as there's time for everyone.
 
+part proofs/splits
+
 import ./delay { Limit }
 import ./street { Cycle, Phase, Signal, max_time }
 import ./timing { Precision, Splits, can_key_in, minimum_split, splits_are_safe }
@@ -72,6 +74,12 @@ pub spec fn carries_all(signal: Signal, cycle: Int, splits: Splits) -> Bool {
   every phase in Phase.all { carries(signal, cycle, phase, splits.of(phase)) }
 }
 
+// Every v/c is within 1, and every minor delay is within the limit.
+pub spec fn is_fair_to_all(signal: Signal, cycle: Int, splits: Splits, limit: Int) -> Bool {
+  carries_all(signal, cycle, splits)
+    and every phase in Phase.all { waits_at_most(signal, cycle, phase, splits.of(phase), limit) }
+}
+
 pub spec fn can_carry_all(signal: Signal, cycle: Int, precision: Precision) -> Bool {
   any other: Splits {
     splits_are_safe(signal, cycle, other)
@@ -89,6 +97,15 @@ fn needed_split(signal: Signal, phase: Phase, cycle: Cycle, load: Load, limit: L
     every given in 0..=cycle {
       (given >= result)
         == (timing.protects(signal, phase, given) and is_served(signal, cycle, phase, given, most))
+    }
+  }
+
+  // This split is enough if the load is at most 1, and no shorter one is if it's at least 1.
+  claim every given in 0..=cycle {
+    if is_enough(signal, cycle, phase, given, limit) {
+      load < full_load or given >= result
+    } else {
+      load > full_load or given < result
     }
   }
 
@@ -113,8 +130,15 @@ fn need(
 ) -> Int {
   claim result >= minimum(signal, part, precision)
   claim can_key_in(result, precision)
+  claim {
+    least = least_time(signal, part, cycle, limit, precision)
+    (load > full_load or result >= least) and (load < full_load or least > cycle or result <= least)
+  }
 
-  part.duration(phase => precision.round_up(needed_split(signal, phase, cycle, load, limit)))
+  part.duration(phase => {
+    proof a_full_load_needs_the_least(signal, phase, cycle, load, limit, precision)
+    precision.round_up(needed_split(signal, phase, cycle, load, limit))
+  })
 }
 
 // Returns `part`'s share of `total`, the rest of which goes to `favored`. That's what it needs at
@@ -137,8 +161,17 @@ fn share(
     result == need(signal, part, cycle, target_load, limit, precision)
   }
 
+  // If both can be within capacity, both are.
+  spec for_part = least_time(signal, part, cycle, limit, precision)
+  spec for_favored = least_time(signal, favored, cycle, limit, precision)
+  claim if for_part + for_favored <= total <= cycle { for_part <= result <= total - for_favored }
+
   var time = minimum(signal, part, precision), low = target_load, high = highest_load
   while low <= high {
+    invariant if for_part + for_favored <= total <= cycle {
+      low <= full_load and (high >= full_load or for_part <= time <= total - for_favored)
+    }
+
     // The target nearly always fits, so it's tried first.
     load = if low == target_load { low } else { (low + high) / 2 }
     wanted = need(signal, part, cycle, load, limit, precision)
@@ -174,6 +207,13 @@ fn left_split(
     if for_left + for_through <= total { for_left <= result <= total - for_through }
   }
 
+  // If both can be within capacity, both are.
+  claim {
+    for_left = least_split(signal, left, cycle, limit, precision)
+    for_through = least_split(signal, through, cycle, limit, precision)
+    if for_left + for_through <= total <= cycle { for_left <= result <= total - for_through }
+  }
+
   if signal.has(left) and not signal.has(through) { return total }
   share(signal, cycle, limit, precision, total, :phase(left), favored: :phase(through))
 }
@@ -206,7 +246,7 @@ proof fn nothing_less_serves(
 }
 
 // Returns whether every phase can have what it needs for this load and this limit.
-pub fn has_time_for(
+fn has_time_for(
   signal: Signal,
   cycle: Cycle,
   limit: Limit,
@@ -223,6 +263,8 @@ pub fn has_time_for(
   } by {
     nothing_less_serves(signal, cycle, limit, precision, other)
   }
+
+  claim if result and load <= full_load { has_enough_time(signal, cycle, limit, precision) }
 
   need(signal, :side(:main), cycle, load, limit, precision)
       + need(signal, :side(:cross), cycle, load, limit, precision)
@@ -241,6 +283,8 @@ fn fitting_limit(
   claim if limit is some(asked) and has_time_for(signal, cycle, asked, precision, load) {
     result == asked
   }
+
+  claim result is none or load > full_load or has_enough_time(signal, cycle, result, precision)
 
   asked = try limit
   if has_time_for(signal, cycle, asked, precision, load) { return asked }
@@ -269,6 +313,9 @@ fn held_limit(signal: Signal, cycle: Cycle, limit: Limit?, precision: Precision)
     result == asked
   }
 
+  // A limit never costs a signal its capacity.
+  claim result is none or has_enough_time(signal, cycle, result, precision)
+
   in_tenths = try fitting_limit(signal, cycle, limit, :tenths, target_load)
   if precision is :tenths or has_time_for(signal, cycle, in_tenths, precision) { return in_tenths }
   fitting_limit(signal, cycle, in_tenths, precision, full_load)
@@ -283,6 +330,7 @@ pub fn divide(
   proved require shortest_cycle(signal, precision) <= cycle
   claim splits_are_safe(signal, cycle, result)
   claim if can_key_in(cycle, precision) { result.are_in(precision) }
+  claim if can_carry_all(signal, cycle, precision) { carries_all(signal, cycle, result) }
 
   // If any safe splits of this precision keep every v/c within 0.9 and every minor delay within the
   // limit, these do.
@@ -318,6 +366,11 @@ pub fn divide(
       and has_time_for(signal, cycle, most, :tenths)
       and has_time_for(signal, cycle, most, precision) {
     serves_all(signal, cycle, found, most)
+  }
+
+  prove if can_carry_all(signal, cycle, precision) { carries_all(signal, cycle, found) } by {
+    nothing_less_carries(signal, cycle, precision)
+    enough_time_carries(signal, cycle, held_to, precision, found)
   }
 
   found

@@ -34,7 +34,9 @@ def audit_rounding(street, plan, exact):
         assert timing["offset"] in range(int(plan["cycle"]))
         assert all(time % 1 == 0 for time in timing["splits"].values())
         expected = rounded_splits(signal, before)
-        if all(time >= minimum(signal, number) for number, time in expected.items()):
+        is_safe = all(time >= minimum(signal, number) for number, time in expected.items())
+        rounded = {"splits": {str(number): time for number, time in expected.items()}}
+        if is_safe and not is_overloaded(signal, rounded, plan["cycle"], (2, 6)):
             assert {number: split(timing, number) for number in expected} == expected
             seen["rounded signals"] += 1
         else:

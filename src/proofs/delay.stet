@@ -57,28 +57,51 @@ proof fn a_longer_time_is_kept_too(approach: Approach, time: Int, longer: Int) {
   }
 }
 
+proof fn the_scale_cancels(
+  movement: Movement,
+  cycle: Int,
+  green: Int,
+  slack: Int,
+  scale: Int,
+  factor: Int,
+) {
+  require factor > 0, queue_fits(movement, cycle, green, slack, scale)
+  claim queue_fits(movement, cycle, green, factor * slack, factor * scale)
+
+  served = movement.saturation_flow * green
+  (left, root) = (slack * served, scale * (9000 * cycle))
+  product = left * (left - scale * (4500 * (movement.volume * cycle - served)))
+  product_grows(factor * factor, root * (root * movement.volume), factor * factor, product)
+}
+
 // This is why spare time can go to any phase, and why the shortest green can be found by halving.
-proof fn more_green_never_hurts(
+pub proof fn more_green_never_hurts(
   movement: Movement,
   cycle: Cycle,
   green: Int,
   longer: Int,
   time: Int,
 ) {
-  require movement.volume * cycle < movement.saturation_flow * green, green <= longer <= cycle
-  require keeps_to(movement, cycle, green, time)
+  require 0 <= green <= longer <= cycle, keeps_to(movement, cycle, green, time)
   claim keeps_to(movement, cycle, longer, time)
 
   (volume, flow) = (movement.volume, movement.saturation_flow)
-  scale = 2 * cycle * (flow - volume)
   (red, shorter_red) = (cycle - green, cycle - longer)
-  the_queue_still_fits(
-    movement,
-    cycle,
-    scale,
-    green,
-    longer,
-    scale * time - red * red * flow,
-    scale * time - shorter_red * shorter_red * flow,
-  )
+  full_slack = 2 * cycle * time - red * cycle
+  scale = 2 * cycle * (flow - volume)
+  more_slack = scale * time - shorter_red * shorter_red * flow
+  if volume * cycle >= flow * longer {
+    // Both greens are at capacity or over it.
+    more = 2 * cycle * time - shorter_red * cycle
+    the_queue_still_fits(movement, cycle, 2 * cycle, green, longer, full_slack, more)
+  } else if volume * cycle >= flow * green {
+    // Only the shorter is, so its terms are brought to the other's scale.
+    spare = flow - volume
+    the_scale_cancels(movement, cycle, green, full_slack, 2 * cycle, spare)
+    prove shorter_red * (shorter_red * flow) <= red * (cycle * spare)
+    the_queue_still_fits(movement, cycle, scale, green, longer, spare * full_slack, more_slack)
+  } else {
+    slack = scale * time - red * red * flow
+    the_queue_still_fits(movement, cycle, scale, green, longer, slack, more_slack)
+  }
 }
