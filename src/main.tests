@@ -205,7 +205,7 @@ test "plan and check draw the same picture, and never over a file that they use"
     expect run_command("check street together --svg together").exit_code == 2
     expect read_file("together") == together
     expect run_command("plan street --save both --svg both").exit_code == 2
-    expect read_file("both") == read_file("best")
+    expect read_file("both") is none
   })
 }
 
@@ -217,6 +217,30 @@ test "a file that's said not to have been overwritten wasn't" with scenarios {
     }
 
     expect read_file("together") == together
+  })
+}
+
+test "a saved plan stays if the picture can't be written" with scenarios {
+  with_tool(() => {
+    before = run_command("check street together")
+    expect run_command("plan street --save together --svg missing/x.svg") == CommandResult {
+      exit_code: 3,
+      stderr: "greenwave: missing/x.svg: can't write it: no such file or folder\n",
+    }
+
+    expect read_file("together") == together and run_command("check street together") == before
+  })
+}
+
+test "two names for one new file are refused, and leave no file" with scenarios {
+  with_tool(() => {
+    expect run_command("plan street --save new --svg ./new") == CommandResult {
+      exit_code: 2,
+      stderr: "greenwave: ./new: this is already used for something else, so it wasn't overwritten\n",
+    }
+
+    expect run_command("check street new")
+      == CommandResult { exit_code: 2, stderr: "greenwave: new: no such file or folder\n" }
   })
 }
 
