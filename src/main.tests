@@ -1,4 +1,5 @@
 // These tests run the real main on a simulated machine.
+import file_trees
 import server/scenarios { CommandResult, check_all_or_nothing, read_file, run_command, write_file }
 
 // Two signals 30 s apart. Elm's crossing makes it need 65 s, and Oak needs 40 s.
@@ -175,6 +176,52 @@ test "saving never overwrites the street, or writes anything if no cycle fits" w
 
 test "whatever fails, a saved plan is the old one or the new one" with scenarios {
   with_tool(() => check_all_or_nothing("plan street --save together"))
+}
+
+// This leaves out what the fake disk keeps of a replaced file, under a key that can't be a name,
+// and the empty hidden file that std leaves if the disk fails just as it starts a draft.
+fn all_files() -> Map<Text, List<u8>> {
+  var found = scenarios.main_host().edit_disk(disk => copy disk.files)
+  found.retain((name, _) => not name.starts_with("\0"))
+  found.retain((name, contents) => not (file_trees.is_unfinished(name) and contents.is_empty()))
+  found
+}
+
+test "whichever call to the disk fails, a command writes all of its files or none" with scenarios {
+  with_tool(() => {
+    line = each(
+      "plan street --save together --svg busy",
+      "plan street --save new --svg busy",
+      "plan street --save together --svg new",
+      "plan street --save new",
+      "check street together --svg busy",
+    )
+    before = all_files()
+    expect run_command(line).exit_code == 0
+    written = all_files()
+    for calls in 0..1000 {
+      scenarios.main_host().edit_disk(disk => {
+        disk.files = before
+        disk.failing_calls = [calls]
+      })
+
+      expected = if run_command(line).exit_code == 0 { written } else { before }
+      expect all_files() == expected
+      if scenarios.main_host().edit_disk(disk => disk.failing_calls != []) { return }
+    }
+
+    panic("no command makes so many calls")
+  })
+}
+
+test "a run that fails doesn't undo one that saves the same file meanwhile" with scenarios {
+  with_tool(() => {
+    failing = each("--svg missing/x.svg", "--svg ./new")
+    scenarios.check_concurrent(
+      "plan street --save new",
+      "plan street --cycle 70 --save new {failing}",
+    )
+  })
 }
 
 test "compare marks the best plan, and gives an unsafe one no rating" with scenarios {
