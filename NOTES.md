@@ -19,6 +19,7 @@ None.
 13. Given a saved plan, and the same weight and delay limit, `check` prints the same bands and timing sheets that `plan` did.
 14. No signal is over capacity if any safe splits in that cycle would keep it within capacity. With `--whole-seconds`, only whole splits count.
 15. Given the same options, `plan --cycle N` gives the plan on that row of `cycles`.
+16. A command that's refused, or can't write one of its files, leaves every file as it was, within the limits that README.md gives.
 
 ## Other rules that a user would notice
 - Pedestrians finish before the yellow, in every cycle: the walk and its clearance both end before it starts, whether or not anybody has pushed the button.
@@ -48,4 +49,4 @@ None.
 - Numbers are limited, to keep the arithmetic exact: times to an hour (a minimum green is at least 1 s), distances to 100,000, speeds from 1 to 1,000, volumes to 100,000, lanes to 100 and saturation flows to 10,000. There can be any number of signals.
 - The SVG grows wider to hold long names. Its legend cuts a name as the labels do, and a cut name can have 59 columns, since a wide character isn't split.
 - In the SVG, no two signals' labels overlap, and they keep the street's order. The bars stay to scale, so those of very close signals can cover each other.
-- `--save` and `--svg` replace an existing file, unless the same command reads it or names it for both. Then the command is refused, and no existing file is changed.
+- `--save` and `--svg` replace an existing file, unless the same command reads it or names it for both. Then the command is refused.

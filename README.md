@@ -41,6 +41,23 @@ its bars.
 
 It exits with 1 if no cycle fits or a plan is unsafe, 2 for bad input, and 3 if it can't write.
 
+## When a command fails
+
+A command that's refused, or can't write one of its files, changes no file and leaves no new one.
+`--save` and `--svg` each write a hidden draft beside their file, and replace nothing until both are
+on the disk. A link is followed, and stays a link. The limits are these:
+- What has gone to a pipe or a device can't be recalled. That includes /dev/stdout, /dev/stderr and
+  /dev/fd/N, even where they lead to a file.
+- If only the printed report fails, the files stay written.
+- If a draft then can't take its file's place, as on a failing disk, whatever was replaced is put
+  back. It has its old contents, but a new date, and no longer shares them with a hard link. If even
+  that fails, or the old file can't be read, the message names the file.
+- Two names for one new file are only told to be the same once it exists, so it's there for a moment
+  before the command is refused.
+- A kill or a power cut leaves each file whole, but one may be new and the other old. Either of
+  those, or a failing disk, can leave a hidden draft behind.
+- Runs that write the same file at once don't take turns, and the last change to it wins.
+
 ## The street file
 
 ```json
@@ -225,6 +242,8 @@ They're about calls that return. The rest is only tested:
   Nothing checks how the SVG looks in a real font. test/whole_seconds.py audits `plan` and `cycles`
   with that option on 200 more streets, and that `check` prints the same for the saved plan.
 - The options, the exit codes, and that no input is overwritten or file left half written.
+- That a command that fails changes no file: with each call to a simulated disk failing in turn, and
+  by test/outputs.py with real links, pipes and devices.
 
 Checked as it runs: the limits on a file's numbers, and the program's own arithmetic and indexes. It
 isn't proved never to panic. test/size.sh runs it on 1,000 signals, and on numbers at their limits.

@@ -1,4 +1,6 @@
-// greenwave times a street's traffic signals. Only this file reads or writes anything.
+// greenwave times a street's traffic signals. Only this module reads or writes anything.
+
+part outputs
 
 import cli
 import io
@@ -95,34 +97,6 @@ fn read_safe_plan(file: cli.File, road: Street) -> Plan {
   draft.approve(road) else {
     lines = problems.faults(road, draft).join("\n")
     fail Failure { trouble: :unsafe, message: "{file.text()} isn't safe:\n{lines}" }
-  }
-}
-
-data Output { file: cli.File, text: Text }
-
-fn cannot_write(file: cli.File, e: io.Error) -> Failure {
-  Failure { trouble: :lost_output, message: "{file.text()}: can't write it: {e.reason}" }
-}
-
-fn refuse_if_in_use(file: cli.File, in_use: [cli.File]) {
-  for other in in_use {
-    is_same = io.is_same_file(file.path(), other.path()) catch e { fail cannot_write(file, e) }
-    if is_same {
-      fail bad_file(file, "this is already used for something else, so it wasn't overwritten")
-    }
-  }
-}
-
-// Writes all of a command's files. None is replaced if any is an input, or is named twice.
-fn write(outputs: [Output], inputs: [cli.File]) {
-  files = outputs.map(output => output.file)
-  for at, file in files { refuse_if_in_use(file, inputs + files[..at]) }
-  for at, output in outputs {
-    // Two names for a new file can only be told to be the same once it exists.
-    refuse_if_in_use(output.file, files[..at])
-    io.save_or_print(output.file.path(), add => add(output.text)) catch e {
-      fail cannot_write(output.file, e)
-    }
   }
 }
 
