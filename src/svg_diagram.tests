@@ -1,6 +1,6 @@
 import ./planner
 import ./samples { link, signal_with, street_with, traffic }
-import ./street { Link }
+import ./street { Link, Movement }
 
 fn picture(name: Str, links: [Link]) -> Text {
   signal = signal_with([(:p2, traffic(0)), (:p6, traffic(0)), (:p4, traffic(0))], name)
@@ -75,4 +75,29 @@ test "the label of a short phase at the end of a long cycle is inside the pictur
   label = drawn.lines().first_where(line => line.ends_with(">4: 10 s</text>"))
     else panic("phase 4 has a label")
   expect attribute(label, "x") + 8.0 * F64("4: 10 s".size) <= attribute(drawn, "width")
+}
+
+// In this cycle, phases 1 and 5 have their minimums of 10.5 s and 7.5 s.
+fn long_cycle(name: Str) -> Text {
+  signal = signal_with([
+    (:p1, Movement { ..traffic(20), yellow: 35, all_red: 20 }),
+    (:p5, Movement { ..traffic(20), min_green: 40, yellow: 30, all_red: 5 }),
+    (:p2, traffic(900)),
+    (:p6, traffic(800)),
+    (:p4, traffic(200)),
+  ])
+  road = Street { ..street_with([signal], []), name }
+  draw(planner.plan_at(road, 2400, 50, none) else panic("240 s is plenty"))
+}
+
+test "the next phase's bar doesn't hide the end of a short phase's label" {
+  label = each("1: 10.5 s", "5: 7.5 s")
+  lines = long_cycle("Main").lines()
+  at = lines.find_where(line => line.ends_with(">{label}</text>")) else panic("it has a label")
+  (x, y) = (attribute(lines[at], "x"), attribute(lines[at], "y"))
+  for bar in lines[at..].filter(line => line.starts_with("<rect")) {
+    (left, top) = (attribute(bar, "x"), attribute(bar, "y"))
+    is_beside = left >= x + 7.0 * F64(label.size) or left + attribute(bar, "width") <= x
+    expect is_beside or top >= y + 3.0 or top + attribute(bar, "height") <= y - 12.0
+  }
 }
