@@ -1,6 +1,8 @@
 """Audits what a picture shows, by reading its shapes back into times."""
 import math
+import re
 import unicodedata
+from collections import namedtuple
 from itertools import accumulate
 from xml.etree import ElementTree
 
@@ -76,16 +78,13 @@ def audit_light_bars(bars, signal, timing, cycle, level):
             audit_stretches(row, lights(signal, timing, phase, start, start + cycle), 3 * cycle)
 
 
-def audit_rings(rects, texts, signal, timing, cycle, top):
+def audit_rings(rects, signal, timing, cycle, top):
     for phase, start in model.starts(timing).items():
         y, split = top + (0 if phase <= 4 else 20), model.split(timing, phase)
         stretches = [("waiting", start, start + split)]
         if model.find_phase(signal, phase):
             stretches = lights(signal, timing, phase, start, start + split)
         audit_stretches(row_at(rects, y), stretches, cycle)
-        x = x_at(start, cycle) + 6
-        labels = [text.text for text in row_at(texts, y + 14) if abs(number(text, "x") - x) < BLUR]
-        assert f"{phase}: {seconds(split)}" in labels
 
     barriers = [number(rect, "x") + 1.5 for rect in row_at(rects, top - 3)]
     times = [0, model.split(timing, 1) + model.split(timing, 2), cycle]
@@ -126,11 +125,61 @@ def columns(text):
     return sum(width for c, width in zip(text, widths) if not unicodedata.combining(c))
 
 
-def extent(text):
-    """Returns a text's left and right ends, at 8 pixels a column."""
-    width = 8 * columns(text.text)
+def extent(text, column_width=8):
+    """Returns a text's left and right ends."""
+    width = column_width * columns(text.text)
     start = number(text, "x") - width * {"end": 1, "middle": 0.5, None: 0}[text.get("text-anchor")]
     return start, start + width
+
+
+Box = namedtuple("Box", "left right top bottom")
+
+
+def box(shape):
+    """Text gets README.md's allowance for a phase's label, and reaches 3 below its baseline."""
+    if shape.tag.endswith("line"):
+        xs, ys = ([number(shape, axis + end) for end in "12"] for axis in "xy")
+        return Box(*sorted(xs), *sorted(ys))
+    x, y = number(shape, "x"), number(shape, "y")
+    if shape.tag.endswith("text"):
+        return Box(*extent(shape, 7), y - float(shape.get("font-size", 13)), y + 3)
+    return Box(x, x + number(shape, "width"), y, y + number(shape, "height"))
+
+
+def overlap(a, b):
+    return a.top < b.bottom and b.top < a.bottom and a.left < b.right and b.left < a.right
+
+
+def holds(outer, inner, slack):
+    across = outer.left - slack <= inner.left and inner.right <= outer.right + slack
+    return across and outer.top - slack <= inner.top and inner.bottom <= outer.bottom + slack
+
+
+def joins(line, bar, label):
+    ends = [Box(*(number(line, axis + end) for axis in "xxyy")) for end in "12"]
+    return line.get("stroke") and holds(bar, ends[0], BLUR) and holds(label, ends[1], 2)
+
+
+def audit_phase_labels(picture, plan, tops):
+    """Each label is on its phase's bar or joined to it, and nothing is drawn over it."""
+    drawn = [shape for shape in picture if re.search("}(rect|line|text)$", shape.tag)][1:]
+    boxes = [box(shape) for shape in drawn]
+    lines = [shape for shape in drawn if shape.tag.endswith("line")]
+    texts = [at for at, shape in enumerate(drawn) if shape.text]
+    labels = [at for at in texts if re.fullmatch(r"\d: [\d.]+ s", drawn[at].text)]
+    for timing, top in zip(plan["signals"], tops):
+        for phase, start in model.starts(timing).items():
+            at, split = labels.pop(0), model.split(timing, phase)
+            assert drawn[at].text == f"{phase}: {seconds(split)}"
+            y = top + (0 if phase <= 4 else 20)
+            bar = Box(x_at(start, plan["cycle"]), x_at(start + split, plan["cycle"]), y, y + 19)
+            label = boxes[at]
+            over = boxes[at + 1 :] + [boxes[other] for other in texts if other < at]
+            assert not any(overlap(label, other) for other in over), drawn[at].text
+            if not holds(bar, label, BLUR):
+                assert not any(overlap(label, other) for other in boxes[:at]), drawn[at].text
+                lines.remove(next(line for line in lines if joins(line, bar, label)))
+    assert not labels
 
 
 def audit_name(shown, name):
@@ -200,9 +249,10 @@ def audit(path, street, plan, bands, band_lines):
         assert place.text == f"{float(places[at]):g} {unit}"
         assert offset.text == f"offset {seconds(timing['offset'])}"
         audit_light_bars(bars[at], signal, timing, cycle, levels[at])
-        audit_rings(rects, texts, signal, timing, cycle, number(lower, "y") - 16)
+        audit_rings(rects, signal, timing, cycle, number(lower, "y") - 16)
         band_lines = [line.replace(signal["name"], upper.text) for line in band_lines]
 
+    audit_phase_labels(picture, plan, [number(name, "y") - 16 for name, _ in ring_labels])
     lines = [line for line in picture.findall(".//{*}line") if number(line, "x1") < 0]
     moved = len(lines)
     audit_label_places(bar_labels, levels, lines)
