@@ -37,7 +37,8 @@ Yellows, all-reds and the Minimum column keep their tenths, so a green may have 
 
 The picture shows a signal's name whole up to 60 columns, and cuts a longer one to 60 in its middle,
 with "…". Where signals are close, their labels move apart, and a thin line joins each that moved to
-its bars.
+its bars. Every phase's label is whole, with nothing over it, allowing 7 pixels a column. One that's
+too long for its bar goes above ring 1 or below ring 2, and a thin line joins it to the bar.
 
 It exits with 1 if no cycle fits or a plan is unsafe, 2 for bad input, and 3 if it can't write.
 

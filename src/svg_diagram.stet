@@ -16,7 +16,7 @@ const max_name_columns = 60
 // The layout, in pixels.
 const least_left = 210.0  // where the plot starts, unless long names push it right
 const plot_width = 960.0
-const right_margin = 80.0  // for the label of a short phase at the end of a ring
+const right_margin = 80.0
 const plot_top = 130.0
 const margin = 24.0  // between the plot's edge and the signal nearest to it
 const bar_height = 5.0
@@ -26,6 +26,9 @@ const column_width = 8.0  // Signals' names are in a fixed-width font, so this h
 const label_pitch = 32.0  // the least distance between two labels
 const label_gap = 40.0    // between a label and the plot, for the line that may join them
 const caption_indent = 30.0
+const phase_column_width = 7.0
+const phase_label_indent = 6.0
+const callout_height = 26.0  // a row of labels that are too long for their bars, and their lines
 
 const green = "#2e9e4f"
 const yellow = "#f2c230"
@@ -44,9 +47,8 @@ pub fn draw(timed: Plan) -> Text {
   label_levels = spread_labels(levels)
   plot_bottom = levels[0] + margin
   rings_top = plot_bottom + 100.0
-  height = px(rings_top + rings_pitch * F64(levels.size) + 10.0)
 
-  var plot = List<Html>(), captions = List<Html>()
+  var plot = List<Html>(), captions = List<Html>(), rings_bottom = rings_top
   for direction in Direction.all {
     plot.append(band_shapes(timed, direction, left, levels))
     captions.push(band_caption(direction, legend[Int(direction)], left))
@@ -57,10 +59,16 @@ pub fn draw(timed: Plan) -> Text {
     plot.push(light_bar(timed, at, :p2, left, level + 0.5))
     y = label_levels[at]
     captions.push(signal_label(timed.street.signals[at].name, left, y, position(timed.street, at)))
-    if y != level { captions.push(joining_line(left, y, level)) }
-    captions.push(rings(timed, at, left, rings_top + rings_pitch * F64(at)))
+    if y != level {
+      captions.push(joining_line(left - label_gap + 4.0, y, left, level))
+    }
+
+    top = rings_bottom + callout_room(timed, at, ring: 1)
+    captions.push(rings(timed, at, left, top))
+    rings_bottom = top + rings_pitch + callout_room(timed, at, ring: 2)
   }
 
+  height = px(rings_bottom + 10.0)
   area: Html = """
     <rect x="{left}" y="{plot_top}" width="{plot_width}" height="{px(plot_bottom - plot_top)}" fill="#f6f7f9"/>
     """
@@ -131,8 +139,8 @@ fn spread_labels(levels: [F64]) -> List<F64> {
   placed
 }
 
-fn joining_line(left: F64, label_y: F64, level: F64) -> Html {
-  "<line x1='{left - label_gap + 4.0}' y1='{px(label_y)}' x2='{left}' y2='{px(level)}' stroke='#666' stroke-width='0.75'/>\n"
+fn joining_line(from_x: F64, from_y: F64, to_x: F64, to_y: F64) -> Html {
+  "<line x1='{px(from_x)}' y1='{px(from_y)}' x2='{px(to_x)}' y2='{px(to_y)}' stroke='#666' stroke-width='0.75'/>\n"
 }
 
 fn signal_label(name: Str, left: F64, y: F64, detail: Str) -> Html {
@@ -230,6 +238,10 @@ fn rings(timed: Plan, at: Int, left: F64, top: F64) -> Html {
     parts.push(block(x - 1.5, x + 1.5, top - 3.0, 2.0 * ring_height + 5.0, "#222"))
   }
 
+  for ring in [1, 2] {
+    parts.append(draw_labels(ring_labels(timed, at, ring), ring, left, top))
+  }
+
   offset = "offset {seconds(setting.offset)}"
   "{signal_label(timed.street.signals[at].name, left, top + ring_height - 2.0, offset)}{parts}"
 }
@@ -253,6 +265,63 @@ fn phase_block(timed: Plan, at: Int, phase: Phase, left: F64, rings_top: F64) ->
   blocks = stretches.map(
     ((until, color)) => block(x, ring_x(timed, left, until), y, ring_height - 1.0, color)
   )
-  label = "{phase.number}: {seconds(end - start)}"
-  "{blocks}<text x='{px(x + 6.0)}' y='{px(y + 14.0)}' font-size='12'>{label}</text>\n"
+  "{blocks}"
+}
+
+// A phase's label, and the ends of its bar, measured from the start of its ring.
+data PhaseLabel { text: Text, bar_start: F64, bar_end: F64 }
+
+fn PhaseLabel.width(self) -> F64 { phase_column_width * F64(@text.size) }
+
+// A barrier may cover the last 1.5 pixels of the bar.
+fn PhaseLabel.fits(self) -> Bool { @bar_start + phase_label_indent + @width() + 2.0 <= @bar_end }
+
+fn PhaseLabel.draw(self, x: F64, y: F64) -> Html {
+  "<text x='{px(x)}' y='{px(y)}' font-size='12'>{@text}</text>\n"
+}
+
+fn ring_labels(timed: Plan, at: Int, ring: Int) -> List<PhaseLabel> {
+  setting = timed.timings[at]
+  setting.running_order().filter(phase => phase.ring == ring).map(phase => {
+    (start, split) = (setting.start(phase), setting.splits.of(phase))
+    PhaseLabel {
+      text: "{phase.number}: {seconds(split)}",
+      bar_start: ring_x(timed, 0.0, start),
+      bar_end: ring_x(timed, 0.0, start + split),
+    }
+  })
+}
+
+fn callout_room(timed: Plan, at: Int, ring: Int) -> F64 {
+  if ring_labels(timed, at, ring).all(label => label.fits()) { 0.0 } else { callout_height }
+}
+
+// A label that doesn't fit its bar goes above ring 1 or below ring 2. It's centered on the bar,
+// unless it has to clear the one before it there, or leave room for those after it.
+fn draw_labels(labels: [PhaseLabel], ring: Int, left: F64, rings_top: F64) -> List<Html> {
+  top = rings_top + ring_height * F64(ring - 1)
+  bottom = top + ring_height - 1.0
+  (edge_y, line_y, callout_y) = if ring == 1 {
+    (top, top - 10.0, top - 14.0)
+  } else {
+    (bottom, bottom + 10.0, bottom + 23.0)
+  }
+
+  var parts = List<Html>(), free_from = 0.0
+  for at, label in labels {
+    if label.fits() {
+      parts.push(label.draw(left + label.bar_start + phase_label_indent, top + 14.0))
+      continue
+    }
+
+    middle = (label.bar_start + label.bar_end) / 2.0
+    later = labels[at + 1..].filter(other => not other.fits())
+    last_x = plot_width - label.width() - later.sum(other => phase_column_width + other.width())
+    x = min(max(middle - label.width() / 2.0, free_from), last_x)
+    free_from = x + label.width() + phase_column_width
+    parts.push(joining_line(left + middle, edge_y, left + x + label.width() / 2.0, line_y))
+    parts.push(label.draw(left + x, callout_y))
+  }
+
+  parts
 }

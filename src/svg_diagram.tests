@@ -93,11 +93,11 @@ fn long_cycle(name: Str) -> Text {
 test "the next phase's bar doesn't hide the end of a short phase's label" {
   label = each("1: 10.5 s", "5: 7.5 s")
   lines = long_cycle("Main").lines()
-  at = lines.find_where(line => line.ends_with(">{label}</text>")) else panic("it has a label")
-  (x, y) = (attribute(lines[at], "x"), attribute(lines[at], "y"))
-  for bar in lines[at..].filter(line => line.starts_with("<rect")) {
+  text = lines.first_where(line => line.ends_with(">{label}</text>")) else panic("it has a label")
+  (x, y) = (attribute(text, "x"), attribute(text, "y"))
+  for bar in lines.filter(line => line.starts_with("<rect x='")) {
     (left, top) = (attribute(bar, "x"), attribute(bar, "y"))
-    is_beside = left >= x + 7.0 * F64(label.size) or left + attribute(bar, "width") <= x
-    expect is_beside or top >= y + 3.0 or top + attribute(bar, "height") <= y - 12.0
+    starts_within = x < left < x + 7.0 * F64(label.size)
+    expect not starts_within or top >= y + 3.0 or top + attribute(bar, "height") <= y - 12.0
   }
 }
