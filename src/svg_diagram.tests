@@ -101,3 +101,12 @@ test "the next phase's bar doesn't hide the end of a short phase's label" {
     expect not starts_within or top >= y + 3.0 or top + attribute(bar, "height") <= y - 12.0
   }
 }
+
+test "a long street name doesn't push the cycle's length off the picture" {
+  name = "Martin Luther King Jr Boulevard from 11th Street to 26th Street, weekday PM peak, "
+    + "proposed retiming with the January 2027 counts"
+  (drawn, title) = (long_cycle(name), "{name}: cycle 240 s")
+  text = drawn.lines().first_where(line => line.ends_with(">{title}</text>"))
+    else panic("it has a title")
+  expect attribute(text, "x") + 14.0 * F64(title.size) <= attribute(drawn, "width")
+}
