@@ -263,6 +263,8 @@ def audit(path, street, plan, bands, band_lines):
     assert number(plot, "width") == WIDTH and left + WIDTH < number(picture, "width")
     assert picture.get("viewBox") == f"0 0 {picture.get('width')} {picture.get('height')}"
     assert all(0 <= left + x <= number(picture, "width") for text in texts for x in extent(text))
+    title = next(text for text in texts if text.text == f"{street['name']}: cycle {seconds(cycle)}")
+    assert all(0 <= left + x <= number(picture, "width") for x in extent(title, 14))
     assert all(6 < level - number(plot, "y") < number(plot, "height") - 6 for level in levels)
     assert all(0 < number(text, "y") < number(picture, "height") for text in texts)
 

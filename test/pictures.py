@@ -1,13 +1,14 @@
 #!/usr/bin/env python3
 """Draws random streets whose text has little room, and audits them as drive.py does.
 
-Their cycles last up to an hour, so a phase with no traffic may get less than a pixel.
+Their cycles last up to an hour, so a phase with no traffic may get less than a pixel. Their
+names are as long and as odd as a signal's.
 """
-from drive import audit_output, greenwave, load, random_street, rng, save, seen
+from drive import audit_output, greenwave, load, random_name, random_street, rng, save, seen
 from model import share_by_counts, shortest_cycle
 
 for _ in range(150):
-    street = random_street()
+    street = {**random_street(), "name": random_name("treet")}
     quiet = rng.choice([0, 0.5, 1])
     for signal in street["signals"]:
         for phase in signal["phases"]:
