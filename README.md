@@ -38,7 +38,8 @@ Yellows, all-reds and the Minimum column keep their tenths, so a green may have 
 The picture shows a signal's name whole up to 60 columns, and cuts a longer one to 60 in its middle,
 with "…". Where signals are close, their labels move apart, and a thin line joins each that moved to
 its bars. Every phase's label is whole, with nothing over it, allowing 7 pixels a column. One that's
-too long for its bar goes above ring 1 or below ring 2, and a thin line joins it to the bar.
+too long for its bar goes above ring 1 or below ring 2, and a thin line joins it to the bar. The
+title is never cut: the picture grows wider to hold it, allowing 14 pixels a column.
 
 It exits with 1 if no cycle fits or a plan is unsafe, 2 for bad input, and 3 if it can't write.
 
@@ -239,9 +240,11 @@ They're about calls that return. The rest is only tested:
   remarks and best mark, the messages, and every warning, including those of short safety times.
   test/drive.py runs all five commands on 300 random streets, and checks the figures, the warnings
   and the SVG's shapes against test/model.py, which has these rules in exact fractions. It checks
-  that signals' labels are apart and inside the picture, at 8 pixels a column.
-  Nothing checks how the SVG looks in a real font. test/whole_seconds.py audits `plan` and `cycles`
-  with that option on 200 more streets, and that `check` prints the same for the saved plan.
+  that signals' labels are apart and inside the picture, at 8 pixels a column, and that the title
+  and the phases' labels have their allowances. test/pictures.py does so on 150 streets with long
+  names and cycles. Nothing checks how the SVG looks in a real font. test/whole_seconds.py audits
+  `plan` and `cycles` with that option on 200 more streets, and that `check` prints the same for the
+  saved plan.
 - The options, the exit codes, and that no input is overwritten or file left half written.
 - That a command that fails changes no file: with each call to a simulated disk failing in turn, and
   by test/outputs.py with real links, pipes and devices.

@@ -26,6 +26,7 @@ const column_width = 8.0  // Signals' names are in a fixed-width font, so this h
 const label_pitch = 32.0  // the least distance between two labels
 const label_gap = 40.0    // between a label and the plot, for the line that may join them
 const caption_indent = 30.0
+const title_column_width = 14.0  // The title is in a fixed-width font too.
 const phase_column_width = 7.0
 const phase_label_indent = 6.0
 const callout_height = 26.0  // a row of labels that are too long for their bars, and their lines
@@ -42,7 +43,10 @@ table band_color(direction: Direction) -> Str {
 pub fn draw(timed: Plan) -> Text {
   left = plot_left(timed.street)
   legend = Direction.all.map(direction => report.band_line(timed, direction, shown_name))
-  page_width = left + max(plot_width, caption_indent + widest(legend)) + right_margin
+  title = "{timed.street.name}: cycle {seconds(timed.cycle)}"
+  title_width = title_column_width * F64(unicode.display_width(title))
+  page_width =
+    left + max(max(plot_width, title_width), caption_indent + widest(legend)) + right_margin
   levels = signal_levels(timed.street)
   label_levels = spread_labels(levels)
   plot_bottom = levels[0] + margin
@@ -75,7 +79,7 @@ pub fn draw(timed: Plan) -> Text {
   picture: Html = """
     <svg xmlns="http://www.w3.org/2000/svg" width="{page_width}" height="{height}" viewBox="0 0 {page_width} {height}" font-family="sans-serif" font-size="13" fill="#222">
     <rect width="100%" height="100%" fill="white"/>
-    <text x="{left}" y="36" font-size="20" font-weight="bold">{timed.street.name}: cycle {seconds(timed.cycle)}</text>
+    <text x="{left}" y="36" font-size="20" font-family="monospace" font-weight="bold">{title}</text>
     <text x="{left}" y="112" fill="#666">At each signal, the upper bar is the inbound light and the lower bar is the outbound light.</text>
     {area}<clipPath id="plot">{area}</clipPath>
     {time_axis(timed, left, plot_bottom)}
