@@ -134,3 +134,8 @@ Each of these follows README.md or NOTES.md, but could hurt a user. The numbers 
 9. **Should a limit that can't be kept go on narrowing the bands?** On Harbor Avenue, `--max-delay 50`
    and `--max-delay 20` both end with a worst minor delay of 55 s. But the second takes the score from
    28.6% to 23.1%, and the street's delay from 22.7 s to 24.7 s.
+
+## 2027-01-07, what became of these
+
+Both bugs are fixed. The owner had questions 2, 3, 5 and 7 treated as bugs, and those are fixed too.
+The rest are settled as the program stands.
