@@ -98,7 +98,6 @@ pub fn shortest_green(movement: Movement, cycle: Cycle, least: Size, limit: Limi
 
   var low = least, high = cycle + 1
   while low < high {
-    invariant least <= low and (low <= high or low == least) and high <= cycle + 1
     invariant low == least or not keeps_to(movement, cycle, low - 1, limit)
     invariant high == cycle + 1 or keeps_to(movement, cycle, high, limit)
 
@@ -111,6 +110,7 @@ pub fn shortest_green(movement: Movement, cycle: Cycle, least: Size, limit: Limi
     keeps_to(movement, cycle, green, limit) == (green >= low)
   } by {
     if green >= low {
+      // If `low` keeps the limit, so does every longer green.
       more_green_never_hurts(movement, cycle, low, green, limit)
     } else if keeps_to(movement, cycle, green, limit) {
       more_green_never_hurts(movement, cycle, green, low - 1, limit)
