@@ -2,8 +2,8 @@
 
 import ./delay { Approach, Fraction, Limit }
 import ./plan { Plan }
-import ./splits
 import ./street { Phase, Volume }
+import ./terms { phase_is_within_delay_limit, plan_is_within_delay_limit }
 import ./timing
 import ./travel { Direction }
 
@@ -81,28 +81,16 @@ pub fn of_street(timed: Plan) -> Int? {
   mean(phases)
 }
 
-spec fn waits_at_most(timed: Plan, at: Int, phase: Phase, time: Int) -> Bool {
-  splits.waits_at_most(
-    timed.street.signals[at],
-    timed.cycle,
-    phase,
-    timed.timings[at].splits.of(phase),
-    time,
-  )
-}
-
-// No minor phase's delay is over `time`.
-pub spec fn is_within(timed: Plan, time: Int) -> Bool {
-  every at in 0..timed.timings.size {
-    every phase in Phase.all { waits_at_most(timed, at, phase, time) }
-  }
+spec fn is_within_delay_limit(timed: Plan, at: Int, phase: Phase, limit: Int) -> Bool {
+  split = timed.timings[at].splits.of(phase)
+  phase_is_within_delay_limit(timed.street.signals[at], timed.cycle, phase, split, limit)
 }
 
 // Returns none unless the phase is a minor one of signal `at`.
 fn minor_delay(timed: Plan, at: Int, phase: Phase) -> Int? {
   proved require 0 <= at < timed.timings.size
   claim every time: Int {
-    waits_at_most(timed, at, phase, time) == ((result else time) <= time)
+    is_within_delay_limit(timed, at, phase, time) == ((result else time) <= time)
   }
 
   signal = timed.street.signals[at]
@@ -114,7 +102,9 @@ fn minor_delay(timed: Plan, at: Int, phase: Phase) -> Int? {
 
 // Returns the longest delay of any minor phase, or none if there's no such phase.
 pub fn worst_minor(timed: Plan) -> Int? {
-  claim every time: Int { is_within(timed, time) == ((result else time) <= time) }
+  claim every time: Int {
+    plan_is_within_delay_limit(timed, time) == ((result else time) <= time)
+  }
 
   var worst: Int? = none
   for at in 0..timed.timings.size {
@@ -134,12 +124,13 @@ pub data LongWait { at: Int, phase: Phase, delay: Int }
 pub fn long_waits(timed: Plan, limit: Limit) -> List<LongWait> {
   // A phase is listed exactly when it's a minor one that's over the limit.
   claim every wait in result {
-    0 <= wait.at < timed.timings.size and not waits_at_most(timed, wait.at, wait.phase, limit)
+    0 <= wait.at < timed.timings.size
+      and not is_within_delay_limit(timed, wait.at, wait.phase, limit)
   }
 
   claim every at in 0..timed.timings.size {
     every phase in Phase.all {
-      waits_at_most(timed, at, phase, limit)
+      is_within_delay_limit(timed, at, phase, limit)
         or any wait in result { wait.at == at and wait.phase == phase }
     }
   }

@@ -1,15 +1,22 @@
 // Times a whole street at each allowed cycle, and picks the best plan.
 
+part proofs/planner
+
 import ./bands
 import ./delay { Limit }
 import ./offsets { Choice, Choices, Share }
 import ./plan { Plan }
-import ./plan_delay
 import ./rating { Rating }
 import ./rounding
 import ./splits { shortest_cycle }
 import ./street { Cycle, CycleRange, Street }
-import ./timing { Precision, Splits, Timing, can_key_in }
+import ./terms {
+  all_splits_are_in, plan_is_in, plan_is_within_capacity, plan_is_within_delay_limit,
+  plan_is_within_target_load, signal_can_be_within_capacity,
+  signal_can_be_within_target_load_and_delay_limit, signal_is_within_capacity,
+  street_can_be_within_target_load_and_delay_limit,
+}
+import ./timing { Precision, Splits, Timing }
 import ./travel
 
 pub fn longest_cycle(range: CycleRange) -> Cycle {
@@ -43,35 +50,6 @@ pub fn misfits(road: Street, cycle: Cycle, precision: Precision = :tenths) -> Li
   found
 }
 
-// Every v/c is within 0.9, and every minor delay is within the limit.
-spec fn all_are_served(road: Street, cycle: Int, timings: [Timing], limit: Int) -> Bool {
-  every at, signal in road.signals { splits.serves_all(signal, cycle, timings[at].splits, limit) }
-}
-
-// Every v/c is within 1, and every minor delay is within the limit.
-spec fn all_are_fair(road: Street, cycle: Int, timings: [Timing], limit: Int) -> Bool {
-  every at, signal in road.signals {
-    splits.is_fair_to_all(signal, cycle, timings[at].splits, limit)
-  }
-}
-
-spec fn splits_are_in(timings: [Timing], precision: Precision) -> Bool {
-  every setting in timings { setting.splits.are_in(precision) }
-}
-
-spec fn can_serve_all(road: Street, cycle: Int, limit: Limit?, precision: Precision) -> Bool {
-  limit is some(most) and any timings: List<Timing> {
-    plan.all_are_safe(road, cycle, timings)
-      and splits_are_in(timings, precision)
-      and all_are_served(road, cycle, timings, most)
-  }
-}
-
-spec fn is_in(timed: Plan, precision: Precision) -> Bool {
-  splits_are_in(timed.timings, precision)
-    and every setting in timed.timings { can_key_in(setting.offset, precision) }
-}
-
 // Returns the best plan with this cycle, or none if some signal needs a longer one.
 pub fn plan_at(
   road: Street,
@@ -82,27 +60,30 @@ pub fn plan_at(
 ) -> Plan? {
   claim (result is none) == road.signals.any(signal => shortest_cycle(signal, precision) > cycle)
   claim if result is some(timed) { timed.street == road and timed.cycle == cycle }
-  claim if result is some(timed) and cycle % 10 == 0 { is_in(timed, precision) }
+  claim if result is some(timed) and cycle % 10 == 0 { plan_is_in(timed, precision) }
 
   // No signal is over capacity if any safe splits of this precision would keep it within capacity.
   claim if result is some(timed) {
     every at, signal in road.signals {
-      if splits.can_carry_all(signal, cycle, precision) {
-        splits.carries_all(signal, cycle, timed.timings[at].splits)
+      if signal_can_be_within_capacity(signal, cycle, precision) {
+        signal_is_within_capacity(signal, cycle, timed.timings[at].splits)
       }
     }
   }
 
-  // If any safe plan with this cycle serves everyone within the limit, this one does, except that
-  // rounding may take phases 2 and 6 as far as a v/c of 1.
-  claim if limit is some(most) and can_serve_all(road, cycle, limit, precision) {
+  // If any safe plan with this cycle keeps every v/c within 0.9 and every minor delay within the
+  // limit, this one does, except that rounding may take phases 2 and 6 as far as a v/c of 1.
+  claim if limit is some(most)
+      and street_can_be_within_target_load_and_delay_limit(road, cycle, most, precision) {
     result is some(timed)
-      and all_are_fair(road, cycle, timed.timings, most)
-      and (precision is :whole_seconds or all_are_served(road, cycle, timed.timings, most))
+      and plan_is_within_delay_limit(timed, most)
+      and plan_is_within_capacity(timed)
+      and (precision is :whole_seconds or plan_is_within_target_load(timed))
   }
 
   if road.signals.any(signal => shortest_cycle(signal, precision) > cycle) { return none }
 
+  proof each_signal_can_if_the_street_can(road, cycle, limit, precision)
   outbound = travel.arrivals(road, :outbound)
   inbound = travel.arrivals(road, :inbound)
   var timings = List<Timing>(), choices = List<Choices>()
@@ -149,21 +130,6 @@ spec fn is_beaten_at(
   rating_at(road, cycle, share, limit, precision) is some(rival) and rating.is_better(rival, rated)
 }
 
-proof fn cycles_are_a_step_apart(range: CycleRange, shorter: Int, longer: Int) {
-  require range.allows(shorter), range.allows(longer), shorter < longer
-  claim shorter + range.step <= longer
-}
-
-spec fn is_fair(rated: Rating) -> Bool { rated.worst_load <= 1000 and rated.excess_delay == 0 }
-
-proof fn a_fair_plan_is_rated_fair(timed: Plan, share: Share, limit: Limit?) {
-  claim if limit is some(most)
-      and all_are_fair(timed.street, timed.cycle, timed.timings, most)
-      and rating.rate(timed, share, limit) returns rated {
-    is_fair(rated)
-  }
-}
-
 // Returns the best plan of all, or none if no allowed cycle fits every signal.
 pub fn best_plan(
   road: Street,
@@ -174,7 +140,7 @@ pub fn best_plan(
   claim (result is none)
     == road.signals.any(signal => shortest_cycle(signal, precision) > longest_cycle(road.cycles))
   claim if result is some(timed) { timed.street == road and road.cycles.allows(timed.cycle) }
-  claim if result is some(timed) and timed.cycle % 10 == 0 { is_in(timed, precision) }
+  claim if result is some(timed) and timed.cycle % 10 == 0 { plan_is_in(timed, precision) }
 
   // It's the plan that `plan_at` makes for its cycle, so it keeps all that's claimed of those.
   claim if result is some(timed) {
@@ -185,7 +151,7 @@ pub fn best_plan(
   claim every other: Cycle, timings: List<Timing> {
     if road.cycles.allows(other)
         and plan.all_are_safe(road, other, timings)
-        and splits_are_in(timings, precision) {
+        and all_splits_are_in(timings, precision) {
       result is not none
     }
   }
@@ -204,8 +170,9 @@ pub fn best_plan(
   // this plan is within the limit.
   claim if result is some(timed) and limit is some(most) {
     every other: Cycle {
-      if road.cycles.allows(other) and can_serve_all(road, other, limit, precision) {
-        plan_delay.is_within(timed, most)
+      if road.cycles.allows(other)
+          and street_can_be_within_target_load_and_delay_limit(road, other, most, precision) {
+        plan_is_within_delay_limit(timed, most)
       }
     }
   }
@@ -226,8 +193,9 @@ pub fn best_plan(
     invariant every other: Cycle {
       if road.cycles.allows(other)
           and (other < cycle or other == longest)
-          and can_serve_all(road, other, limit, precision) {
-        is_fair(best_rating)
+          and limit is some(most)
+          and street_can_be_within_target_load_and_delay_limit(road, other, most, precision) {
+        is_rated_within_capacity_and_delay_limit(best_rating)
       }
     }
 
@@ -241,7 +209,7 @@ pub fn best_plan(
 
     candidate = plan_at(road, cycle, share, limit, precision) else continue
     rated = rating.rate(candidate, share, limit)
-    proof a_fair_plan_is_rated_fair(candidate, share, limit)
+    proof a_rating_shows_capacity_and_delay_limit_kept(candidate, share, limit)
     if rated.rank() < best_rating.rank() {
       best = candidate
       best_rating = rated

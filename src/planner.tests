@@ -1,6 +1,7 @@
 import ./samples { crossing, link, signal_with, street_with, traffic }
 import ./street_file
 import ./street { Link, Movement, Order, Phase, Signal }
+import ./plan_delay
 
 fn simple(cross: Movement) -> Signal {
   signal_with([(:p2, traffic(600)), (:p6, traffic(200)), (:p4, cross)])

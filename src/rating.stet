@@ -7,6 +7,7 @@ import ./plan { Plan }
 import ./plan_delay
 import ./splits { full_load }
 import ./street { Cycle, Phase, Street }
+import ./terms { plan_is_within_delay_limit }
 
 pub data Rating {
   cycle: Cycle,
@@ -86,7 +87,7 @@ pub fn rate(timed: Plan, share: Share, limit: Limit?) -> Rating {
   // it.
   claim if limit is some(most) {
     every extra: Size {
-      plan_delay.is_within(timed, most + extra) == (extra >= result.excess_delay)
+      plan_is_within_delay_limit(timed, most + extra) == (extra >= result.excess_delay)
     }
   } else {
     result.excess_delay == 0

@@ -1,10 +1,13 @@
 // Gives splits and offsets in whole seconds, for controllers that take no tenths.
 
 import ./delay { Limit }
-import ./splits {
-  can_carry_all, carries_all, full_load, is_fair_to_all, serves_all, shortest_cycle,
-}
+import ./splits { full_load, shortest_cycle }
 import ./street { Cycle, Phase, Signal, Time }
+import ./terms {
+  phase_is_within_capacity, phase_is_within_delay_limit, signal_can_be_within_capacity,
+  signal_can_be_within_target_load_and_delay_limit, signal_is_within_capacity,
+  signal_is_within_delay_limit, signal_is_within_target_load,
+}
 import ./timing { Precision, Splits, can_key_in, minimum_split, splits_are_safe }
 
 // Whole seconds are rounded from the splits in tenths. If phase 2 or 6 can't spare the time for
@@ -13,16 +16,15 @@ pub fn divide(signal: Signal, cycle: Cycle, limit: Limit?, precision: Precision)
   proved require shortest_cycle(signal, precision) <= cycle
   claim splits_are_safe(signal, cycle, result)
   claim if can_key_in(cycle, precision) { result.are_in(precision) }
-  claim if can_carry_all(signal, cycle, precision) { carries_all(signal, cycle, result) }
-  claim if limit is some(most) {
-    every other: Splits {
-      if splits_are_safe(signal, cycle, other)
-          and other.are_in(precision)
-          and serves_all(signal, cycle, other, most) {
-        is_fair_to_all(signal, cycle, result, most)
-          and (precision is :whole_seconds or serves_all(signal, cycle, result, most))
-      }
-    }
+  claim if signal_can_be_within_capacity(signal, cycle, precision) {
+    signal_is_within_capacity(signal, cycle, result)
+  }
+
+  claim if limit is some(most)
+      and signal_can_be_within_target_load_and_delay_limit(signal, cycle, most, precision) {
+    signal_is_within_delay_limit(signal, cycle, result, most)
+      and signal_is_within_capacity(signal, cycle, result)
+      and (precision is :whole_seconds or signal_is_within_target_load(signal, cycle, result))
   }
 
   exact = splits.divide(signal, cycle, limit)
@@ -30,8 +32,8 @@ pub fn divide(signal: Signal, cycle: Cycle, limit: Limit?, precision: Precision)
   whole =
     round_splits(signal, cycle, exact) else return splits.divide(signal, cycle, limit, precision)
   prove every phase in Phase.all {
-    if limit is some(most) and serves_all(signal, cycle, exact, most) {
-      splits.waits_at_most(signal, cycle, phase, whole.of(phase), most)
+    if limit is some(most) and signal_is_within_delay_limit(signal, cycle, exact, most) {
+      phase_is_within_delay_limit(signal, cycle, phase, whole.of(phase), most)
     }
   } by {
     if limit is some(most) {
@@ -60,7 +62,7 @@ fn round_splits(signal: Signal, cycle: Cycle, exact: Splits) -> Splits? {
   claim if result is some(whole) {
     every phase in Phase.all {
       if phase is :p2 | :p6 {
-        splits.carries(signal, cycle, phase, whole.of(phase))
+        phase_is_within_capacity(signal, cycle, phase, whole.of(phase))
       } else {
         not signal.has(phase) or whole.of(phase) >= exact.of(phase)
       }

@@ -10,6 +10,11 @@ part proofs/splits
 
 import ./delay { Limit }
 import ./street { Cycle, Phase, Signal, max_time }
+import ./terms {
+  phase_is_within_capacity, phase_is_within_delay_limit, phase_is_within_target_load,
+  signal_can_be_within_capacity, signal_can_be_within_target_load_and_delay_limit,
+  signal_is_within_capacity, signal_is_within_delay_limit, signal_is_within_target_load,
+}
 import ./timing { Precision, Splits, can_key_in, minimum_split, splits_are_safe }
 
 // A load is a phase's volume over its capacity (v/c), in thousandths.
@@ -42,70 +47,19 @@ fn minimum(signal: Signal, part: Part, precision: Precision) -> Int {
   part.duration(phase => precision.round_up(minimum_split(signal, phase)))
 }
 
-// What a limit asks for, in README.md's words.
-
-// If the phase is a minor one, its delay is at most `time`.
-pub spec fn waits_at_most(signal: Signal, cycle: Int, phase: Phase, split: Int, time: Int) -> Bool {
-  movement = signal.movement(phase) else return true
-  movement.volume == 0
-    or phase.number is 2 | 6
-    or delay.keeps_to(movement, cycle, split - movement.yellow - movement.all_red, time)
-}
-
-// The phase has a v/c within 0.9, and keeps to the limit.
-pub spec fn is_served(signal: Signal, cycle: Int, phase: Phase, split: Int, limit: Int) -> Bool {
-  movement = signal.movement(phase) else return true
-  green = split - movement.yellow - movement.all_red
-  10 * movement.volume * cycle <= 9 * movement.saturation_flow * green
-    and waits_at_most(signal, cycle, phase, split, limit)
-}
-
-pub spec fn serves_all(signal: Signal, cycle: Int, splits: Splits, limit: Int) -> Bool {
-  every phase in Phase.all { is_served(signal, cycle, phase, splits.of(phase), limit) }
-}
-
-// No more vehicles arrive in a cycle than the phase's green can let through.
-pub spec fn carries(signal: Signal, cycle: Int, phase: Phase, split: Int) -> Bool {
-  movement = signal.movement(phase) else return true
-  movement.volume * cycle <= movement.saturation_flow * (split - movement.yellow - movement.all_red)
-}
-
-pub spec fn carries_all(signal: Signal, cycle: Int, splits: Splits) -> Bool {
-  every phase in Phase.all { carries(signal, cycle, phase, splits.of(phase)) }
-}
-
-// Every v/c is within 1, and every minor delay is within the limit.
-pub spec fn is_fair_to_all(signal: Signal, cycle: Int, splits: Splits, limit: Int) -> Bool {
-  carries_all(signal, cycle, splits)
-    and every phase in Phase.all { waits_at_most(signal, cycle, phase, splits.of(phase), limit) }
-}
-
-pub spec fn can_carry_all(signal: Signal, cycle: Int, precision: Precision) -> Bool {
-  any other: Splits {
-    splits_are_safe(signal, cycle, other)
-      and other.are_in(precision)
-      and carries_all(signal, cycle, other)
-  }
-}
-
 // Returns the split that carries a phase's traffic at the given load, and within the limit.
 fn needed_split(signal: Signal, phase: Phase, cycle: Cycle, load: Load, limit: Limit?) -> Int {
   claim result >= minimum_split(signal, phase)
 
-  // At the target load, this split and all longer ones are enough, and no shorter one is.
-  claim if load == target_load and limit is some(most) {
+  // Where the load is a bound's own, this is the shortest split that keeps the bound. It's no
+  // shorter than that for a lower load, and no longer for a higher one.
+  claim every bound in LoadBound.all {
     every given in 0..=cycle {
-      (given >= result)
-        == (timing.protects(signal, phase, given) and is_served(signal, cycle, phase, given, most))
-    }
-  }
-
-  // This split is enough if the load is at most 1, and no shorter one is if it's at least 1.
-  claim every given in 0..=cycle {
-    if is_enough(signal, cycle, phase, given, limit) {
-      load < full_load or given >= result
-    } else {
-      load > full_load or given < result
+      if keeps_minimum_load_and_delay_limit(signal, cycle, phase, given, bound, limit) {
+        load < bound.load or given >= result
+      } else {
+        load > bound.load or given < result
+      }
     }
   }
 
@@ -130,13 +84,14 @@ fn need(
 ) -> Int {
   claim result >= minimum(signal, part, precision)
   claim can_key_in(result, precision)
-  claim {
-    least = least_time(signal, part, cycle, limit, precision)
-    (load > full_load or result >= least) and (load < full_load or least > cycle or result <= least)
+  claim every bound in LoadBound.all {
+    least = least_time(signal, part, cycle, bound, limit, precision)
+    (load > bound.load or result >= least)
+      and (load < bound.load or least > cycle or result <= least)
   }
 
   part.duration(phase => {
-    proof a_full_load_needs_the_least(signal, phase, cycle, load, limit, precision)
+    proof a_need_is_the_least_split(signal, phase, cycle, load, limit, precision)
     precision.round_up(needed_split(signal, phase, cycle, load, limit))
   })
 }
@@ -161,15 +116,21 @@ fn share(
     result == need(signal, part, cycle, target_load, limit, precision)
   }
 
-  // If both can be within capacity, both are.
-  spec for_part = least_time(signal, part, cycle, limit, precision)
-  spec for_favored = least_time(signal, favored, cycle, limit, precision)
-  claim if for_part + for_favored <= total <= cycle { for_part <= result <= total - for_favored }
+  // If both can keep a bound, both do.
+  claim every bound in LoadBound.all {
+    for_part = least_time(signal, part, cycle, bound, limit, precision)
+    for_favored = least_time(signal, favored, cycle, bound, limit, precision)
+    if for_part + for_favored <= total <= cycle { for_part <= result <= total - for_favored }
+  }
 
   var time = minimum(signal, part, precision), low = target_load, high = highest_load
   while low <= high {
-    invariant if for_part + for_favored <= total <= cycle {
-      low <= full_load and (high >= full_load or for_part <= time <= total - for_favored)
+    invariant every bound in LoadBound.all {
+      for_part = least_time(signal, part, cycle, bound, limit, precision)
+      for_favored = least_time(signal, favored, cycle, bound, limit, precision)
+      if for_part + for_favored <= total <= cycle {
+        low <= bound.load and (high >= bound.load or for_part <= time <= total - for_favored)
+      }
     }
 
     // The target nearly always fits, so it's tried first.
@@ -201,16 +162,11 @@ fn left_split(
     <= total
   claim minimum_split(signal, left) <= result <= total - minimum_split(signal, through)
   claim if can_key_in(total, precision) { can_key_in(result, precision) }
-  claim {
-    for_left = need(signal, :phase(left), cycle, target_load, limit, precision)
-    for_through = need(signal, :phase(through), cycle, target_load, limit, precision)
-    if for_left + for_through <= total { for_left <= result <= total - for_through }
-  }
 
-  // If both can be within capacity, both are.
-  claim {
-    for_left = least_split(signal, left, cycle, limit, precision)
-    for_through = least_split(signal, through, cycle, limit, precision)
+  // If both can keep a bound, both do.
+  claim every bound in LoadBound.all {
+    for_left = least_split(signal, left, cycle, bound, limit, precision)
+    for_through = least_split(signal, through, cycle, bound, limit, precision)
     if for_left + for_through <= total <= cycle { for_left <= result <= total - for_through }
   }
 
@@ -228,43 +184,16 @@ pub fn shortest_cycle(signal: Signal, precision: Precision = :tenths) -> Int {
   minimum(signal, :side(:main), precision) + minimum(signal, :side(:cross), precision)
 }
 
-proof fn nothing_less_serves(
-  signal: Signal,
-  cycle: Cycle,
-  limit: Limit,
-  precision: Precision,
-  splits: Splits,
-) {
-  claim every phase in Phase.all {
-    if splits_are_safe(signal, cycle, splits)
-        and splits.are_in(precision)
-        and serves_all(signal, cycle, splits, limit)
-        and needed_split(signal, phase, cycle, target_load, limit) returns needed {
-      precision.round_up(needed) <= splits.of(phase)
+// Returns whether the cycle holds what every phase needs, for its minimum, this load and this
+// limit.
+fn needs_fit(signal: Signal, cycle: Cycle, load: Load, limit: Limit, precision: Precision) -> Bool {
+  claim every bound in LoadBound.all {
+    if cycle_holds_least_splits(signal, cycle, bound, limit, precision) {
+      load < bound.load or result
+    } else {
+      load > bound.load or not result
     }
   }
-}
-
-// Returns whether every phase can have what it needs for this load and this limit.
-fn has_time_for(
-  signal: Signal,
-  cycle: Cycle,
-  limit: Limit,
-  precision: Precision,
-  load: Load = target_load,
-) -> Bool {
-  claim every other: Splits {
-    if not result
-        and load == target_load
-        and splits_are_safe(signal, cycle, other)
-        and other.are_in(precision) {
-      not serves_all(signal, cycle, other, limit)
-    }
-  } by {
-    nothing_less_serves(signal, cycle, limit, precision, other)
-  }
-
-  claim if result and load <= full_load { has_enough_time(signal, cycle, limit, precision) }
 
   need(signal, :side(:main), cycle, load, limit, precision)
       + need(signal, :side(:cross), cycle, load, limit, precision)
@@ -280,21 +209,23 @@ fn fitting_limit(
   precision: Precision,
   load: Load,
 ) -> Limit? {
-  claim if limit is some(asked) and has_time_for(signal, cycle, asked, precision, load) {
+  claim if limit is some(asked) and needs_fit(signal, cycle, load, asked, precision) {
     result == asked
   }
 
-  claim result is none or load > full_load or has_enough_time(signal, cycle, result, precision)
+  claim result is none
+    or load > full_load
+    or cycle_holds_least_splits(signal, cycle, :capacity, result, precision)
 
   asked = try limit
-  if has_time_for(signal, cycle, asked, precision, load) { return asked }
+  if needs_fit(signal, cycle, load, asked, precision) { return asked }
 
   // Up to a full load nobody waits an hour, so no higher limit would help.
-  if not has_time_for(signal, cycle, max_time, precision, load) { return none }
+  if not needs_fit(signal, cycle, load, max_time, precision) { return none }
   var low = asked / 10 + 1, high = max_time / 10
   while low < high {
     middle = (low + high) / 2
-    if has_time_for(signal, cycle, middle * 10, precision, load) {
+    if needs_fit(signal, cycle, load, middle * 10, precision) {
       high = middle
     } else {
       low = middle + 1
@@ -307,17 +238,19 @@ fn fitting_limit(
 // Returns the limit that a signal is timed for. Where whole seconds leave too little time for the
 // one that it has in tenths, its loads may rise as far as 1 before the limit does.
 fn held_limit(signal: Signal, cycle: Cycle, limit: Limit?, precision: Precision) -> Limit? {
-  claim if limit is some(asked)
-      and has_time_for(signal, cycle, asked, :tenths)
-      and has_time_for(signal, cycle, asked, precision) {
-    result == asked
+  claim if cycle_holds_least_splits(signal, cycle, :target, limit, :tenths)
+      and cycle_holds_least_splits(signal, cycle, :target, limit, precision) {
+    result == limit
   }
 
   // A limit never costs a signal its capacity.
-  claim result is none or has_enough_time(signal, cycle, result, precision)
+  claim result is none or cycle_holds_least_splits(signal, cycle, :capacity, result, precision)
 
   in_tenths = try fitting_limit(signal, cycle, limit, :tenths, target_load)
-  if precision is :tenths or has_time_for(signal, cycle, in_tenths, precision) { return in_tenths }
+  if precision is :tenths or needs_fit(signal, cycle, target_load, in_tenths, precision) {
+    return in_tenths
+  }
+
   fitting_limit(signal, cycle, in_tenths, precision, full_load)
 }
 
@@ -330,18 +263,16 @@ pub fn divide(
   proved require shortest_cycle(signal, precision) <= cycle
   claim splits_are_safe(signal, cycle, result)
   claim if can_key_in(cycle, precision) { result.are_in(precision) }
-  claim if can_carry_all(signal, cycle, precision) { carries_all(signal, cycle, result) }
+  claim if signal_can_be_within_capacity(signal, cycle, precision) {
+    signal_is_within_capacity(signal, cycle, result)
+  }
 
   // If any safe splits of this precision keep every v/c within 0.9 and every minor delay within the
   // limit, these do.
-  claim if limit is some(most) {
-    every other: Splits {
-      if splits_are_safe(signal, cycle, other)
-          and other.are_in(precision)
-          and serves_all(signal, cycle, other, most) {
-        serves_all(signal, cycle, result, most)
-      }
-    }
+  claim if limit is some(most)
+      and signal_can_be_within_target_load_and_delay_limit(signal, cycle, most, precision) {
+    signal_is_within_target_load(signal, cycle, result)
+      and signal_is_within_delay_limit(signal, cycle, result, most)
   }
 
   held_to = held_limit(signal, cycle, limit, precision)
@@ -352,25 +283,23 @@ pub fn divide(
   p5 = left_split(signal, cycle, held_to, precision, main, :p5, :p6)
   p7 = left_split(signal, cycle, held_to, precision, cross, :p7, :p8)
   found = Splits { times: [p1, main - p1, p3, cross - p3, p5, main - p5, p7, cross - p7] }
-  prove every phase in Phase.all {
-    if limit is some(most)
-        and has_time_for(signal, cycle, most, :tenths)
-        and has_time_for(signal, cycle, most, precision) {
-      needed_split(signal, phase, cycle, target_load, limit) <= found.of(phase) <= cycle
-    }
+  prove if signal_can_be_within_capacity(signal, cycle, precision) {
+    signal_is_within_capacity(signal, cycle, found)
   } by {
-    cases phase
+    nothing_less_keeps_capacity(signal, cycle, precision)
+    the_least_splits_are_enough(signal, cycle, :capacity, held_to, precision, found)
   }
 
   prove if limit is some(most)
-      and has_time_for(signal, cycle, most, :tenths)
-      and has_time_for(signal, cycle, most, precision) {
-    serves_all(signal, cycle, found, most)
-  }
+      and signal_can_be_within_target_load_and_delay_limit(signal, cycle, most, precision) {
+    signal_is_within_target_load(signal, cycle, found)
+      and signal_is_within_delay_limit(signal, cycle, found, most)
+  } by {
+    if limit is some(most) {
+      nothing_less_keeps_target_load_and_delay_limit(signal, cycle, most, precision)
+    }
 
-  prove if can_carry_all(signal, cycle, precision) { carries_all(signal, cycle, found) } by {
-    nothing_less_carries(signal, cycle, precision)
-    enough_time_carries(signal, cycle, held_to, precision, found)
+    the_least_splits_are_enough(signal, cycle, :target, limit, precision, found)
   }
 
   found
