@@ -14,7 +14,7 @@ import ./planner
 import ./problems
 import ./rating
 import ./report
-import ./street { CycleRange, Street }
+import ./street { CycleRange, CycleSeconds, Street }
 import ./street_file
 import ./svg_diagram
 import ./timing { Precision }
@@ -22,8 +22,8 @@ import ./timing { Precision }
 // Times a street's traffic signals for wide green bands in both directions.
 // plan and cycles give splits and offsets in tenths, unless they're given --whole-seconds.
 data Options {
-  weight: Share?,  // outbound traffic's weight, if not its share of the through counts
-  max_delay: street_file.WholeSeconds?,  // limit the delay of side streets and turns
+  weight: Share?,            // outbound traffic's weight, if not its share of the through counts
+  max_delay: LimitSeconds?,  // limit the delay of side streets and turns
   command: Command,
 }
 
@@ -35,13 +35,14 @@ type Command =
   | compare(street: cli.File, plans: PlanFiles)  // set saved plans side by side
   | delay(street: cli.File, plan: cli.File)      // estimate a plan's delays and levels of service
 
+type LimitSeconds = Int where 1 <= it <= 3600
 type PlanFiles = List<cli.File> where it.size > 0
 
 data PlanOptions {
-  cycle: street_file.WholeSeconds?,  // use this cycle in place of the street's allowed ones
-  save: cli.File?,                   // also write the plan as JSON
-  svg: cli.File?,                    // also draw it
-  whole_seconds: Bool,               // give splits and offsets in whole seconds
+  cycle: CycleSeconds?,  // use this cycle in place of the street's allowed ones
+  save: cli.File?,       // also write the plan as JSON
+  svg: cli.File?,        // also draw it
+  whole_seconds: Bool,   // give splits and offsets in whole seconds
 }
 
 data CyclesOptions {

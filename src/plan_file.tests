@@ -18,7 +18,7 @@ test "any plan reads back as it was saved" (turns: [Order?; 4], has_side: [Bool;
   })
 
   road = street_with(signals, [link(7000)])
-  timed = planner.plan_at(road, 900, 50, none) else panic("90 s is plenty")
+  timed = planner.plan_at(road, 900, 50, none, :tenths) else panic("90 s is plenty")
   expect parse(encode(timed), road) == Draft { cycle: 900, timings: timed.timings }
 }
 

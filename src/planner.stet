@@ -29,7 +29,7 @@ pub fn longest_cycle(range: CycleRange) -> Cycle {
 }
 
 // Returns the positions of the signals that need more than `cycle`.
-pub fn misfits(road: Street, cycle: Cycle, precision: Precision = :tenths) -> List<Int> {
+pub fn misfits(road: Street, cycle: Cycle, precision: Precision) -> List<Int> {
   claim result == range_list(0, road.signals.size)
     .filter(at => shortest_cycle(road.signals[at], precision) > cycle)
 
@@ -56,7 +56,7 @@ pub fn plan_at(
   cycle: Cycle,
   share: Share,
   limit: Limit?,
-  precision: Precision = :tenths,
+  precision: Precision,
 ) -> Plan? {
   claim (result is none) == road.signals.any(signal => shortest_cycle(signal, precision) > cycle)
   claim if result is some(timed) { timed.street == road and timed.cycle == cycle }
@@ -114,7 +114,7 @@ fn rating_at(
   cycle: Cycle,
   share: Share,
   limit: Limit?,
-  precision: Precision = :tenths,
+  precision: Precision,
 ) -> Rating? {
   rating.rate(try plan_at(road, cycle, share, limit, precision), share, limit)
 }
@@ -131,12 +131,7 @@ spec fn is_beaten_at(
 }
 
 // Returns the best plan of all, or none if no allowed cycle fits every signal.
-pub fn best_plan(
-  road: Street,
-  share: Share,
-  limit: Limit?,
-  precision: Precision = :tenths,
-) -> Plan? {
+pub fn best_plan(road: Street, share: Share, limit: Limit?, precision: Precision) -> Plan? {
   claim (result is none)
     == road.signals.any(signal => shortest_cycle(signal, precision) > longest_cycle(road.cycles))
   claim if result is some(timed) { timed.street == road and road.cycles.allows(timed.cycle) }

@@ -8,7 +8,7 @@ fn simple(cross: Movement) -> Signal {
 }
 
 fn best_rating(road: Street) -> rating.Rating {
-  rating.rate(best_plan(road, 50, none) else panic("a cycle fits"), 50, none)
+  rating.rate(best_plan(road, 50, none, :tenths) else panic("a cycle fits"), 50, none)
 }
 
 test "evenly spaced signals get a cycle of twice the trip between them" {
@@ -37,21 +37,26 @@ test "a cycle with a band each way beats one that scores more with one band" {
   ])
   var road = street_with([signal, signal], [link(6600)])
   road.cycles = CycleRange { first: 600, limit: 700, step: 100 }
-  expect rating_at(road, 600, 90, none)
+  expect rating_at(road, 600, 90, none, :tenths)
     is some(Rating { outbound: 100, inbound: 0, score: 150, .. })
-  expect rating_at(road, 700, 90, none) is some(Rating { outbound: 60, inbound: 40, score: 82, .. })
-  expect best_plan(road, 90, none)?.cycle == 700
+  expect rating_at(road, 700, 90, none, :tenths)
+    is some(Rating { outbound: 60, inbound: 40, score: 82, .. })
+  expect best_plan(road, 90, none, :tenths)?.cycle == 700
 
   // With no weight on inbound traffic, its band doesn't matter.
-  expect rating_at(road, 600, 100, none) is some(Rating { inbound: 0, is_lopsided: false, .. })
+  expect rating_at(road, 600, 100, none, :tenths)
+    is some(Rating { inbound: 0, is_lopsided: false, .. })
 }
 
 test "of cycles that score the same, the shortest wins" {
   // With no clearances, the main street's green is 80% of any cycle.
   phase = Movement { ..traffic(324), yellow: 0, all_red: 0 }
   road = street_with([signal_with([(:p2, phase), (:p6, phase), (:p4, phase)])], [])
-  for cycle in 600..=1200 by 100 { expect rating_at(road, cycle, 50, none)?.score == 800 }
-  expect best_plan(road, 50, none)?.cycle == 600
+  for cycle in 600..=1200 by 100 {
+    expect rating_at(road, cycle, 50, none, :tenths)?.score == 800
+  }
+
+  expect best_plan(road, 50, none, :tenths)?.cycle == 600
 }
 
 test "lagging a turn can widen the bands" {
@@ -75,7 +80,8 @@ test "a turn doesn't lag where leading gives the same bands" {
     through = [(Phase.p2, traffic(0)), (Phase.p6, traffic(0))]
     plain = signal_with(through + [(:p4, traffic(0))])
     turning = signal_with(through + [(:p1, Movement { ..traffic(0), order }), (:p4, traffic(200))])
-    plan_at(street_with([plain, turning], [link(9900)]), 900, 50, none) else panic("90 s is plenty")
+    plan_at(street_with([plain, turning], [link(9900)]), 900, 50, none, :tenths)
+      else panic("90 s is plenty")
   })
 
   expect rating.rate(plans[1], 50, none) == rating.rate(plans[0], 50, none)
@@ -87,11 +93,11 @@ test "only a cycle that's on a step is allowed, so only the last of those decide
   slow = simple(Movement { ..crossing(0), ped_clearance: 1030 })
   var road = street_with([slow, simple(traffic(0)), slow], [link(4400), link(4400)])
   road.cycles = CycleRange { first: 600, limit: 1290, step: 100 }
-  expect best_plan(road, 50, none) is none
-  expect misfits(road, longest_cycle(road.cycles)) == [0, 2]
+  expect best_plan(road, 50, none, :tenths) is none
+  expect misfits(road, longest_cycle(road.cycles), :tenths) == [0, 2]
 
   road.cycles = CycleRange { first: 600, limit: 1290, step: 50 }
-  expect best_plan(road, 50, none)?.cycle == 1250
+  expect best_plan(road, 50, none, :tenths)?.cycle == 1250
 }
 
 test "the directions are weighted by their through traffic" {
@@ -110,7 +116,7 @@ test "a direction with very little traffic still gets a band" {
   var road = street_with([signal, signal], [link(6600)])
   road.cycles = CycleRange { first: 600, limit: 700, step: 100 }
   share = rating.share_by_counts(road)
-  found = rating.rate(best_plan(road, share, none) else panic("a cycle fits"), share, none)
+  found = rating.rate(best_plan(road, share, none, :tenths) else panic("a cycle fits"), share, none)
   expect [found.outbound, found.inbound].sorted() == [40, 60]
 }
 
@@ -119,8 +125,8 @@ const harbor_avenue: [u8] = embed "../examples/harbor-avenue.json"
 test "Harbor Avenue's turns can wait 80 s, with bands just as wide" {
   road = street_file.parse(harbor_avenue)
   share = rating.share_by_counts(road)
-  starved = best_plan(road, share, none) else panic("a cycle fits")
-  held = best_plan(road, share, 800) else panic("a cycle fits")
+  starved = best_plan(road, share, none, :tenths) else panic("a cycle fits")
+  held = best_plan(road, share, 800, :tenths) else panic("a cycle fits")
   expect plan_delay.worst_minor(starved) is some(worst) and worst > 1200
   expect plan_delay.worst_minor(held) is some(fair) and fair <= 800
   (before, after) = (rating.rate(starved, share, none), rating.rate(held, share, none))
@@ -150,9 +156,10 @@ test "any street gets a band, and its first signal starts the clock" (
   share: Share,
 ) {
   road = street_with(signals.map(signal => completed(signal)), links)
-  cycle =
-    (road.signals.map(signal => shortest_cycle(signal)).max() else panic("there are 3")) + spare
-  timed = plan_at(road, cycle, share, none) else panic("the cycle fits")
+  cycle = (road.signals.map(signal => shortest_cycle(signal, :tenths)).max()
+      else panic("there are 3"))
+    + spare
+  timed = plan_at(road, cycle, share, none, :tenths) else panic("the cycle fits")
   found = rating.rate(timed, share, none)
   expect timed.timings[0].offset == 0 and timed.timings.all(setting => setting.offset < cycle)
   expect if share >= 50 { found.outbound > 0 } else { found.inbound > 0 }
@@ -200,7 +207,7 @@ test "a plan's bands are as wide as any offset gives, and divided by the weights
   share: Share,
 ) {
   road = street_with(small.map(signal => signal.to_signal()), [road_link])
-  timed = plan_at(road, 450, share, none) else panic("45 s fits")
+  timed = plan_at(road, 450, share, none, :tenths) else panic("45 s fits")
   found = rating.rate(timed, share, none)
   pairs = every_pair_of_widths(timed)
 
@@ -255,11 +262,11 @@ test "a turn that may run either way lags only if leading would change the bands
   // The first trip takes each whole number of seconds in the cycle, since ties are rare.
   for trip in 1..=45 {
     road = street_with(small.map(signal => signal.to_signal()), [link(440 * trip), last_link])
-    timed = plan_at(road, 450, share, none) else panic("45 s fits")
+    timed = plan_at(road, 450, share, none, :tenths) else panic("45 s fits")
     for at, setting in timed.timings {
       for (turn, lags) in turns(setting) {
         if lags and road.signals[at].movement(turn)?.order == :either {
-          expect rating_at(with_turn_leading(timed, at, turn), 450, share, none)
+          expect rating_at(with_turn_leading(timed, at, turn), 450, share, none, :tenths)
             != rating.rate(timed, share, none)
         }
       }
@@ -274,7 +281,7 @@ test "where the splits are whole already, rounding the offsets costs each band u
 ) {
   signals = small.map(signal => SmallSignal { ..signal, spare: signal.spare / 10 * 10 }.to_signal())
   road = street_with(signals, links)
-  exact = plan_at(road, 450, share, none) else panic("45 s fits")
+  exact = plan_at(road, 450, share, none, :tenths) else panic("45 s fits")
   whole = plan_at(road, 450, share, none, :whole_seconds) else panic("45 s fits")
   for at, setting in whole.timings {
     expect setting.offset % 10 == 0 and setting.offset < 450

@@ -8,7 +8,7 @@ import ./street { Phase, Signal, Street }
 import ./timing { Fault, Precision, Timing, minimum_split }
 
 // Names each signal that needs more than the longest allowed cycle, and the phases that it's for.
-pub fn no_cycle_fits(road: Street, precision: Precision = :tenths) -> Text {
+pub fn no_cycle_fits(road: Street, precision: Precision) -> Text {
   longest = planner.longest_cycle(road.cycles)
   var text = "no allowed cycle fits: the longest is {seconds(longest)}"
   for at in planner.misfits(road, longest, precision) {

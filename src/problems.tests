@@ -30,7 +30,7 @@ test "every signal that doesn't fit is named, with the phases of its slower ring
       phase 3 needs 10 s (minimum green 5 s + yellow 4 s + all-red 1 s)
       phase 4 needs 30 s (walk 7 s + pedestrian clearance 18 s + yellow 4 s + all-red 1 s)
     """
-  expect no_cycle_fits(road) == """
+  expect no_cycle_fits(road, :tenths) == """
     no allowed cycle fits: the longest is 70 s
     Oak needs at least 80 s:
     {phases}

@@ -44,7 +44,8 @@ test "the yellows that are warned of are those that a sheet shows as under 3 s" 
   phases: [SmallPhase; 8],
 ) {
   signal = signal_with(Phase.all.map(phase => (phase, phases[Int(phase)].to_movement())))
-  timed = planner.plan_at(street_with([signal], []), 1500, 50, none) else panic("150 s is plenty")
+  timed = planner.plan_at(street_with([signal], []), 1500, 50, none, :tenths)
+    else panic("150 s is plenty")
   lines = describe(timed, 50, none).lines()
   var due = List<Text>()
   for row in lines.last_items(8) {

@@ -27,7 +27,7 @@ pub fn divide(signal: Signal, cycle: Cycle, limit: Limit?, precision: Precision)
       and (precision is :whole_seconds or signal_is_within_target_load(signal, cycle, result))
   }
 
-  exact = splits.divide(signal, cycle, limit)
+  exact = splits.divide(signal, cycle, limit, :tenths)
   if precision is :tenths { return exact }
   whole =
     round_splits(signal, cycle, exact) else return splits.divide(signal, cycle, limit, precision)

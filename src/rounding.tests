@@ -85,7 +85,7 @@ test "splits are always safe and whole, and follow the steps unless the main str
     expect timing.faults(signal, cycle, Timing { offset: 0, splits: whole }) == []
     expect whole.times.all(time => time % 10 == 0)
 
-    by_hand = round_by_hand(signal, splits.divide(signal, cycle, limit))
+    by_hand = round_by_hand(signal, splits.divide(signal, cycle, limit, :tenths))
     if Phase.all.all(phase => by_hand[Int(phase)] >= minimum_split(signal, phase))
         and not [Phase.p2, :p6].any(phase => overloads(signal, cycle, phase, by_hand[Int(phase)])) {
       expect whole.times.map(time => Int(time)) == by_hand

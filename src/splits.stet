@@ -175,7 +175,7 @@ fn left_split(
 }
 
 // Returns the shortest cycle in which a signal can be timed safely.
-pub fn shortest_cycle(signal: Signal, precision: Precision = :tenths) -> Int {
+pub fn shortest_cycle(signal: Signal, precision: Precision) -> Int {
   // With `divide`, this shows that it can be timed safely in just the cycles from this one up.
   claim every cycle: Int, other: Splits {
     if splits_are_safe(signal, cycle, other) and other.are_in(precision) { result <= cycle }
@@ -254,12 +254,7 @@ fn held_limit(signal: Signal, cycle: Cycle, limit: Limit?, precision: Precision)
   fitting_limit(signal, cycle, in_tenths, precision, full_load)
 }
 
-pub fn divide(
-  signal: Signal,
-  cycle: Cycle,
-  limit: Limit?,
-  precision: Precision = :tenths,
-) -> Splits {
+pub fn divide(signal: Signal, cycle: Cycle, limit: Limit?, precision: Precision) -> Splits {
   proved require shortest_cycle(signal, precision) <= cycle
   claim splits_are_safe(signal, cycle, result)
   claim if can_key_in(cycle, precision) { result.are_in(precision) }

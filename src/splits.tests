@@ -9,20 +9,20 @@ fn two_phase(main: Movement, cross: Movement) -> Signal {
 
 test "the side street gets what its traffic needs, and the main street the rest" {
   // 324 vehicles an hour fill 90% of a 20 s green in a 100 s cycle.
-  expect divide(two_phase(traffic(500), traffic(324)), 1000, none).times
+  expect divide(two_phase(traffic(500), traffic(324)), 1000, none, :tenths).times
     == [0, 750, 0, 250, 0, 750, 0, 250]
 }
 
 test "pedestrians get their time, however heavy the main street is" {
   signal = two_phase(traffic(100_000), crossing(0))
-  expect divide(signal, 1000, none).times == [0, 700, 0, 300, 0, 700, 0, 300]
-  expect shortest_cycle(signal) == 400
-  expect divide(signal, 400, none).times == [0, 100, 0, 300, 0, 100, 0, 300]
+  expect divide(signal, 1000, none, :tenths).times == [0, 700, 0, 300, 0, 700, 0, 300]
+  expect shortest_cycle(signal, :tenths) == 400
+  expect divide(signal, 400, none, :tenths).times == [0, 100, 0, 300, 0, 100, 0, 300]
 }
 
 test "an overloaded signal loads both streets equally" {
   signal = two_phase(traffic(1440), traffic(720))
-  splits = divide(signal, 1000, none)
+  splits = divide(signal, 1000, none, :tenths)
   expect splits.times == [0, 650, 0, 350, 0, 650, 0, 350]
   expect load(signal, 1000, splits, :p2) == 1334 and load(signal, 1000, splits, :p4) == 1334
 }
@@ -34,13 +34,13 @@ test "a turn in the ring with time to spare isn't squeezed by the other ring" {
     (:p6, traffic(100)),
     (:p4, crossing(0)),
   ])
-  expect divide(signal, 1000, none).times == [0, 700, 0, 300, 250, 450, 0, 300]
+  expect divide(signal, 1000, none, :tenths).times == [0, 700, 0, 300, 250, 450, 0, 300]
 }
 
 test "a side-street turn with no through movement keeps its ring's whole side" {
   signal =
     signal_with([(:p2, traffic(0)), (:p6, traffic(0)), (:p3, traffic(0)), (:p8, crossing(0))])
-  expect divide(signal, 600, none).times == [0, 300, 300, 0, 0, 300, 0, 300]
+  expect divide(signal, 600, none, :tenths).times == [0, 300, 300, 0, 0, 300, 0, 300]
 }
 
 test "any signal's splits have no faults" (signal: Signal, spare: u8, limit: Limit?) {
@@ -66,21 +66,21 @@ test "no phase is overloaded if that can be avoided" (volumes: [LightVolume; 8],
 
 test "a minor phase gets the shortest split that keeps it within the limit" {
   signal = two_phase(traffic(500), traffic(324))
-  green = divide(signal, 1000, 450).of(:p4) - 50
+  green = divide(signal, 1000, 450, :tenths).of(:p4) - 50
   expect delay.evenly(traffic(324), 1000, green).delay() <= 450
   expect delay.evenly(traffic(324), 1000, green - 1).delay() > 450
 }
 
 test "a limit changes nothing if it's met anyway, or if there's no time for the target load" {
   signal = two_phase(traffic(500), traffic(324))
-  expect divide(signal, 1000, 36_000) == divide(signal, 1000, none)
+  expect divide(signal, 1000, 36_000, :tenths) == divide(signal, 1000, none, :tenths)
 
   busy = two_phase(traffic(1200), traffic(324))
-  expect divide(busy, 1000, each(10, 450, 36_000)) == divide(busy, 1000, none)
+  expect divide(busy, 1000, each(10, 450, 36_000), :tenths) == divide(busy, 1000, none, :tenths)
 }
 
 test "a phase with no traffic needs no more under a limit" {
-  expect divide(two_phase(traffic(500), crossing(0)), 1000, 10).times
+  expect divide(two_phase(traffic(500), crossing(0)), 1000, 10, :tenths).times
     == [0, 700, 0, 300, 0, 700, 0, 300]
 }
 
@@ -119,7 +119,7 @@ fn slowly_divide(signal: Signal, cycle: Cycle, seconds: Int) -> List<Int> {
     return [p1, main - p1, left_3, cross - left_3, p5, main - p5, left_7, cross - left_7]
   }
 
-  divide(signal, cycle, none).times.map(time => Int(time))
+  divide(signal, cycle, none, :tenths).times.map(time => Int(time))
 }
 
 test "the splits under a limit are those that trying everything finds" (seed: u64) {
@@ -137,23 +137,23 @@ test "the splits under a limit are those that trying everything finds" (seed: u6
   }
 
   signal = signal_with(phases)
-  cycle = shortest_cycle(signal) + rng.below(600)
+  cycle = shortest_cycle(signal, :tenths) + rng.below(600)
   seconds = 1 + rng.below(80)
-  expect divide(signal, cycle, seconds * 10).times.map(time => Int(time))
+  expect divide(signal, cycle, seconds * 10, :tenths).times.map(time => Int(time))
     == slowly_divide(signal, cycle, seconds)
 }
 
 test "in whole seconds, each phase's minimum is rounded up" {
   phase = Movement { ..traffic(0), yellow: 41 }
   signal = two_phase(phase, phase)
-  expect shortest_cycle(signal) == 202 and shortest_cycle(signal, :whole_seconds) == 220
+  expect shortest_cycle(signal, :tenths) == 202 and shortest_cycle(signal, :whole_seconds) == 220
   expect divide(signal, 220, none, :whole_seconds).times == [0, 110, 0, 110, 0, 110, 0, 110]
 }
 
 test "in whole seconds, the main street passes the target load before a limit is given up" {
   // The limit needs a green of 25.8 s, which leaves the main street just enough for its traffic.
   signal = two_phase(traffic(1040), traffic(324))
-  expect divide(signal, 1000, 420).of(:p4) == 308
+  expect divide(signal, 1000, 420, :tenths).of(:p4) == 308
   whole = divide(signal, 1000, 420, :whole_seconds)
   expect whole.of(:p4) == 310 and load(signal, 1000, whole, :p2) == 903
 }

@@ -14,6 +14,9 @@ pub type Speed = Int where 10 <= it <= 10_000       // tenths of a mph or of a k
 pub type Volume = Int where 0 <= it <= 100_000      // vehicles an hour
 pub type Flow = Int where 1 <= it <= 1_000_000      // vehicles an hour of green
 
+// A cycle, or the step between two, as an engineer gives it. This is in seconds, and not in tenths.
+pub type CycleSeconds = Int where 1 <= it <= 3600
+
 pub table Units | distance: Str {
   us            | "ft"
   metric        | "m"

@@ -3,7 +3,9 @@
 
 import json { Json }
 import unicode
-import ./street { CycleRange, Link, Movement, Order, Phase, Signal, Street, Units, Volume }
+import ./street {
+  CycleRange, CycleSeconds, Link, Movement, Order, Phase, Signal, Street, Units, Volume,
+}
 
 pub data InvalidFile { message: Text }
 
@@ -12,7 +14,6 @@ pub type Seconds = OnePlace where 0 <= it <= 3600
 pub type PositiveSeconds = OnePlace where 1 <= it <= 3600
 type Length = OnePlace where 0.1 <= it <= 100_000
 type Velocity = OnePlace where 1 <= it <= 1000
-pub type WholeSeconds = Int where 1 <= it <= 3600
 type Lanes = Int where 1 <= it <= 100
 type LaneFlow = Int where 1 <= it <= 10_000
 type Name = Text where is_name(it), "must be one line of printable text"
@@ -31,7 +32,7 @@ data StreetEntry is Json {
   signals: List<SignalEntry>,
 }
 
-data CycleEntry is Json { min: WholeSeconds, max: WholeSeconds, step: WholeSeconds = 1 }
+data CycleEntry is Json { min: CycleSeconds, max: CycleSeconds, step: CycleSeconds = 1 }
 
 // The distance and the speeds are those of the road from the signal before.
 data SignalEntry is Json {

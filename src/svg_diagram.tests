@@ -5,7 +5,7 @@ import ./street { Link, Movement }
 fn picture(name: Str, links: [Link]) -> Text {
   signal = signal_with([(:p2, traffic(0)), (:p6, traffic(0)), (:p4, traffic(0))], name)
   road = street_with(List.filled(links.size + 1, signal), links)
-  draw(planner.plan_at(road, 600, 50, none) else panic("60 s is plenty"))
+  draw(planner.plan_at(road, 600, 50, none, :tenths) else panic("60 s is plenty"))
 }
 
 test "the band is drawn from one green to the next" {
@@ -70,7 +70,7 @@ test "a name of over 60 columns loses its middle" {
 
 test "the label of a short phase at the end of a long cycle is inside the picture" {
   signal = signal_with([(:p2, traffic(0)), (:p6, traffic(0)), (:p4, traffic(0))])
-  timed = planner.plan_at(street_with([signal], []), each(3600, 36_000), 50, none)
+  timed = planner.plan_at(street_with([signal], []), each(3600, 36_000), 50, none, :tenths)
   drawn = draw(timed else panic("6 minutes is plenty"))
   label = drawn.lines().first_where(line => line.ends_with(">4: 10 s</text>"))
     else panic("phase 4 has a label")
@@ -87,7 +87,7 @@ fn long_cycle(name: Str) -> Text {
     (:p4, traffic(200)),
   ])
   road = Street { ..street_with([signal], []), name }
-  draw(planner.plan_at(road, 2400, 50, none) else panic("240 s is plenty"))
+  draw(planner.plan_at(road, 2400, 50, none, :tenths) else panic("240 s is plenty"))
 }
 
 test "the next phase's bar doesn't hide the end of a short phase's label" {
