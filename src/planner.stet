@@ -9,14 +9,15 @@ import ./plan { Plan }
 import ./rating { Rating }
 import ./rounding
 import ./splits { shortest_cycle }
-import ./street { Cycle, CycleRange, Street }
+import ./street { Cycle, CycleRange, Signal, Street, Time }
 import ./terms {
   all_splits_are_in, plan_is_in, plan_is_within_capacity, plan_is_within_delay_limit,
   plan_is_within_target_load, signal_can_be_within_capacity,
   signal_can_be_within_target_load_and_delay_limit, signal_is_within_capacity,
+  signal_is_within_delay_limit, signal_is_within_target_load,
   street_can_be_within_target_load_and_delay_limit,
 }
-import ./timing { Precision, Splits, Timing }
+import ./timing { Precision, Splits, Timing, can_key_in, splits_are_safe }
 import ./travel
 
 pub fn longest_cycle(range: CycleRange) -> Cycle {
@@ -37,7 +38,7 @@ pub fn misfits(road: Street, cycle: Cycle, precision: Precision) -> List<Int> {
   claim every at in result {
     every shorter: Cycle, shares: Splits {
       if shorter <= cycle and shares.are_in(precision) {
-        not timing.splits_are_safe(road.signals[at], shorter, shares)
+        not splits_are_safe(road.signals[at], shorter, shares)
       }
     }
   }
@@ -48,6 +49,34 @@ pub fn misfits(road: Street, cycle: Cycle, precision: Precision) -> List<Int> {
   }
 
   found
+}
+
+fn splits_for(signal: Signal, cycle: Cycle, limit: Limit?, precision: Precision) -> Splits {
+  proved require shortest_cycle(signal, precision) <= cycle
+  claim splits_are_safe(signal, cycle, result)
+  claim if can_key_in(cycle, precision) { result.are_in(precision) }
+  claim if signal_can_be_within_capacity(signal, cycle, precision) {
+    signal_is_within_capacity(signal, cycle, result)
+  }
+
+  claim if limit is some(most)
+      and signal_can_be_within_target_load_and_delay_limit(signal, cycle, most, precision) {
+    signal_is_within_delay_limit(signal, cycle, result, most)
+      and signal_is_within_capacity(signal, cycle, result)
+      and (precision is :whole_seconds or signal_is_within_target_load(signal, cycle, result))
+  }
+
+  match precision {
+    :tenths => splits.divide_by_need(signal, cycle, limit, :tenths)
+    :whole_seconds => rounding.round_or_divide_afresh(signal, cycle, limit)
+  }
+}
+
+fn offset_for(offset: Time, cycle: Cycle, precision: Precision) -> Time {
+  match precision {
+    :tenths => offset
+    :whole_seconds => rounding.round_offset(offset, cycle)
+  }
 }
 
 // Returns the best plan with this cycle, or none if some signal needs a longer one.
@@ -88,7 +117,7 @@ pub fn plan_at(
   inbound = travel.arrivals(road, :inbound)
   var timings = List<Timing>(), choices = List<Choices>()
   for at, signal in road.signals {
-    shares = rounding.divide(signal, cycle, limit, precision)
+    shares = splits_for(signal, cycle, limit, precision)
     sequences = timing.permitted_sequences(signal)
     timings.push(Timing { offset: 0, splits: shares, sequence: sequences[0] })
     choices.push(sequences.map(sequence => {
@@ -101,7 +130,7 @@ pub fn plan_at(
   }
 
   for at, placed in offsets.place(choices, cycle, share) {
-    timings[at].offset = rounding.round_offset(placed.offset, cycle, precision)
+    timings[at].offset = offset_for(placed.offset, cycle, precision)
     timings[at].sequence = timing.permitted_sequences(road.signals[at])[placed.choice]
   }
 

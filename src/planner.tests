@@ -1,6 +1,6 @@
 import ./samples { crossing, link, signal_with, street_with, traffic }
 import ./street_file
-import ./street { Link, Movement, Order, Phase, Signal }
+import ./street { Link, Movement, Order, Phase }
 import ./plan_delay
 
 fn simple(cross: Movement) -> Signal {
@@ -272,6 +272,10 @@ test "a turn that may run either way lags only if leading would change the bands
       }
     }
   }
+}
+
+test "an offset is only rounded in whole seconds" {
+  expect offset_for(895, 900, :tenths) == 895 and offset_for(895, 900, :whole_seconds) == 0
 }
 
 test "where the splits are whole already, rounding the offsets costs each band under a second" (

@@ -6,31 +6,30 @@ import ./street { Cycle, Phase, Signal, Time }
 import ./terms {
   phase_is_within_capacity, phase_is_within_delay_limit, signal_can_be_within_capacity,
   signal_can_be_within_target_load_and_delay_limit, signal_is_within_capacity,
-  signal_is_within_delay_limit, signal_is_within_target_load,
+  signal_is_within_delay_limit,
 }
-import ./timing { Precision, Splits, can_key_in, minimum_split, splits_are_safe }
+import ./timing { Splits, can_key_in, minimum_split, splits_are_safe }
 
-// Whole seconds are rounded from the splits in tenths. If phase 2 or 6 can't spare the time for
-// that, the cycle is divided afresh.
-pub fn divide(signal: Signal, cycle: Cycle, limit: Limit?, precision: Precision) -> Splits {
-  proved require shortest_cycle(signal, precision) <= cycle
+// Rounds the splits that the signal has in tenths. If phase 2 or 6 can't spare the time for that,
+// the signal is divided afresh.
+pub fn round_or_divide_afresh(signal: Signal, cycle: Cycle, limit: Limit?) -> Splits {
+  proved require shortest_cycle(signal, :whole_seconds) <= cycle
   claim splits_are_safe(signal, cycle, result)
-  claim if can_key_in(cycle, precision) { result.are_in(precision) }
-  claim if signal_can_be_within_capacity(signal, cycle, precision) {
+  claim if cycle % 10 == 0 { result.are_in(:whole_seconds) }
+  claim if signal_can_be_within_capacity(signal, cycle, :whole_seconds) {
     signal_is_within_capacity(signal, cycle, result)
   }
 
+  // Rounding keeps the delay limit, but may take phases 2 and 6 from a v/c of 0.9 as far as 1.
   claim if limit is some(most)
-      and signal_can_be_within_target_load_and_delay_limit(signal, cycle, most, precision) {
+      and signal_can_be_within_target_load_and_delay_limit(signal, cycle, most, :whole_seconds) {
     signal_is_within_delay_limit(signal, cycle, result, most)
       and signal_is_within_capacity(signal, cycle, result)
-      and (precision is :whole_seconds or signal_is_within_target_load(signal, cycle, result))
   }
 
-  exact = splits.divide(signal, cycle, limit, :tenths)
-  if precision is :tenths { return exact }
-  whole =
-    round_splits(signal, cycle, exact) else return splits.divide(signal, cycle, limit, precision)
+  exact = splits.divide_by_need(signal, cycle, limit, :tenths)
+  whole = round_splits(signal, cycle, exact)
+    else return splits.divide_by_need(signal, cycle, limit, :whole_seconds)
   prove every phase in Phase.all {
     if limit is some(most) and signal_is_within_delay_limit(signal, cycle, exact, most) {
       phase_is_within_delay_limit(signal, cycle, phase, whole.of(phase), most)
@@ -90,10 +89,9 @@ fn round_splits(signal: Signal, cycle: Cycle, exact: Splits) -> Splits? {
 
 fn rounded_up(exact: Splits, phase: Phase) -> Int { exact.of(phase).round_up(10) }
 
-pub fn round_offset(offset: Time, cycle: Cycle, precision: Precision) -> Time {
-  claim can_key_in(result, precision)
+pub fn round_offset(offset: Time, cycle: Cycle) -> Time {
+  claim can_key_in(result, :whole_seconds)
 
-  if precision is :tenths { return offset }
   nearest = (offset + 5) / 10 * 10
   if nearest < cycle { nearest } else { 0 }
 }

@@ -5,10 +5,8 @@ import ./timing { Timing }
 
 test "an offset goes to the nearest second, with a half going up, and wraps at the cycle's end" {
   offsets = [0, 4, 5, 420, 424, 425, 894, 895]
-  expect offsets.map(offset => round_offset(offset, 900, :whole_seconds))
-    == [0, 0, 10, 420, 420, 430, 890, 0]
-  expect round_offset(35_999, 36_000, :whole_seconds) == 0
-  expect round_offset(895, 900, :tenths) == 895
+  expect offsets.map(offset => round_offset(offset, 900)) == [0, 0, 10, 420, 420, 430, 890, 0]
+  expect round_offset(35_999, 36_000) == 0
 }
 
 // A phase with no traffic, whose minimum split is `time`.
@@ -24,8 +22,8 @@ test "a signal is divided afresh if rounding would cut into the main street's cr
   ])
 
   // Phases 3 and 4 share 30 s as 10.1 s and 19.9 s, which round up to 31 s.
-  expect divide(signal, 610, none, :whole_seconds).times == [0, 300, 110, 200, 0, 300, 0, 310]
-  expect divide(signal, 600, none, :whole_seconds).times == [0, 300, 110, 190, 0, 300, 0, 300]
+  expect round_or_divide_afresh(signal, 610, none).times == [0, 300, 110, 200, 0, 300, 0, 310]
+  expect round_or_divide_afresh(signal, 600, none).times == [0, 300, 110, 190, 0, 300, 0, 300]
 }
 
 test "a signal is divided afresh if rounding would put phase 2 or 6 over a v/c of 1, but not at 1" {
@@ -40,7 +38,7 @@ test "a signal is divided afresh if rounding would put phase 2 or 6 over a v/c o
   ])
 
   // Rounding leaves the main street a green of 24 s in 60 s, which carries 720 cars an hour.
-  expect divide(signal, 600, none, :whole_seconds).of(busy) == main
+  expect round_or_divide_afresh(signal, 600, none).of(busy) == main
 }
 
 // README.md's steps, one at a time. The result may not be safe.
@@ -81,16 +79,16 @@ test "splits are always safe and whole, and follow the steps unless the main str
   limit: Limit? = if rng.below(2) == 0 { none } else { 10 + 10 * rng.below(90) }
   for spare in [0, 10, 20, 50, 400] {
     cycle = shortest_cycle(signal, :whole_seconds) + spare
-    whole = divide(signal, cycle, limit, :whole_seconds)
+    whole = round_or_divide_afresh(signal, cycle, limit)
     expect timing.faults(signal, cycle, Timing { offset: 0, splits: whole }) == []
     expect whole.times.all(time => time % 10 == 0)
 
-    by_hand = round_by_hand(signal, splits.divide(signal, cycle, limit, :tenths))
+    by_hand = round_by_hand(signal, splits.divide_by_need(signal, cycle, limit, :tenths))
     if Phase.all.all(phase => by_hand[Int(phase)] >= minimum_split(signal, phase))
         and not [Phase.p2, :p6].any(phase => overloads(signal, cycle, phase, by_hand[Int(phase)])) {
       expect whole.times.map(time => Int(time)) == by_hand
     } else {
-      expect whole == splits.divide(signal, cycle, limit, :whole_seconds)
+      expect whole == splits.divide_by_need(signal, cycle, limit, :whole_seconds)
     }
   }
 }

@@ -176,7 +176,8 @@ fn left_split(
 
 // Returns the shortest cycle in which a signal can be timed safely.
 pub fn shortest_cycle(signal: Signal, precision: Precision) -> Int {
-  // With `divide`, this shows that it can be timed safely in just the cycles from this one up.
+  // With `divide_by_need`, this shows that it can be timed safely in just the cycles from this one
+  // up.
   claim every cycle: Int, other: Splits {
     if splits_are_safe(signal, cycle, other) and other.are_in(precision) { result <= cycle }
   }
@@ -254,7 +255,9 @@ fn held_limit(signal: Signal, cycle: Cycle, limit: Limit?, precision: Precision)
   fitting_limit(signal, cycle, in_tenths, precision, full_load)
 }
 
-pub fn divide(signal: Signal, cycle: Cycle, limit: Limit?, precision: Precision) -> Splits {
+// Step 1 of README.md's "How a plan is chosen". In whole seconds, each minimum and need is rounded
+// up before the cycle is divided, which README.md calls dividing a signal afresh.
+pub fn divide_by_need(signal: Signal, cycle: Cycle, limit: Limit?, precision: Precision) -> Splits {
   proved require shortest_cycle(signal, precision) <= cycle
   claim splits_are_safe(signal, cycle, result)
   claim if can_key_in(cycle, precision) { result.are_in(precision) }
