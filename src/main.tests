@@ -1,6 +1,10 @@
 // These tests run the real main on a simulated machine.
-import file_trees
-import server/scenarios { CommandResult, check_all_or_nothing, read_file, run_command, write_file }
+import server/scenarios { CommandResult, read_file, run_command, write_file }
+
+// Runs `scene` on a simulated machine that has the real main, and just these files.
+pub fn with_files(files: [(Str, [u8])], scene: fn()) {
+  scenarios.run(main, autostart: false, files: files, scene)
+}
 
 // Two signals 30 s apart. Elm's crossing makes it need 65 s, and Oak needs 40 s.
 const pair = `
@@ -164,66 +168,6 @@ test "check measures a safe plan, and lists all that's wrong with an unsafe one"
   })
 }
 
-test "saving never overwrites the street, or writes anything if no cycle fits" with scenarios {
-  with_tool(() => {
-    expect run_command("plan street --save ./street").exit_code == 2
-    expect read_file("street") == pair
-    expect run_command("plan tight --save together").exit_code == 1
-    expect read_file("together") == together
-    expect run_command("plan street --save none/best").exit_code == 3
-  })
-}
-
-test "whatever fails, a saved plan is the old one or the new one" with scenarios {
-  with_tool(() => check_all_or_nothing("plan street --save together"))
-}
-
-// This leaves out what the fake disk keeps of a replaced file, under a key that can't be a name,
-// and the empty hidden file that std leaves if the disk fails just as it starts a draft.
-fn all_files() -> Map<Text, List<u8>> {
-  var found = scenarios.main_host().edit_disk(disk => copy disk.files)
-  found.retain((name, _) => not name.starts_with("\0"))
-  found.retain((name, contents) => not (file_trees.is_unfinished(name) and contents.is_empty()))
-  found
-}
-
-test "whichever call to the disk fails, a command writes all of its files or none" with scenarios {
-  with_tool(() => {
-    line = each(
-      "plan street --save together --svg busy",
-      "plan street --save new --svg busy",
-      "plan street --save together --svg new",
-      "plan street --save new",
-      "check street together --svg busy",
-    )
-    before = all_files()
-    expect run_command(line).exit_code == 0
-    written = all_files()
-    for calls in 0..1000 {
-      scenarios.main_host().edit_disk(disk => {
-        disk.files = before
-        disk.failing_calls = [calls]
-      })
-
-      expected = if run_command(line).exit_code == 0 { written } else { before }
-      expect all_files() == expected
-      if scenarios.main_host().edit_disk(disk => disk.failing_calls != []) { return }
-    }
-
-    panic("no command makes so many calls")
-  })
-}
-
-test "a run that fails doesn't undo one that saves the same file meanwhile" with scenarios {
-  with_tool(() => {
-    failing = each("--svg missing/x.svg", "--svg ./new")
-    scenarios.check_concurrent(
-      "plan street --save new",
-      "plan street --cycle 70 --save new {failing}",
-    )
-  })
-}
-
 test "compare marks the best plan, and gives an unsafe one no rating" with scenarios {
   with_tool(() => {
     expect run_command("plan street --save best").exit_code == 0
@@ -239,81 +183,6 @@ test "compare marks the best plan, and gives an unsafe one no rating" with scena
 
         """,
       stderr: "greenwave: not every plan is safe; the check command says why\n",
-    }
-  })
-}
-
-test "plan and check draw the same picture, and never over a file that they use" with scenarios {
-  with_tool(() => {
-    expect run_command("plan street --save best --svg a.svg").exit_code == 0
-    expect run_command("check street best --svg b.svg").exit_code == 0
-    expect read_file("a.svg") is some(picture) and picture.starts_with("<svg")
-    expect read_file("a.svg") == read_file("b.svg")
-    expect run_command("check street together --svg together").exit_code == 2
-    expect read_file("together") == together
-    expect run_command("plan street --save both --svg both").exit_code == 2
-    expect read_file("both") is none
-  })
-}
-
-test "a file that's said not to have been overwritten wasn't" with scenarios {
-  with_tool(() => {
-    expect run_command("plan street --save together --svg together") == CommandResult {
-      exit_code: 2,
-      stderr: "greenwave: together: this is already used for something else, so it wasn't overwritten\n",
-    }
-
-    expect read_file("together") == together
-  })
-}
-
-test "a saved plan stays if the picture can't be written" with scenarios {
-  with_tool(() => {
-    before = run_command("check street together")
-    expect run_command("plan street --save together --svg missing/x.svg") == CommandResult {
-      exit_code: 3,
-      stderr: "greenwave: missing/x.svg: can't write it: no such file or folder\n",
-    }
-
-    expect read_file("together") == together and run_command("check street together") == before
-  })
-}
-
-test "two names for one new file are refused, and leave no file" with scenarios {
-  with_tool(() => {
-    expect run_command("plan street --save new --svg ./new") == CommandResult {
-      exit_code: 2,
-      stderr: "greenwave: ./new: this is already used for something else, so it wasn't overwritten\n",
-    }
-
-    expect run_command("check street new")
-      == CommandResult { exit_code: 2, stderr: "greenwave: new: no such file or folder\n" }
-  })
-}
-
-test "a file is replaced only by a command that asks for that and isn't refused" with scenarios {
-  with_tool(() => {
-    // Each row is a command, the files that it reads, and its exit code if no names clash.
-    (command, inputs, exit_code) = each(
-      ("plan street", "street", 0),
-      ("plan tight", "tight", 1),
-      ("plan bad", "bad", 2),
-      ("check street together", "street together", 0),
-      ("check street unsafe", "street unsafe", 1),
-    )
-    save = if command.starts_with("plan") { each("", "street", "together", "new") } else { "" }
-    svg = each("", "street", "together", "busy", "new")
-    var line = "{command}"
-    if save != "" { line.add(" --save {save}") }
-    if svg != "" { line.add(" --svg ./{svg}") }
-
-    names = ["street", "busy", "tight", "bad", "together", "unsafe"]
-    before = names.map(name => read_file(name))
-    clashes = inputs.words().any(name => name == save or name == svg) or (save == svg and svg != "")
-    expected = if exit_code == 0 and clashes { 2 } else { exit_code }
-    expect run_command(line).exit_code == expected
-    for at, name in names {
-      expect (read_file(name) != before[at]) == (expected == 0 and (name == save or name == svg))
     }
   })
 }

@@ -1,0 +1,32 @@
+// The streets and plans that several of this folder's files use. Any other is beside its tests.
+
+// Two signals 30 s apart, with cycles of 60 s to 80 s. Elm's crossing makes it need 65 s, and Oak
+// needs 40 s.
+pub const simple_street = `
+  {"name": "Main", "units": "us", "speed": 30, "cycle": {"min": 60, "max": 80, "step": 10},
+   "signals": [
+    {"name": "Oak", "phases": [
+      {"phase": 1, "volume": 0, "yellow": 4, "all_red": 1, "order": "either"},
+      {"phase": 2, "volume": 600, "yellow": 4, "all_red": 1},
+      {"phase": 6, "volume": 400, "yellow": 4, "all_red": 1},
+      {"phase": 4, "volume": 90, "yellow": 4, "all_red": 1, "min_green": 15}]},
+    {"name": "Elm", "distance": 1320, "phases": [
+      {"phase": 2, "volume": 600, "yellow": 4, "all_red": 1, "min_green": 30},
+      {"phase": 6, "volume": 400, "yellow": 4, "all_red": 1},
+      {"phase": 8, "volume": 0, "yellow": 4, "all_red": 1,
+       "crossing": {"walk": 7, "clearance": 18}}]}]}
+  `
+
+// Only 60 s is allowed, which is too short for Elm.
+pub const street_that_no_cycle_fits = simple_street.replace("80", "60")
+
+// A plan written by hand, in which both signals start their cycles together.
+pub const simple_plan = `
+  {"cycle": 70, "signals": [
+    {"name": "Oak", "offset": 0, "splits": {"1": 10, "2": 40, "4": 20, "6": 50, "8": 20}},
+    {"name": "Elm", "offset": 0, "splits": {"2": 40, "4": 30, "6": 40, "8": 30}}]}
+  `
+
+// Elm breaks four rules.
+pub const unsafe_simple_plan =
+  simple_plan.replace(`"6": 40, "8": 30}`, `"6": 41, "8": 28}, "lagging": [5]`)
