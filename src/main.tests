@@ -44,130 +44,6 @@ fn with_tool(scene: fn()) {
   scenarios.run(main, autostart: false, files: files, scene)
 }
 
-test "plan prints the bands, a diagram and a timing sheet for each signal" with scenarios {
-  with_tool(() => {
-    expect run_command("plan street") == CommandResult {
-      stdout: """
-        Main: cycle 80 s
-        Outbound band: 45 s (56.2%), passing Oak from 10 s to 55 s
-        Inbound band: 35 s (43.7%), passing Elm from 50 s to 5 s of the next cycle
-        Score: 51.2% of the cycle, weighted 60% outbound and 40% inbound
-
-        Outbound  0 s                                                       80 s
-          Oak     |.......##################################---................|
-          Elm     |####---.......................##############################|
-        Inbound   0 s                                                       80 s
-          Elm     |####---.......................=======#######################|
-          Oak     |##########################===============---................|
-        (# band, = other green, - yellow, . red)
-
-        Oak: offset 0 s
-          Ring  Phase               Start  Split  Minimum  Green  Yellow  All-red   v/c
-          1     1 inbound left        0.0   10.0     10.0    5.0     4.0      1.0  0.00
-          1     2 outbound through   10.0   50.0     10.0   45.0     4.0      1.0  0.60
-          1     4 side through       60.0   20.0     20.0   15.0     4.0      1.0  0.27
-          2     6 inbound through     0.0   60.0     10.0   55.0     4.0      1.0  0.33
-          2     8 waits in red       60.0   20.0
-
-        Elm: offset 40 s
-          Ring  Phase               Start  Split  Minimum  Green  Yellow  All-red   v/c
-          1     2 outbound through    0.0   50.0     35.0   45.0     4.0      1.0  0.60
-          1     4 waits in red       50.0   30.0
-          2     6 inbound through     0.0   50.0     10.0   45.0     4.0      1.0  0.40
-          2     8 side through       50.0   30.0     30.0   25.0     4.0      1.0  0.00
-
-        """,
-    }
-  })
-}
-
-test "if no cycle fits, the signal responsible is named" with scenarios {
-  with_tool(() => {
-    expect run_command("plan street --cycle 65").exit_code == 0
-    expect run_command("plan street --cycle 64") == CommandResult {
-      exit_code: 1,
-      stderr: """
-        greenwave: no allowed cycle fits: the longest is 64 s
-        Elm needs at least 65 s:
-          phase 2 needs 35 s (minimum green 30 s + yellow 4 s + all-red 1 s)
-          phase 8 needs 30 s (walk 7 s + pedestrian clearance 18 s + yellow 4 s + all-red 1 s)
-
-        """,
-    }
-  })
-}
-
-test "the weight can be given, and an overloaded phase gets a warning" with scenarios {
-  with_tool(() => {
-    expect run_command("plan street --outbound-weight 20").stdout.contains("20% outbound and 80%")
-    expect run_command("plan busy").stdout
-      .contains("Warning: Elm, phase 2 has more traffic than it can carry (v/c 1.49)\n")
-  })
-}
-
-test "bad input exits with 2" with scenarios {
-  with_tool(() => {
-    expect run_command("plan none")
-      == CommandResult { exit_code: 2, stderr: "greenwave: none: no such file or folder\n" }
-    expect run_command("plan bad")
-      == CommandResult { exit_code: 2, stderr: "greenwave: bad: must be JSON, but ends too soon\n" }
-    expect run_command("plan street --cycle 0").exit_code == 2
-    expect run_command("compare street").exit_code == 2
-    expect run_command("plan street --outbound-weight 101").exit_code == 2
-  })
-}
-
-test "cycles compares every allowed cycle" with scenarios {
-  with_tool(() => {
-    expect run_command("cycles street") == CommandResult {
-      stdout: """
-        Main: bands weighted 60% outbound and 40% inbound
-        Cycle  Outbound  Inbound  Score  Worst v/c  Delay  Worst minor
-        60 s          -        -      -          -      -            -  too short for Elm
-        70 s     35.0 s   35.0 s  50.0%       0.67  9.8 s       24.2 s
-        80 s     45.0 s   35.0 s  51.2%       0.60  9.1 s       29.8 s  best
-
-        """,
-    }
-
-    expect run_command("cycles busy").stdout
-      .contains("1.49  180.3 s       29.8 s  best, over capacity\n")
-    expect run_command("cycles tight") == run_command("plan tight")
-    expect run_command("cycles tight").exit_code == 1
-  })
-}
-
-test "a saved plan checks out as it was printed" with scenarios {
-  with_tool(() => {
-    expect run_command("plan street --save best") == run_command("check street best")
-    expect run_command("plan street --cycle 65 --save odd").exit_code == 0
-    expect run_command("check street odd").stdout.contains("isn't one of the street's allowed")
-  })
-}
-
-test "check measures a safe plan, and lists all that's wrong with an unsafe one" with scenarios {
-  with_tool(() => {
-    expect run_command("check street together").stdout.starts_with("""
-      Main: cycle 70 s
-      Outbound band: 5 s (7.1%), passing Oak from 40 s to 45 s
-      Inbound band: 15 s (21.4%), passing Elm from 0 s to 15 s
-      """)
-    expect run_command("check street unsafe") == CommandResult {
-      exit_code: 1,
-      stderr: """
-        greenwave: unsafe isn't safe:
-        Elm: ring 1 reaches the barrier after 40 s, but ring 2 after 41 s
-        Elm: ring 2 takes 69 s, but the cycle is 70 s
-        Elm: phase 5 isn't permitted to lag
-        Elm: phase 8 needs 30 s (walk 7 s + pedestrian clearance 18 s + yellow 4 s + all-red 1 s), but has 28 s
-
-        """,
-    }
-
-    expect run_command("check street bad").exit_code == 2
-  })
-}
-
 test "compare marks the best plan, and gives an unsafe one no rating" with scenarios {
   with_tool(() => {
     expect run_command("plan street --save best").exit_code == 0
@@ -184,25 +60,6 @@ test "compare marks the best plan, and gives an unsafe one no rating" with scena
         """,
       stderr: "greenwave: not every plan is safe; the check command says why\n",
     }
-  })
-}
-
-test "an unsafe plan is never drawn, and one that can't be read is never compared" with scenarios {
-  with_tool(() => {
-    expect run_command("check street unsafe --svg a.svg").exit_code == 1
-    expect read_file("a.svg") is none
-    expect run_command("check street together --svg street").exit_code == 2
-    expect read_file("street") == pair
-    expect run_command("compare street together none")
-      == CommandResult { exit_code: 2, stderr: "greenwave: none: no such file or folder\n" }
-  })
-}
-
-test "--cycle replaces the allowed cycles, even with one that scores less" with scenarios {
-  with_tool(() => {
-    cycle = each(70, 73, 200)
-    printed = run_command("plan street --cycle {cycle}").stdout
-    expect printed.starts_with("Main: cycle {cycle} s\n") and not printed.contains("Warning")
   })
 }
 
@@ -230,52 +87,6 @@ fn sound_plan(cycle: Int, elm_offset: Int = 25) -> Text {
       \{"name": "Elm", "offset": {elm_offset},
        "splits": \{"2": {cycle - 20}, "4": 20, "6": {cycle - 20}, "8": 20}}]}
     """
-}
-
-fn expect_every_command_refuses(source: Str, reason: Str) {
-  write_file("spoiled", source)
-  write_file("saved", sound_plan(60))
-  for command in [
-    "plan spoiled --save new --svg new.svg",
-    "cycles spoiled",
-    "check spoiled saved --svg new.svg",
-    "compare spoiled saved",
-    "delay spoiled saved",
-  ] {
-    expect run_command(command)
-      == CommandResult { exit_code: 2, stderr: "greenwave: spoiled: {reason}\n" }
-    expect read_file("new") is none and read_file("new.svg") is none
-  }
-}
-
-test "a null crossing is refused" with scenarios {
-  with_tool(
-    () => expect_every_command_refuses(
-      sound.replace(`{"walk": 7, "clearance": 18}`, "null"),
-      "Oak: phase 4 has a null crossing: give its times, or leave it out if nobody crosses",
-    )
-  )
-}
-
-test "a crossing with no walk or no clearance is refused" with scenarios {
-  with_tool(() => {
-    (field, given) = each(("walk", 7), ("clearance", 18))
-    expect_every_command_refuses(
-      sound.replace("\"{field}\": {given}", "\"{field}\": 0"),
-      "Oak: phase 4 has a crossing, so it needs a {field} above 0",
-    )
-  })
-}
-
-test "a count of 0 doesn't let a drivers' phase go without a yellow" with scenarios {
-  with_tool(() => {
-    (phase, volume, crossing) =
-      each((6, 600, `, "crossing": {"walk": 7, "clearance": 10}`), (8, 150, ""))
-    expect_every_command_refuses(
-      sound.replace("{volume}, \"yellow\": 4}", "0, \"yellow\": 0{crossing}}"),
-      "Elm: phase {phase} isn't for pedestrians only, so it needs a yellow",
-    )
-  })
 }
 
 // Oak's phase 2 has the least that gets no warning.

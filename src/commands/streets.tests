@@ -30,3 +30,29 @@ pub const simple_plan = `
 // Elm breaks four rules.
 pub const unsafe_simple_plan =
   simple_plan.replace(`"6": 40, "8": 30}`, `"6": 41, "8": 28}, "lagging": [5]`)
+
+// Two signals with the same traffic each way and no turns. Nothing in it gets a warning.
+pub const symmetric_street = `
+  {"name": "Main Street", "units": "us", "speed": 30, "cycle": {"min": 60, "max": 80, "step": 10},
+   "signals": [
+    {"name": "Oak", "phases": [
+      {"phase": 2, "volume": 600, "yellow": 4, "all_red": 1},
+      {"phase": 6, "volume": 600, "yellow": 4, "all_red": 1},
+      {"phase": 4, "volume": 150, "yellow": 4, "all_red": 1,
+       "crossing": {"walk": 7, "clearance": 18}}]},
+    {"name": "Elm", "distance": 1320, "phases": [
+      {"phase": 2, "volume": 600, "yellow": 4, "all_red": 1},
+      {"phase": 6, "all_red": 1, "volume": 600, "yellow": 4},
+      {"phase": 8, "all_red": 1, "volume": 150, "yellow": 4}]}]}
+  `
+
+// A plan for that street, in which Oak's side street has 30 s and Elm's has 20 s.
+pub fn symmetric_plan(cycle: Int, elm_offset: Int = 25) -> Text {
+  """
+    \{"cycle": {cycle}, "signals": [
+      \{"name": "Oak", "offset": 0,
+       "splits": \{"2": {cycle - 30}, "4": 30, "6": {cycle - 30}, "8": 30}},
+      \{"name": "Elm", "offset": {elm_offset},
+       "splits": \{"2": {cycle - 20}, "4": 20, "6": {cycle - 20}, "8": 20}}]}
+    """
+}
