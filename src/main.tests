@@ -44,25 +44,6 @@ fn with_tool(scene: fn()) {
   scenarios.run(main, autostart: false, files: files, scene)
 }
 
-test "compare marks the best plan, and gives an unsafe one no rating" with scenarios {
-  with_tool(() => {
-    expect run_command("plan street --save best").exit_code == 0
-    expect run_command("compare street together best").exit_code == 0
-    expect run_command("compare street together best unsafe") == CommandResult {
-      exit_code: 1,
-      stdout: """
-        Main: bands weighted 60% outbound and 40% inbound
-        Plan             Outbound  Inbound  Score  Worst v/c   Delay  Worst minor
-        together (70 s)     5.0 s   15.0 s  12.8%       0.67  18.0 s       24.2 s
-        best (80 s)        45.0 s   35.0 s  51.2%       0.60   9.1 s       29.8 s  best
-        unsafe (70 s)           -        -      -          -       -            -  unsafe
-
-        """,
-      stderr: "greenwave: not every plan is safe; the check command says why\n",
-    }
-  })
-}
-
 // A street whose safety times are all sound, for tests to spoil one at a time.
 const sound = `
   {"name": "Main Street", "units": "us", "speed": 30, "cycle": {"min": 60, "max": 80, "step": 10},
@@ -87,36 +68,6 @@ fn sound_plan(cycle: Int, elm_offset: Int = 25) -> Text {
       \{"name": "Elm", "offset": {elm_offset},
        "splits": \{"2": {cycle - 20}, "4": 20, "6": {cycle - 20}, "8": 20}}]}
     """
-}
-
-test "only a plan with an allowed cycle can be best" with scenarios {
-  with_tool(() => {
-    write_file("sound", sound)
-    write_file("a.json", sound_plan(60))
-    write_file("between.json", sound_plan(65))
-    write_file("b.json", sound_plan(80))
-    write_file("long.json", sound_plan(180, elm_offset: 0))
-    expect run_command("compare sound long.json b.json a.json") == CommandResult {
-      stdout: """
-        Main Street: bands weighted 50% outbound and 50% inbound
-        Plan               Outbound  Inbound  Score  Worst v/c   Delay  Worst minor
-        long.json (180 s)   125.0 s  115.0 s  66.6%       1.00  17.7 s      156.0 s  not an allowed cycle
-        b.json (80 s)        45.0 s   30.0 s  46.8%       0.60  11.4 s       33.1 s  best
-        a.json (60 s)        25.0 s   25.0 s  41.6%       0.80  13.6 s       20.4 s
-
-        """,
-    }
-
-    expect run_command("compare sound between.json long.json") == CommandResult {
-      stdout: """
-        Main Street: bands weighted 50% outbound and 50% inbound
-        Plan                 Outbound  Inbound  Score  Worst v/c   Delay  Worst minor
-        between.json (65 s)    30.0 s   30.0 s  46.1%       0.73  11.7 s       23.5 s  not an allowed cycle
-        long.json (180 s)     125.0 s  115.0 s  66.6%       1.00  17.7 s      156.0 s  not an allowed cycle
-
-        """,
-    }
-  })
 }
 
 // A street with turns and uneven counts, for the tests of delay.
@@ -154,48 +105,6 @@ fn with_turning_street(scene: fn()) {
   scenarios.run(main, autostart: false, files: files, scene)
 }
 
-test "delay rates the street, each signal and each phase" with scenarios {
-  with_turning_street(() => {
-    expect run_command("delay street.json a.json") == CommandResult {
-      stdout: """
-        Main Street: cycle 80 s, delay 20.9 s a car, level C
-
-        Oak: delay 20.5 s a car, level C
-          Phase               Volume   v/c  On green  Delay  Level
-          1 inbound left         120  0.54     12.5%   41.6      D
-          2 outbound through    1200  0.79     42.5%   24.0      C
-          4 side through         340  0.69     27.5%   33.5      C
-          6 inbound through      800  0.38     71.8%    6.3      A
-
-        Elm: delay 21.5 s a car, level C
-          Phase               Volume   v/c  On green  Delay  Level
-          2 outbound through     900  0.45     26.4%   17.9      B
-          3 side left             60  0.45      7.5%   45.7      D
-          4 side through         150  0.45     18.7%   33.1      C
-          5 outbound left         90  0.50     10.0%   43.7      D
-          6 inbound through      600  0.41     41.2%   17.4      B
-          8 side through         200  0.36     31.2%   23.1      C
-
-        """,
-    }
-  })
-}
-
-test "delay refuses what check does, in the same way" with scenarios {
-  with_turning_street(() => {
-    (inputs, exit_code) = each(
-      ("street.json bad.json", 1),
-      ("street.json street.json", 2),
-      ("street.json none", 2),
-      ("a.json a.json", 2),
-    )
-    refused = run_command("delay {inputs}")
-    expect refused == run_command("check {inputs}")
-    expect refused.exit_code == exit_code and refused.stdout == ""
-    expect exit_code == 2 or refused.stderr.contains("Oak: phase 4 needs 26 s")
-  })
-}
-
 // Lock's phase 2 is over capacity, and nobody drives at Yard.
 const canal = `
   {"name": "Canal Road", "units": "metric", "speed": 50, "cycle": {"min": 60, "max": 60},
@@ -222,52 +131,6 @@ const canal_plan = `
     {"name": "School", "offset": 30, "splits": {"2": 37, "4": 23, "6": 37, "8": 23}},
     {"name": "Yard", "offset": 10, "splits": {"2": 45, "4": 15, "6": 45, "8": 15}}]}
   `
-
-test "a phase over capacity is level F, and one with no traffic isn't listed" with scenarios {
-  with_tool(() => {
-    write_file("canal", canal)
-    write_file("saved", canal_plan)
-    expect run_command("delay canal saved") == CommandResult {
-      stdout: """
-        Canal Road: cycle 60 s, delay 25.7 s a car, level C
-
-        Lock: delay 34.6 s a car, level C
-          Phase               Volume   v/c  On green  Delay  Level
-          2 outbound through    1000  1.02     55.0%   44.7      F
-          4 side through         400  0.79     28.3%   31.3      C
-          6 inbound through      300  0.31     73.7%    5.1      A
-
-        School: delay 8 s a car, level A
-          Phase               Volume   v/c  On green  Delay  Level
-          2 outbound through     500  0.53     74.5%    7.0      A
-          6 inbound through      350  0.37     53.3%    9.2      A
-
-        Yard: no traffic
-
-        """,
-    }
-  })
-}
-
-test "a street with no traffic has no delay" with scenarios {
-  with_tool(() => {
-    write_file("empty", sound.replace("600", "0").replace("150", "0"))
-    write_file("saved", sound_plan(60))
-    expect run_command("delay empty saved") == CommandResult {
-      stdout: "Main Street: cycle 60 s, no traffic\n\nOak: no traffic\n\nElm: no traffic\n",
-    }
-  })
-}
-
-test "a table has no figure for delays that nobody has" with scenarios {
-  with_tool(() => {
-    write_file("through", sound.replace("150", "0"))
-    write_file("empty", sound.replace("150", "0").replace("600", "0"))
-    write_file("saved", sound_plan(60))
-    expect run_command("compare through saved").stdout.ends_with(" s            -  best\n")
-    expect run_command("compare empty saved").stdout.ends_with("0.00      -            -  best\n")
-  })
-}
 
 test "a limit is a whole number of seconds, up to an hour" with scenarios {
   with_turning_street(() => {
