@@ -2,7 +2,7 @@
 
 import server/scenarios { CommandResult, run_command }
 import ../main { with_files }
-import ./streets { simple_plan, simple_street }
+import ./streets { short_greens_plan, simple_plan, simple_street, street_with_short_greens }
 
 test "plan prints the bands, a diagram and a timing sheet for each signal" with scenarios {
   with_files([("street", simple_street)], () => {
@@ -94,5 +94,43 @@ test "check measures a plan that was written by hand" with scenarios {
       Outbound band: 5 s (7.1%), passing Oak from 40 s to 45 s
       Inbound band: 15 s (21.4%), passing Elm from 0 s to 15 s
       """)
+  })
+}
+
+test "check takes a cycle with tenths, and bands that wrap past its end" with scenarios {
+  saved = short_greens_plan(82.5, oak_offset: 70.0, elm_offset: 72.5)
+  with_files([("street.json", street_with_short_greens), ("a.json", saved)], () => {
+    expect run_command("check street.json a.json") == CommandResult {
+      stdout: """
+        Main Street: cycle 82.5 s
+        Outbound band: 20 s (24.2%), passing Oak from 70 s to 7.5 s of the next cycle
+        Inbound band: 15 s (18.1%), passing Elm from 72.5 s to 5 s of the next cycle
+        Score: 22.2% of the cycle, weighted 67% outbound and 33% inbound
+        Warning: this isn't one of the street's allowed cycles
+
+        Outbound  0 s                                                     82.5 s
+          Oak     |#####==========--..................................#########|
+          Elm     |==##############---..................................=======|
+        Inbound   0 s                                                     82.5 s
+          Elm     |####============---..................................#######|
+          Oak     |====###########--..................................=========|
+        (# band, = other green, - yellow, . red)
+
+        Oak: offset 70 s
+          Ring  Phase               Start  Split  Minimum  Green  Yellow  All-red   v/c
+          1     2 outbound through    0.0   37.5     10.0   32.5     4.0      1.0  0.29
+          1     4 side through       37.5   45.0     45.0   40.0     4.0      1.0  0.18
+          2     6 inbound through     0.0   37.5     10.0   32.5     4.0      1.0  0.15
+          2     8 waits in red       37.5   45.0
+
+        Elm: offset 72.5 s
+          Ring  Phase               Start  Split  Minimum  Green  Yellow  All-red   v/c
+          1     2 outbound through    0.0   37.5     10.0   32.5     4.0      1.0  0.29
+          1     4 waits in red       37.5   45.0
+          2     6 inbound through     0.0   37.5     10.0   32.5     4.0      1.0  0.15
+          2     8 side through       37.5   45.0     45.0   40.0     4.0      1.0  0.14
+
+        """,
+    }
   })
 }

@@ -3,8 +3,8 @@
 import server/scenarios { CommandResult, read_file, run_command }
 import ../main { with_files }
 import ./streets {
-  simple_plan, simple_street, street_that_no_cycle_fits, symmetric_plan, symmetric_street,
-  unsafe_simple_plan,
+  simple_plan, simple_street, street_that_no_cycle_fits, street_with_short_greens, symmetric_plan,
+  symmetric_street, unsafe_simple_plan,
 }
 
 test "bad input exits with 2" with scenarios {
@@ -19,6 +19,20 @@ test "bad input exits with 2" with scenarios {
     expect run_command("plan street --cycle 0").exit_code == 2
     expect run_command("compare street").exit_code == 2
     expect run_command("plan street --outbound-weight 101").exit_code == 2
+  })
+}
+
+test "a plan that lists the signals in another order is refused" with scenarios {
+  swapped = `
+    {"cycle": 70, "signals": [
+      {"name": "Elm", "offset": 1, "splits": {"2": 25, "4": 45, "6": 25, "8": 45}},
+      {"name": "Oak", "offset": 0, "splits": {"2": 25, "4": 45, "6": 25, "8": 45}}]}
+    `
+  with_files([("street", street_with_short_greens), ("saved", swapped)], () => {
+    expect run_command("check street saved") == CommandResult {
+      exit_code: 2,
+      stderr: "greenwave: saved: its signals must be the street's, in order: Oak, Elm\n",
+    }
   })
 }
 
@@ -75,6 +89,15 @@ test "if no cycle fits, the signal responsible is named" with scenarios {
 
         """,
     }
+  })
+}
+
+test "if no cycle fits two signals, both are named" with scenarios {
+  with_files([("street", street_with_short_greens)], () => {
+    refused = run_command("plan street --cycle 54")
+    expect refused.exit_code == 1 and refused.stdout == ""
+    expect refused.stderr.lines().filter(line => line.contains("at least"))
+      == ["Oak needs at least 55 s:", "Elm needs at least 55 s:"]
   })
 }
 

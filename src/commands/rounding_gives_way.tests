@@ -29,6 +29,32 @@ test "a cycle that fits only in tenths is too short in whole seconds" with scena
   })
 }
 
+// Lock needs 60 s in tenths, and 61 s in whole seconds.
+const street_that_just_fits = `
+  {"name": "Canal Road", "units": "metric", "speed": 50, "cycle": {"min": 60, "max": 62},
+   "signals": [
+    {"name": "Lock", "phases": [
+      {"phase": 2, "volume": 100, "yellow": 4.3, "all_red": 1},
+      {"phase": 6, "volume": 100, "yellow": 4.3, "all_red": 1},
+      {"phase": 4, "volume": 150, "yellow": 4, "all_red": 1.5,
+       "crossing": {"walk": 7, "clearance": 37.2}}]}]}
+  `
+
+test "cycles rates the cycles that fit in whole seconds, after one that doesn't" with scenarios {
+  with_files([("street.json", street_that_just_fits)], () => {
+    expect run_command("cycles street.json --whole-seconds") == CommandResult {
+      stdout: """
+        Canal Road: bands weighted 50% outbound and 50% inbound
+        Cycle  Outbound  Inbound  Score  Worst v/c   Delay  Worst minor
+        60 s          -        -      -          -       -            -  too short for Lock
+        61 s      5.7 s    5.7 s   9.3%       0.60  24.7 s        2.7 s
+        62 s      6.7 s    6.7 s  10.8%       0.52  21.6 s        2.9 s  best
+
+        """,
+    }
+  })
+}
+
 const harbor_avenue: [u8] = embed "../../examples/harbor-avenue.json"
 
 test "a signal that rounding would overload is divided afresh, and no other is" with scenarios {

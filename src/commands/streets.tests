@@ -116,3 +116,29 @@ pub const canal_road_plan = `
     {"name": "School", "offset": 30, "splits": {"2": 37, "4": 23, "6": 37, "8": 23}},
     {"name": "Yard", "offset": 10, "splits": {"2": 45, "4": 15, "6": 45, "8": 15}}]}
   `
+
+// Two signals 15 s apart, whose crossings take 45 s. So 60 s has room for only one band, and 70 s
+// for two.
+pub const street_with_short_greens = `
+  {"name": "Main Street", "units": "us", "speed": 30, "cycle": {"min": 50, "max": 70, "step": 10},
+   "signals": [
+    {"name": "Oak", "phases": [
+      {"phase": 2, "volume": 200, "yellow": 4, "all_red": 1},
+      {"phase": 6, "volume": 100, "yellow": 4, "all_red": 1},
+      {"phase": 4, "volume": 150, "yellow": 4, "all_red": 1,
+       "crossing": {"walk": 7, "clearance": 33}}]},
+    {"name": "Elm", "distance": 660, "phases": [
+      {"phase": 2, "volume": 200, "yellow": 4, "all_red": 1},
+      {"phase": 6, "volume": 100, "yellow": 4, "all_red": 1},
+      {"phase": 8, "volume": 120, "yellow": 4, "all_red": 1,
+       "crossing": {"walk": 7, "clearance": 33}}]}]}
+  `
+
+pub fn short_greens_plan(cycle: F64, oak_offset: F64, elm_offset: F64) -> Text {
+  splits = "\{\"2\": {cycle - 45.0}, \"4\": 45, \"6\": {cycle - 45.0}, \"8\": 45}"
+  """
+    \{"cycle": {cycle}, "signals": [
+      \{"name": "Oak", "offset": {oak_offset}, "splits": {splits}},
+      \{"name": "Elm", "offset": {elm_offset}, "splits": {splits}}]}
+    """
+}
