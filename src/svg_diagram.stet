@@ -7,33 +7,25 @@ import ./figures { seconds, tenths }
 import ./plan { Plan }
 import ./report
 import ./street { Phase, Street }
+import ./svg/drawing {
+  TimeAxis, block, diagram_width, green, joining_line, name_gap, name_tag, px, red, shown_name,
+  widest, yellow,
+}
+import ./svg/rings
 import ./timing
 import ./travel { Direction }
 
 const cycles_shown = 3
-const max_name_columns = 60
 
 // The layout, in pixels.
 const least_left = 210.0  // where the plot starts, unless long names push it right
-const plot_width = 960.0
 const right_margin = 80.0
 const plot_top = 130.0
 const margin = 24.0  // between the plot's edge and the signal nearest to it
 const bar_height = 5.0
-const ring_height = 20.0
-const rings_pitch = 52.0
-const column_width = 8.0  // Signals' names are in a fixed-width font, so this holds for any letter.
 const label_pitch = 32.0  // the least distance between two labels
-const label_gap = 40.0    // between a label and the plot, for the line that may join them
 const caption_indent = 30.0
 const title_column_width = 14.0  // The title is in a fixed-width font too.
-const phase_column_width = 7.0
-const phase_label_indent = 6.0
-const callout_height = 26.0  // a row of labels that are too long for their bars, and their lines
-
-const green = "#2e9e4f"
-const yellow = "#f2c230"
-const red = "#d64541"
 
 table band_color(direction: Direction) -> Str {
   :outbound => "#2b7bd6"
@@ -42,11 +34,12 @@ table band_color(direction: Direction) -> Str {
 
 pub fn draw(timed: Plan) -> Text {
   left = plot_left(timed.street)
+  axis = TimeAxis { left, duration: cycles_shown * timed.cycle }
   legend = Direction.all.map(direction => report.band_line(timed, direction, shown_name))
   title = "{timed.street.name}: cycle {seconds(timed.cycle)}"
   title_width = title_column_width * F64(unicode.display_width(title))
   page_width =
-    left + max(max(plot_width, title_width), caption_indent + widest(legend)) + right_margin
+    left + max(max(diagram_width, title_width), caption_indent + widest(legend)) + right_margin
   levels = signal_levels(timed.street)
   label_levels = spread_labels(levels)
   plot_bottom = levels[0] + margin
@@ -62,19 +55,19 @@ pub fn draw(timed: Plan) -> Text {
     plot.push(light_bar(timed, at, :p6, left, level - bar_height - 0.5))
     plot.push(light_bar(timed, at, :p2, left, level + 0.5))
     y = label_levels[at]
-    captions.push(signal_label(timed.street.signals[at].name, left, y, position(timed.street, at)))
+    captions.push(name_tag(timed.street.signals[at].name, position(timed.street, at), axis, y))
     if y != level {
-      captions.push(joining_line(left - label_gap + 4.0, y, left, level))
+      captions.push(joining_line(left - name_gap + 4.0, y, left, level))
     }
 
-    top = rings_bottom + callout_room(timed, at, ring: 1)
-    captions.push(rings(timed, at, left, top))
-    rings_bottom = top + rings_pitch + callout_room(timed, at, ring: 2)
+    drawn = rings.draw(timed, at, left, rings_bottom)
+    captions.push(drawn.shapes)
+    rings_bottom = drawn.bottom
   }
 
   height = px(rings_bottom + 10.0)
   area: Html = """
-    <rect x="{left}" y="{plot_top}" width="{plot_width}" height="{px(plot_bottom - plot_top)}" fill="#f6f7f9"/>
+    <rect x="{left}" y="{plot_top}" width="{diagram_width}" height="{px(plot_bottom - plot_top)}" fill="#f6f7f9"/>
     """
   picture: Html = """
     <svg xmlns="http://www.w3.org/2000/svg" width="{page_width}" height="{height}" viewBox="0 0 {page_width} {height}" font-family="sans-serif" font-size="13" fill="#222">
@@ -91,10 +84,8 @@ pub fn draw(timed: Plan) -> Text {
   "{picture.text()}\n"
 }
 
-fn px(value: F64) -> Text { value.to_fixed(1) }
-
 fn time_x(timed: Plan, left: F64, time: Int) -> F64 {
-  left + plot_width * F64(time) / F64(cycles_shown * timed.cycle)
+  left + diagram_width * F64(time) / F64(cycles_shown * timed.cycle)
 }
 
 // Returns each signal's y, to scale, with the first at the bottom. The plot grows, within reason,
@@ -114,20 +105,8 @@ fn position(road: Street, at: Int) -> Text {
   "{tenths(distance).trim_suffix(".0")} {road.units.distance}"
 }
 
-// Names on one street often differ only at one end, so a long one loses its middle.
-fn shown_name(name: Str) -> Text {
-  if unicode.display_width(name) <= max_name_columns { return name }
-  head = unicode.truncate(name, max_name_columns / 2, "…")
-  head + unicode.truncate_start(name, max_name_columns - unicode.display_width(head), "")
-}
-
-fn widest(texts: [Text]) -> F64 {
-  columns = texts.map(text => unicode.display_width(text)).max() else panic("there's some text")
-  column_width * F64(columns)
-}
-
 fn plot_left(road: Street) -> F64 {
-  max(least_left, 10.0 + widest(road.signals.map(signal => shown_name(signal.name))) + label_gap)
+  max(least_left, 10.0 + widest(road.signals.map(signal => shown_name(signal.name))) + name_gap)
 }
 
 // Returns each label's y. That's its signal's, unless it has to rise above the label before it, or
@@ -141,18 +120,6 @@ fn spread_labels(levels: [F64]) -> List<F64> {
   }
 
   placed
-}
-
-fn joining_line(from_x: F64, from_y: F64, to_x: F64, to_y: F64) -> Html {
-  "<line x1='{px(from_x)}' y1='{px(from_y)}' x2='{px(to_x)}' y2='{px(to_y)}' stroke='#666' stroke-width='0.75'/>\n"
-}
-
-fn signal_label(name: Str, left: F64, y: F64, detail: Str) -> Html {
-  """
-    <text x="{left - label_gap}" y="{px(y - 2.0)}" text-anchor="end" font-family="monospace" font-weight="bold">{shown_name(name)}</text>
-    <text x="{left - label_gap}" y="{px(y + 12.0)}" text-anchor="end" font-size="11" fill="#666">{detail}</text>
-
-    """
 }
 
 fn time_axis(timed: Plan, left: F64, bottom: F64) -> List<Html> {
@@ -203,15 +170,11 @@ fn band_shapes(timed: Plan, direction: Direction, left: F64, levels: [F64]) -> L
   shapes
 }
 
-fn block(from_x: F64, to_x: F64, y: F64, height: F64, color: Str) -> Html {
-  "<rect x='{px(from_x)}' y='{px(y)}' width='{px(to_x - from_x)}' height='{height}' fill='{color}'/>\n"
-}
-
 fn light_bar(timed: Plan, at: Int, phase: Phase, left: F64, y: F64) -> Html {
   signal = timed.street.signals[at]
   setting = timed.timings[at]
   movement = signal.movement(phase) else panic("every signal has the main street's through phases")
-  var blocks: List<Html> = [block(left, left + plot_width, y, bar_height, red)]
+  var blocks: List<Html> = [block(left, left + diagram_width, y, bar_height, red)]
   for lap in -1..cycles_shown {
     start = (setting.offset + setting.start(phase)) % timed.cycle + lap * timed.cycle
     end = start + timing.green_time(signal, setting.splits, phase)
@@ -228,104 +191,4 @@ fn light_bar(timed: Plan, at: Int, phase: Phase, left: F64, y: F64) -> Html {
   }
 
   "{blocks}"
-}
-
-fn ring_x(timed: Plan, left: F64, time: Int) -> F64 {
-  left + plot_width * F64(time) / F64(timed.cycle)
-}
-
-fn rings(timed: Plan, at: Int, left: F64, top: F64) -> Html {
-  setting = timed.timings[at]
-  var parts = setting.running_order().map(phase => phase_block(timed, at, phase, left, top))
-  for barrier in [0, setting.start(:p3), timed.cycle] {
-    x = ring_x(timed, left, barrier)
-    parts.push(block(x - 1.5, x + 1.5, top - 3.0, 2.0 * ring_height + 5.0, "#222"))
-  }
-
-  for ring in [1, 2] {
-    parts.append(draw_labels(ring_labels(timed, at, ring), ring, left, top))
-  }
-
-  offset = "offset {seconds(setting.offset)}"
-  "{signal_label(timed.street.signals[at].name, left, top + ring_height - 2.0, offset)}{parts}"
-}
-
-fn phase_block(timed: Plan, at: Int, phase: Phase, left: F64, rings_top: F64) -> Html {
-  setting = timed.timings[at]
-  start = setting.start(phase)
-  end = start + setting.splits.of(phase)
-  y = rings_top + ring_height * F64(phase.ring - 1)
-  stretches: List<(Int, Str)> = match timed.street.signals[at].movement(phase) {
-    some(movement) => [
-      (end, red),
-      (end - movement.all_red, yellow),
-      (end - timing.clearance(movement), "#b9e2c4"),
-    ]
-    none => [(end, "#f3d3d2")]
-  }
-
-  // Each stretch is painted from the phase's start, over the longer ones before it.
-  x = ring_x(timed, left, start)
-  blocks = stretches.map(
-    ((until, color)) => block(x, ring_x(timed, left, until), y, ring_height - 1.0, color)
-  )
-  "{blocks}"
-}
-
-// A phase's label, and the ends of its bar, measured from the start of its ring.
-data PhaseLabel { text: Text, bar_start: F64, bar_end: F64 }
-
-fn PhaseLabel.width(self) -> F64 { phase_column_width * F64(@text.size) }
-
-// A barrier may cover the last 1.5 pixels of the bar.
-fn PhaseLabel.fits(self) -> Bool { @bar_start + phase_label_indent + @width() + 2.0 <= @bar_end }
-
-fn PhaseLabel.draw(self, x: F64, y: F64) -> Html {
-  "<text x='{px(x)}' y='{px(y)}' font-size='12'>{@text}</text>\n"
-}
-
-fn ring_labels(timed: Plan, at: Int, ring: Int) -> List<PhaseLabel> {
-  setting = timed.timings[at]
-  setting.running_order().filter(phase => phase.ring == ring).map(phase => {
-    (start, split) = (setting.start(phase), setting.splits.of(phase))
-    PhaseLabel {
-      text: "{phase.number}: {seconds(split)}",
-      bar_start: ring_x(timed, 0.0, start),
-      bar_end: ring_x(timed, 0.0, start + split),
-    }
-  })
-}
-
-fn callout_room(timed: Plan, at: Int, ring: Int) -> F64 {
-  if ring_labels(timed, at, ring).all(label => label.fits()) { 0.0 } else { callout_height }
-}
-
-// A label that doesn't fit its bar goes above ring 1 or below ring 2. It's centered on the bar,
-// unless it has to clear the one before it there, or leave room for those after it.
-fn draw_labels(labels: [PhaseLabel], ring: Int, left: F64, rings_top: F64) -> List<Html> {
-  top = rings_top + ring_height * F64(ring - 1)
-  bottom = top + ring_height - 1.0
-  (edge_y, line_y, callout_y) = if ring == 1 {
-    (top, top - 10.0, top - 14.0)
-  } else {
-    (bottom, bottom + 10.0, bottom + 23.0)
-  }
-
-  var parts = List<Html>(), free_from = 0.0
-  for at, label in labels {
-    if label.fits() {
-      parts.push(label.draw(left + label.bar_start + phase_label_indent, top + 14.0))
-      continue
-    }
-
-    middle = (label.bar_start + label.bar_end) / 2.0
-    later = labels[at + 1..].filter(other => not other.fits())
-    last_x = plot_width - label.width() - later.sum(other => phase_column_width + other.width())
-    x = min(max(middle - label.width() / 2.0, free_from), last_x)
-    free_from = x + label.width() + phase_column_width
-    parts.push(joining_line(left + middle, edge_y, left + x + label.width() / 2.0, line_y))
-    parts.push(label.draw(left + x, callout_y))
-  }
-
-  parts
 }

@@ -57,17 +57,6 @@ test "the labels of signals that are 120 ft apart don't overlap" {
   for at in 1..found.size { expect found[at] - found[at - 1] >= 30.0 }
 }
 
-test "a name of over 60 columns loses its middle" {
-  (head, tail) = ("a".repeat(29), "z".repeat(30))
-  expect shown_name("{head}m{tail}") == "{head}m{tail}"
-  expect shown_name("{head}mm{tail}") == "{head}…{tail}"
-
-  // Neither a wide character nor an emoji that's made of several is split.
-  wide = each("東", "🇯🇵", "👨\u{200d}👩\u{200d}👧")
-  expect shown_name(wide.repeat(30)) == wide.repeat(30)
-  expect shown_name(wide.repeat(31)) == "{wide.repeat(14)}…{wide.repeat(15)}"
-}
-
 test "the label of a short phase at the end of a long cycle is inside the picture" {
   signal = signal_with([(:p2, traffic(0)), (:p6, traffic(0)), (:p4, traffic(0))])
   timed = planner.plan_at(street_with([signal], []), each(3600, 36_000), 50, none, :tenths)
