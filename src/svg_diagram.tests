@@ -1,6 +1,7 @@
 import ./planner
 import ./samples { link, signal_with, street_with, traffic }
 import ./street { Link, Movement }
+import ./svg/drawing { green }
 
 fn picture(name: Str, links: [Link]) -> Text {
   signal = signal_with([(:p2, traffic(0)), (:p6, traffic(0)), (:p4, traffic(0))], name)
