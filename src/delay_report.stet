@@ -6,24 +6,13 @@ import ./figures { percent, seconds, tenths }
 import ./plan { Plan }
 import ./plan_delay
 import ./splits { full_load }
+import ./warnings
 
 pub fn describe(timed: Plan, limit: Limit?) -> Text {
   overall = verdict(plan_delay.of_street(timed))
-  summary = "{timed.street.name}: cycle {seconds(timed.cycle)}, {overall}\n{warnings(timed, limit)}"
+  heading = "{timed.street.name}: cycle {seconds(timed.cycle)}, {overall}\n"
+  summary = heading + warnings.of_delays(timed, limit)
   ([summary] + List.filled_by(timed.timings.size, at => signal_table(timed, at))).join("\n")
-}
-
-// Returns a line for each minor phase that's over the limit.
-pub fn warnings(timed: Plan, limit: Limit?) -> Text {
-  most = limit else return ""
-  var text = ""
-  for wait in plan_delay.long_waits(timed, most) {
-    place = "{timed.street.signals[wait.at].name}, phase {wait.phase.number}"
-    excess = "a delay of {seconds(wait.delay)}, over the limit of {seconds(most)}"
-    text.add("Warning: {place} has {excess}\n")
-  }
-
-  text
 }
 
 fn verdict(mean: Int?) -> Text {

@@ -3,20 +3,15 @@
 import unicode { Align }
 import ./bands
 import ./delay { Limit }
-import ./delay_report
 import ./figures { percent, seconds, tenths }
-import ./offsets { Share, useful_width }
+import ./offsets { Share }
 import ./plan { Plan }
 import ./rating
-import ./splits { full_load }
-import ./street { Movement, Phase }
+import ./splits
 import ./text_diagram
 import ./timing
 import ./travel { Direction }
-
-// Anything shorter is likely to be a typing mistake, and gets a warning.
-const least_usual_yellow = 30
-const least_usual_crossing_time = 40
+import ./warnings
 
 pub fn weights(share: Share) -> Text { "weighted {share}% outbound and {100 - share}% inbound" }
 
@@ -30,52 +25,7 @@ fn summary(timed: Plan, share: Share, limit: Limit?) -> Text {
   var text = "{timed.street.name}: cycle {seconds(timed.cycle)}\n"
   for direction in Direction.all { text.add("{band_line(timed, direction, name => name)}\n") }
   text.add("Score: {percent(rated.score)} of the cycle, {weights(share)}\n")
-  if not timed.street.cycles.allows(timed.cycle) {
-    text.add("Warning: this isn't one of the street's allowed cycles\n")
-  }
-
-  if rated.is_lopsided {
-    text.add("Warning: a band of under {seconds(useful_width)} carries hardly any traffic\n")
-  }
-
-  for at, signal in timed.street.signals {
-    for phase in Phase.all {
-      load = splits.load(signal, timed.cycle, timed.timings[at].splits, phase)
-      if load > full_load {
-        place = "{signal.name}, phase {phase.number}"
-        text.add("Warning: {place} has more traffic than it can carry (v/c {figures.load(load)})\n")
-      }
-    }
-  }
-
-  for signal in timed.street.signals {
-    for phase in Phase.all {
-      movement = signal.movement(phase) else continue
-      for short in short_times(movement) {
-        text.add("Warning: {signal.name}, phase {phase.number} has {short}\n")
-      }
-    }
-  }
-
-  text + delay_report.warnings(timed, limit)
-}
-
-fn short_times(movement: Movement) -> List<Text> {
-  var found = List<Text>()
-  if 0 < movement.yellow < least_usual_yellow {
-    found.push("a yellow of only {seconds(movement.yellow)}")
-  }
-
-  if not movement.has_crossing() { return found }
-  if movement.walk < least_usual_crossing_time {
-    found.push("a walk of only {seconds(movement.walk)}")
-  }
-
-  if movement.ped_clearance < least_usual_crossing_time {
-    found.push("a pedestrian clearance of only {seconds(movement.ped_clearance)}")
-  }
-
-  found
+  text + warnings.of_every_kind(timed, rated, limit)
 }
 
 // `show` gives the form in which the signal's name appears.

@@ -1,6 +1,6 @@
 import ./planner
 import ./samples { crossing, signal_with, street_with, traffic }
-import ./street { Movement }
+import ./street { Movement, Phase }
 import ./timing { Sequence, Splits, Timing }
 
 test "a timing sheet lists a lagging turn after its through movement, with the starts to match" {
