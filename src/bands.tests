@@ -1,13 +1,8 @@
-import ./samples { signal_with, street_with, traffic }
-import ./street { Distance, Link, Time }
-import ./timing { Splits }
+import ./samples { half_green_plan, signal_with_no_traffic }
+import ./street { Link, Time }
 
-// Each signal has a 60 s cycle, which starts with 30 s of green on the main street.
 fn plan_with(links: [Link], offsets: [Time]) -> Plan {
-  signal = signal_with([(:p2, traffic(0)), (:p6, traffic(0)), (:p4, traffic(0))])
-  splits = Splits { times: [0, 350, 0, 250, 0, 350, 0, 250] }
-  road = street_with(List.filled(offsets.size, signal), links)
-  Plan.new(road, 600, offsets.map(offset => Timing { offset, splits }))
+  half_green_plan(List.filled(offsets.size, signal_with_no_traffic()), links, offsets)
 }
 
 test "signals half a cycle apart can give both directions the whole green" {

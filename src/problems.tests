@@ -1,4 +1,4 @@
-import ./samples { crossing, link, signal_with, street_with, traffic }
+import ./samples { crossing, link, signal_with, signal_with_no_traffic, street_with, traffic }
 import ./street { CycleRange, Movement }
 import ./timing { Sequence, Splits }
 
@@ -19,7 +19,7 @@ fn slow(name: Str) -> Signal {
 }
 
 test "every signal that doesn't fit is named, with the phases of its slower rings" {
-  quick = signal_with([(:p2, traffic(0)), (:p6, traffic(0)), (:p4, traffic(0))], "Elm")
+  quick = signal_with_no_traffic("Elm")
   var road = street_with([slow("Oak"), quick, slow("Ash")], [link(4400), link(4400)])
 
   // 80 s would do, but it isn't on a step.

@@ -1,6 +1,5 @@
-import ./samples { link, signal_with, street_with, traffic }
+import ./samples { half_green_plan, link, signal_with, street_with, traffic }
 import ./street { Time, Volume }
-import ./timing { Splits, Timing }
 
 fn rated(worst_load: Int, is_lopsided: Bool, score: Size, cycle: Cycle) -> Rating {
   Rating { cycle, outbound: 0, inbound: 0, is_lopsided, score, worst_load, excess_delay: 0 }
@@ -33,9 +32,7 @@ test "delay over the limit counts after capacity, and before the bands" {
 // Two signals 30 s apart, with 30 s of green in 60 s. Both bands are as wide as the second offset.
 fn plan_with(offset: Time) -> Plan {
   signal = signal_with([(:p2, traffic(450)), (:p6, traffic(0)), (:p4, traffic(0))])
-  splits = Splits { times: [0, 350, 0, 250, 0, 350, 0, 250] }
-  timings = [Timing { offset: 0, splits }, Timing { offset, splits }]
-  Plan.new(street_with([signal, signal], [link(13_200)]), 600, timings)
+  half_green_plan([signal, signal], [link(13_200)], [0, offset])
 }
 
 test "a band of 4 s is useful, and a tenth less isn't" {

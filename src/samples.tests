@@ -1,6 +1,8 @@
-// Signals and streets for the tests to share.
+// Signals, streets and plans for the tests to share.
 
-import ./street { CycleRange, Distance, Link, Movement, Phase, Signal, Street, Volume }
+import ./plan { Plan }
+import ./street { CycleRange, Distance, Link, Movement, Phase, Signal, Street, Time, Volume }
+import ./timing { Splits, Timing }
 
 // One lane, which needs at least 10 s: 5 s of green, 4 s of yellow and 1 s of all-red.
 pub fn traffic(volume: Volume) -> Movement {
@@ -18,6 +20,11 @@ pub fn signal_with(phases: [(Phase, Movement)], name: Str = "Oak") -> Signal {
   signal
 }
 
+// It has just phases 2, 6 and 4.
+pub fn signal_with_no_traffic(name: Str = "Oak") -> Signal {
+  signal_with([(:p2, traffic(0)), (:p6, traffic(0)), (:p4, traffic(0))], name)
+}
+
 // At 30 mph, which is 44 ft a second.
 pub fn link(distance: Distance) -> Link {
   Link { distance, outbound_speed: 300, inbound_speed: 300 }
@@ -27,4 +34,10 @@ pub fn link(distance: Distance) -> Link {
 pub fn street_with(signals: [Signal], links: [Link]) -> Street {
   cycles = CycleRange { first: 600, limit: 1200, step: 100 }
   Street { name: "Main", units: :us, cycles, signals, links }
+}
+
+// Each signal's 60 s cycle starts with 30 s of green on the main street. There are no turns.
+pub fn half_green_plan(signals: [Signal], links: [Link], offsets: [Time]) -> Plan {
+  splits = Splits { times: [0, 350, 0, 250, 0, 350, 0, 250] }
+  Plan.new(street_with(signals, links), 600, offsets.map(offset => Timing { offset, splits }))
 }

@@ -1,10 +1,10 @@
 import ./planner
-import ./samples { link, signal_with, street_with, traffic }
+import ./samples { link, signal_with, signal_with_no_traffic, street_with, traffic }
 import ./street { Link, Movement }
 import ./svg/drawing { green }
 
 fn picture(name: Str, links: [Link]) -> Text {
-  signal = signal_with([(:p2, traffic(0)), (:p6, traffic(0)), (:p4, traffic(0))], name)
+  signal = signal_with_no_traffic(name)
   road = street_with(List.filled(links.size + 1, signal), links)
   draw(planner.plan_at(road, 600, 50, none, :tenths) else panic("60 s is plenty"))
 }
@@ -59,7 +59,7 @@ test "the labels of signals that are 120 ft apart don't overlap" {
 }
 
 test "the label of a short phase at the end of a long cycle is inside the picture" {
-  signal = signal_with([(:p2, traffic(0)), (:p6, traffic(0)), (:p4, traffic(0))])
+  signal = signal_with_no_traffic()
   timed = planner.plan_at(street_with([signal], []), each(3600, 36_000), 50, none, :tenths)
   drawn = draw(timed else panic("6 minutes is plenty"))
   label = drawn.lines().first_where(line => line.ends_with(">4: 10 s</text>"))
