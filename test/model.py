@@ -78,6 +78,7 @@ def green(signal, timing, number):
 
 
 def load(signal, timing, cycle, number):
+    """Returns a phase's v/c."""
     phase = find_phase(signal, number)
     return Fraction(phase["volume"] * cycle, flow(phase) * green(signal, timing, number))
 

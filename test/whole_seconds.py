@@ -5,15 +5,13 @@ Most have hardly enough time for their slowest signal, since that's where roundi
 """
 import math
 import random
-import re
+from collections import Counter
 
 import audit_text
-import model
-from drive import audit_cycles, audit_output, audit_splits, greenwave, load, random_street
-from drive import rng, save, seen
-from model import allowed_cycles, find_phase, minimum, share_by_counts, shortest_cycle, split
-
-row_rng = random.Random(3)
+from audit_commands import audit_planning, print_counts
+from model import allowed_cycles, can_carry, find_phase, load, minimum, shortest_cycle, split
+from program import greenwave, read_json, write_json
+from random_inputs import random_options, random_street
 
 
 def rounded_splits(signal, timing):
@@ -28,9 +26,8 @@ def rounded_splits(signal, timing):
     return found
 
 
-def audit_rounding(street, plan, exact):
+def audit_rounding(street, plan, exact, seen):
     for signal, timing, before in zip(street["signals"], plan["signals"], exact["signals"]):
-        audit_splits(signal, timing, plan["cycle"])
         assert timing["offset"] in range(int(plan["cycle"]))
         assert all(time % 1 == 0 for time in timing["splits"].values())
         expected = rounded_splits(signal, before)
@@ -44,60 +41,53 @@ def audit_rounding(street, plan, exact):
 
 
 def is_overloaded(signal, timing, cycle, numbers):
-    return any(model.load(signal, timing, cycle, number) > 1 for number in numbers)
+    return any(load(signal, timing, cycle, number) > 1 for number in numbers)
 
 
-def audit_rows(street, share, limit, whole):
+def audit_rows(rng, street, options):
     """A row of `cycles` rates what `plan --cycle` gives, which overloads no signal needlessly."""
-    rows = audit_text.table_rows(greenwave("cycles", "street.json", *whole).stdout, share)
+    words, share, limit = options
+    rows = audit_text.table_rows(greenwave("cycles", "street.json", *words).stdout, share)
     fitting = [cycle for cycle in allowed_cycles(street) if rows[f"{cycle} s"][0] != "-"]
-    for cycle in row_rng.sample(fitting, min(3, len(fitting))):
-        run = greenwave("plan", "street.json", "--save", "row.json", "--cycle", str(cycle), *whole)
-        plan = load("row.json")
+    for cycle in rng.sample(fitting, min(3, len(fitting))):
+        run = greenwave("plan", "street.json", "--save", "row.json", "--cycle", str(cycle), *words)
+        plan = read_json("row.json")
         bands = audit_text.audit(run.stdout, street, plan, share, limit)
         audit_text.audit_rating(rows[f"{cycle} s"], street, plan, bands, share, limit)
         for signal, timing in zip(street["signals"], plan["signals"]):
             numbers = [phase["phase"] for phase in signal["phases"]]
-            assert is_overloaded(signal, timing, cycle, numbers) != model.can_carry(signal, cycle)
+            assert is_overloaded(signal, timing, cycle, numbers) != can_carry(signal, cycle)
 
 
-def audit_street(street):
-    weight = rng.choice([None, None, 0, 100, rng.randint(1, 99)])
-    share = share_by_counts(street) if weight is None else weight
-    limit = rng.choice([None, None, rng.randint(1, 50), rng.randint(30, 120)])
-    options = [] if weight is None else ["--outbound-weight", str(weight)]
-    options += [] if limit is None else ["--max-delay", str(limit)]
-    whole = [*options, "--whole-seconds"]
-    run = greenwave("plan", "street.json", "--save", "plan.json", "--svg", "plan.svg", *whole)
-    needs = [(signal["name"], shortest_cycle(signal, unit=1)) for signal in street["signals"]]
-    misfits = [(name, str(need)) for name, need in needs if need > allowed_cycles(street)[-1]]
-    assert run.returncode == (1 if misfits else 0), run.stderr
-    assert re.findall(r"^(\S+) needs at least (\d+) s", run.stderr, re.M) == misfits
-    if misfits:
-        seen["refused streets"] += 1
+def audit_whole_seconds(rng, street, options, seen):
+    whole = options._replace(words=[*options.words, "--whole-seconds"])
+    planned = audit_planning(street, whole, 1, seen)
+    if planned is None:
         return
 
-    plan = load("plan.json")
-    assert plan["cycle"] in allowed_cycles(street)
-    bands = audit_output(run, street, plan, share, limit)
-    audit_cycles(street, plan, bands, share, limit, whole, unit=1)
-    audit_rows(street, share, limit, whole)
-    assert greenwave("check", "street.json", "plan.json", *options).stdout == run.stdout
+    plan, _, printed = planned
+    audit_rows(rng, street, whole)
+    assert greenwave("check", "street.json", "plan.json", *options.words).stdout == printed
 
-    cycle = ["--cycle", str(plan["cycle"])]
-    assert greenwave("plan", "street.json", "--save", "exact.json", *cycle, *options).returncode == 0
-    audit_rounding(street, plan, load("exact.json"))
+    in_tenths = ["--save", "exact.json", "--cycle", str(plan["cycle"]), *options.words]
+    assert greenwave("plan", "street.json", *in_tenths).returncode == 0
+    audit_rounding(street, plan, read_json("exact.json"), seen)
 
 
-for _ in range(200):
-    save("street.json", random_street())
-    street = load("street.json")
-    if rng.random() < 0.7:
-        need = max(shortest_cycle(signal, unit=1) for signal in street["signals"])
-        street["cycle"] = {"min": need - 4, "max": need + rng.choice([-1, 0, 0, 0, 1]), "step": 1}
-        save("street.json", street)
-    audit_street(street)
+def main():
+    rng, seen = random.Random(1), Counter()
+    for _ in range(200):
+        street = random_street(rng)
+        if rng.random() < 0.7:
+            need = max(shortest_cycle(signal, unit=1) for signal in street["signals"])
+            longest = need + rng.choice([-1, 0, 0, 0, 1])
+            street["cycle"] = {"min": need - 4, "max": longest, "step": 1}
+        write_json("street.json", street)
+        audit_whole_seconds(rng, street, random_options(rng, street), seen)
 
-print(", ".join(f"{count} {kind}" for kind, count in seen.items()))
-assert seen["rounded signals"] > 500 and seen["refused streets"] > 20
-assert seen["signals divided afresh"] > 10
+    print_counts(seen)
+    assert seen["rounded signals"] > 500 and seen["refused streets"] > 20
+    assert seen["signals divided afresh"] > 10
+
+
+main()
