@@ -22,41 +22,31 @@ street() {
   }'
 }
 
-# run_every_command TITLE [OPTION...]
+# run_every_command TITLE tenths|whole [OPTION...]
 run_every_command() {
-  title=$1 start=$(date +%s)
-  shift
-  "$PROGRAM" "$@" plan street.json --save plan.json --svg plan.svg > planned
+  title=$1 rounding= start=$(date +%s)
+  [ "$2" = tenths ] || rounding=--whole-seconds
+  shift 2
+  "$PROGRAM" "$@" plan street.json $rounding --save plan.json --svg plan.svg > planned
+  [ -z "$rounding" ] || [ "$(grep -c '\.[1-9]' plan.json)" = 0 ]
   "$PROGRAM" "$@" check street.json plan.json > checked
   cmp planned checked
-  "$PROGRAM" "$@" cycles street.json > cycles
+  "$PROGRAM" "$@" cycles street.json $rounding > cycles
   [ "$(grep -c best cycles)" = 1 ]
   "$PROGRAM" "$@" compare street.json plan.json plan.json > compared
   "$PROGRAM" "$@" delay street.json plan.json > delays
   echo "$title took $(( $(date +%s) - start )) s"
 }
 
-# run_in_whole_seconds [OPTION...]
-run_in_whole_seconds() {
-  start=$(date +%s)
-  "$PROGRAM" "$@" plan street.json --whole-seconds --save plan.json --svg plan.svg > planned
-  [ "$(grep -c '\.[1-9]' plan.json)" = 0 ]
-  "$PROGRAM" "$@" check street.json plan.json > checked
-  cmp planned checked
-  "$PROGRAM" "$@" cycles street.json --whole-seconds > cycles
-  [ "$(grep -c best cycles)" = 1 ]
-  echo "the same, in whole seconds, took $(( $(date +%s) - start )) s"
-}
-
 street 1000 240 400 50 150 1800 > street.json
-run_every_command "1,000 signals and 240 cycles"
-run_every_command "the same, with a limit that no signal has time for" --max-delay 1
-run_in_whole_seconds --max-delay 60
+run_every_command "1,000 signals and 240 cycles" tenths
+run_every_command "the same, with a limit that no signal has time for" tenths --max-delay 1
+run_every_command "the same, in whole seconds" whole --max-delay 60
 
 street 20 3600 100000 1 100000 1 > street.json
-run_every_command "20 overloaded signals, far apart, and 3,600 cycles"
-run_every_command "the same, with the highest limit" --max-delay 3600
-run_in_whole_seconds --max-delay 3600
+run_every_command "20 overloaded signals, far apart, and 3,600 cycles" tenths
+run_every_command "the same, with the highest limit" tenths --max-delay 3600
+run_every_command "the same, in whole seconds" whole --max-delay 3600
 
 # At every signal, 100,000 cars an hour get 5 s of green in the hour. Their total delay is too
 # large for 64 bits.
