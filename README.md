@@ -1,66 +1,208 @@
 # greenwave
 
-Times a street's traffic signals for wide green bands in both directions, without shortening any
-pedestrian crossing or clearance interval. It picks one cycle, every phase's split and every
-signal's offset.
+greenwave is a command that times the traffic signals along a street, so that cars in both
+directions can pass them all without stopping. It's meant for a traffic engineer. You give it the
+distances between the signals, the speeds, the traffic counts, and the times that pedestrians and
+drivers need to clear each intersection. It gives you a timing sheet for each signal, and it never
+shortens a pedestrian crossing, a yellow or an all-red to make a plan work.
 
-    stet build && cp tmp/main tmp/greenwave && PATH="$PWD/tmp:$PATH"
+## The words that it uses
 
-    greenwave plan examples/harbor-avenue.json --save tmp/best.json --svg tmp/best.svg
-    greenwave cycles examples/harbor-avenue.json
-    greenwave plan examples/harbor-avenue.json --cycle 90 --outbound-weight 70 --save tmp/peak.json
-    greenwave check examples/harbor-avenue.json tmp/peak.json
-    greenwave compare examples/harbor-avenue.json tmp/best.json tmp/peak.json
-    greenwave delay examples/harbor-avenue.json tmp/best.json
-    greenwave plan examples/harbor-avenue.json --max-delay 80
-    greenwave plan examples/harbor-avenue.json --whole-seconds
+- The *cycle* is the time that a signal takes to serve everyone once. All the signals share it.
+- A *phase* is one movement's turn, such as the through traffic in one direction, or a left turn. It
+  shows a green, a yellow, and then an *all-red*, in which the intersection clears.
+- A *split* is a phase's share of the cycle, including its yellow and all-red.
+- An *offset* is when a signal starts its cycle, on a clock that the whole street shares.
+- A *ring* is a sequence of phases. Each signal runs two rings at once, so that movements which don't
+  conflict can go together. Both cross a *barrier* at the same moment, to pass from the main street's
+  phases to the side street's, or back.
+- A *band* is a span of time in which a car can enter the street and, at the given speeds, meet a
+  green at every signal. There's one for each direction, *outbound* and *inbound*.
+- A phase's *v/c* is its volume of traffic over its capacity. Above 1, its queue keeps growing.
+- A *plan* is a cycle, with every signal's splits and offset, and the order of its left turns.
 
-- `plan` prints the best plan's bands, a diagram and a timing sheet for each signal. If no allowed
-  cycle fits, it names each signal responsible, and the phases that take the time. `--svg` draws a
-  time-space diagram and the rings. `--cycle` replaces the street's allowed cycles.
+## Timing a street
+
+First describe the street in a JSON file, as "The street file" explains below. This example uses
+examples/main-street.json, which has two signals. From the top of the project, build the program and
+ask it for a plan:
+
+```sh
+stet build && cp tmp/main tmp/greenwave && PATH="$PWD/tmp:$PATH"
+greenwave plan examples/main-street.json --save tmp/best.json --svg tmp/best.svg
+```
+
+The second command prints this:
+
+```text
+Main Street: cycle 90 s
+Outbound band: 48.5 s (53.8%), passing Oak from 9 s to 57.5 s
+Inbound band: 56.1 s (62.3%), passing Elm from 54 s to 20.1 s of the next cycle
+Score: 57.8% of the cycle, weighted 53% outbound and 47% inbound
+
+Outbound  0 s                                                       90 s
+  Oak     |......################################---...................|
+  Elm     |=============---..........################################==|
+Inbound   0 s                                                       90 s
+  Elm     |#############---..........==========########################|
+  Oak     |#####################################=---...................|
+(# band, = other green, - yellow, . red)
+
+Oak: offset 0 s
+  Ring  Phase               Start  Split  Minimum  Green  Yellow  All-red   v/c
+  1     1 inbound left        0.0    9.0      9.0    5.0     3.0      1.0  0.90
+  1     2 outbound through    9.0   54.0     10.5   48.5     4.0      1.5  0.42
+  1     4 side through       63.0   27.0     27.0   21.5     3.5      2.0  0.47
+  2     6 inbound through     0.0   63.0     10.5   57.5     4.0      1.5  0.31
+  2     8 waits in red       63.0   27.0
+
+Elm: offset 39 s
+  Ring  Phase               Start  Split  Minimum  Green  Yellow  All-red   v/c
+  1     2 outbound through    0.0   76.1     10.0   71.1     4.0      1.0  0.29
+  1     4 waits in red       76.1   13.9
+  2     6 inbound through     0.0   76.1     10.0   71.1     4.0      1.0  0.25
+  2     8 side through       76.1   13.9     10.5    8.4     3.5      2.0  0.90
+```
+
+The best of the street's allowed cycles is 90 s. An outbound car that passes Oak between 9 s and
+57.5 s into the cycle will meet a green at Elm too. The score is the mean of the two bands, weighted
+by their traffic, as a share of the cycle. Any warnings would come just below it.
+
+The diagram shows one cycle of each signal's main-street light. Under it are the timing sheets, which
+have what you enter in each signal's controller, in seconds. `--save` has also written the plan as
+JSON, and `--svg` has drawn a time-space diagram and the rings, which you can open in a browser.
+
+If no allowed cycle fits, `plan` names each signal that's responsible, and the phases that take the
+time.
+
+## Trying other plans
+
+Four more commands help you to choose among plans. These lines go on from the example above. For a
+longer street, try examples/harbor-avenue.json.
+
+```sh
+greenwave cycles examples/main-street.json
+greenwave plan examples/main-street.json --cycle 70 --outbound-weight 70 --save tmp/peak.json
+greenwave check examples/main-street.json tmp/peak.json
+greenwave compare examples/main-street.json tmp/best.json tmp/peak.json
+greenwave delay examples/main-street.json tmp/best.json
+```
+
 - `cycles` rates the best plan at each allowed cycle.
 - `check` lists every rule that a saved or hand-written plan breaks, or else prints it as `plan` does.
-- `compare` rates saved plans side by side, in the order of step 3 below. That ignores how the bands
-  are divided, so a plan that favors the heavier direction more can beat the planner's own. Only safe
-  plans with an allowed cycle compete for "best". If there's none, no plan is marked.
-- `delay` estimates a saved plan's delay and level of service, for the street, each signal and each
-  phase with traffic. It refuses what `check` does.
+  It takes `--svg` too.
+- `compare` rates saved plans side by side, and marks the best by step 3 of "How a plan is chosen".
+  That ignores how the bands are divided, so a plan that favors the heavier direction more can beat
+  the planner's own. Only safe plans with an allowed cycle compete. If there's none, none is marked.
+- `delay` estimates how long cars wait under a saved plan, and the level of service from A to F, for
+  the street, each signal and each phase with traffic. It refuses what `check` does.
 
-A *minor* phase has traffic, and isn't 2 or 6. `cycles` and `compare` show the street's delay, and
-the longest minor delay as "Worst minor". On every command, `--max-delay SECONDS` limits minor delays
-to a whole number from 1 to 3600. A phase over the limit gets a warning from `plan`, `check` and
-`delay`, and its plan gets a remark from `cycles` and `compare`. Neither changes the exit code.
+These options change what the planner looks for:
 
-`--whole-seconds`, on `plan` and `cycles` only, gives every split and offset in whole seconds, for
-controllers that take no tenths. All that's printed, saved or drawn is then of the rounded plan.
-Yellows, all-reds and the Minimum column keep their tenths, so a green may have them too.
+- `--cycle SECONDS`, on `plan`, replaces the street's allowed cycles.
+- `--outbound-weight PERCENT`, on every command, says how much the outbound band counts. The inbound
+  band gets the rest.
+- `--max-delay SECONDS`, on every command, limits the delay of *minor* phases, which are the side
+  streets and turns that have traffic: any but phases 2 and 6. The limit is a whole number from 1 to
+  3600. A phase over it gets a warning from `plan`, `check` and `delay`, and its plan gets a remark
+  from `cycles` and `compare`. Neither changes the exit code. With a limit or without, `cycles` and
+  `compare` show the street's delay, and the longest minor delay as "Worst minor".
+- `--whole-seconds`, on `plan` and `cycles` only, gives every split and offset in whole seconds, for
+  controllers that take no tenths. All that's printed, saved or drawn is then of the rounded plan.
+  Yellows, all-reds and the Minimum column keep their tenths, so a green may have them too.
 
-The picture shows a signal's name whole up to 60 columns, and cuts a longer one to 60 in its middle,
-with "…". Where signals are close, their labels move apart, and a thin line joins each that moved to
-its bars. Every phase's label is whole, with nothing over it, allowing 7 pixels a column. One that's
-too long for its bar goes above ring 1 or below ring 2, and a thin line joins it to the bar. The
-title is never cut: the picture grows wider to hold it, allowing 14 pixels a column.
+A command exits with 1 if no cycle fits or a plan is unsafe, 2 for bad input, and 3 if it can't write.
 
-It exits with 1 if no cycle fits or a plan is unsafe, 2 for bad input, and 3 if it can't write.
+## What's proved, and what's only tested
 
-## When a command fails
+Stet's compiler proves the promises below for any street and any plan, whether the planner found it
+or it was loaded. Each ends with where its claims are in src/. Those on capacity, delay and whole
+seconds use the terms that src/terms.stet defines.
 
-A command that's refused, or can't write one of its files, changes no file and leaves no new one.
-`--save` and `--svg` each write a hidden draft beside their file, and replace nothing until both are
-on the disk. A link is followed, and stays a link. The limits are these:
-- What has gone to a pipe or a device can't be recalled. That includes /dev/stdout, /dev/stderr and
-  /dev/fd/N, even where they lead to a file.
-- If only the printed report fails, the files stay written.
-- If a draft then can't take its file's place, as on a failing disk, whatever was replaced is put
-  back. It has its old contents, but a new date, and no longer shares them with a hard link. If even
-  that fails, or the old file can't be read, the message names the file.
-- Two names for one new file are only told to be the same once it exists, so it's there for a moment
-  before the command is refused.
-- A kill or a power cut leaves each file whole, but one may be new and the other old. Either of
-  those, or a failing disk, can leave a hidden draft behind.
-- Runs that write the same file at once don't take turns, and the last change to it wins.
+- **Rings.** Both cross each barrier together and fill the cycle exactly. Each runs its phases back
+  to back, with left turns only in a permitted order. A loaded plan is accepted exactly when it
+  keeps these rules and every split holds its minimum. (See `Plan` and `Draft.approve` in plan.stet,
+  and timing.stet.)
+- **Lights.** Of two phases in the same ring, or on opposite sides of a barrier, one always has a
+  red, and its all-red passes before the other moves. Every phase gets a green in every cycle, which
+  lasts for its minimum and its whole crossing, and its whole yellow follows. A crossing is
+  protected just as its phase is: even in a phase for pedestrians only, the other ring's cars can
+  have a green. (See the end of plan.stet.)
+- **Bands.** A car that enters a band at any microsecond, and keeps to the given speeds, meets a
+  green at every signal, even where a green wraps past the cycle's end. That plan's greens hold no
+  wider band, once trips are rounded out to tenths of a second. (See `bands.band`.)
+- **Refusals.** The planner gives up only when some signal has no safe timing in any allowed cycle,
+  and the signals that it picks out are exactly those. (See `planner.best_plan` and
+  `planner.misfits`.)
+- **The cycle.** The planner picks an allowed one. None of the plans that it makes for the other
+  allowed cycles is better, by step 3 of "How a plan is chosen". A plan with other splits may be.
+  (See `planner.best_plan`.)
+- **Capacity.** In a plan that the planner makes, no signal is over capacity if any safe splits in
+  that cycle would keep it within capacity, with a delay limit or without. (See `planner.plan_at`.)
+- **The delay limit.** If any safe plan with an allowed cycle keeps every v/c within 0.9 and every
+  minor delay within the limit, the planner's plan is within the limit. A limit never cuts into a
+  crossing or a clearance, or gets a street refused. (See `planner.best_plan`.)
+- **Over capacity, or over the limit.** A v/c is over 1 exactly when more traffic arrives than the
+  green lets through. The phases picked for a delay warning are exactly the minor ones over the
+  limit, and a plan is rated as over the limit exactly when it has such a phase. (See `splits.load`,
+  `plan_delay.long_waits` and `rating.rate`.)
+- **Whole seconds.** With `--whole-seconds`, the planner gives only whole splits and offsets in any
+  whole cycle. The rules above still hold, but "Refusals", "Capacity" and "The delay limit" then
+  count only whole splits. So a street can be refused, overloaded or over a limit where it wouldn't
+  be in tenths. (See `planner.plan_at` and `planner.best_plan`.)
+- **The best mark.** `compare` rates a plan exactly when it's safe. A rated plan is picked for the
+  mark exactly when its cycle is allowed and no such plan beside it is better. (See
+  `comparison.of_draft` and `comparison.best_marks`.)
+- **Weights.** The counts leave a direction with no weight exactly when it has no through traffic
+  and the other has some. (See `rating.share_by_counts`.)
+- **Files.** Once a street's or a plan's JSON is decoded, every number goes to its own signal, phase
+  or link unchanged. It's then refused exactly when it breaks a rule of its format, such as a phase
+  that's listed twice, or time for one that the signal lacks. A saved plan's JSON has its exact
+  times. (See `street_file.parse`, `plan_file.parse` and `plan_file.encode`.)
+- **Safety times.** A street is refused if it has a `null` crossing, a walk or a clearance of 0, or
+  a yellow of 0 in a phase that isn't for pedestrians only. (See `street_file.parse`.)
+
+The proofs start from decoded JSON and end at the plan, its bands and the text that `--save` writes.
+They're about calls that return, so the program isn't proved never to panic. As it runs, it checks
+the limits on a file's numbers, and its own arithmetic and indexes.
+
+The rest is only tested:
+
+- **Decoding.** Tests cover the fields' names, defaults and limits. They show that a misspelled field
+  is refused, that a `null` crossing is told from a missing one, and that a saved plan loads again.
+- **The search.** That the planner's offsets and turn orders give the widest bands, divided by the
+  weights, is tested against trying every one, on two or three signals. Tests also cover how spare
+  time is shared among the splits, and the exact weights that come from the counts.
+- **The figures.** Ranks and the delay limit go by a v/c's exact value, and by the delay in the
+  proofs. Both are tested against exact fractions, the delay by the formula under "How delay is
+  estimated". Platoons, means and levels are tested too.
+- **The time that a limit takes.** That it takes no more than it needs, and the limit that a signal
+  falls back on when it's short of time, are tested against trying every limit and every split.
+- **Rounding.** Tests show that `--whole-seconds` follows the steps under "In whole seconds", and
+  that `plan --cycle` then gives the plan on that row of `cycles`.
+- **All that's printed or drawn.** That's the timing sheets, the band lines, both diagrams, the tables
+  with their remarks and best mark, the messages, and every warning, including those of short safety
+  times. Nothing checks how the SVG looks in a real font.
+- **Options and files.** Tests cover the options and the exit codes, and show that no input is
+  overwritten or file left half written. That a command that fails changes no file is tested with
+  each call to a simulated disk failing in turn.
+
+`stet prove` runs the proofs, and `stet test --scripts` runs the tests. Those of whole commands are in
+src/commands/, and these scripts run the built program:
+
+- test/drive.py runs all five commands on 300 random streets. It checks the figures, the warnings and
+  the SVG's shapes against test/model.py, which has this page's rules in exact fractions. It checks
+  that signals' labels are apart and inside the picture, at 8 pixels a column, and that the title and
+  the phases' labels have the room that "The picture" gives them.
+- test/pictures.py checks the pictures of 150 streets with long names and cycles in the same way.
+- test/whole_seconds.py audits `plan` and `cycles` with that option on 200 more streets, and checks
+  that `check` prints the same for the saved plan.
+- test/outputs.py writes to real links, pipes and devices, and test/lost_output.sh to a full one.
+- test/size.sh runs the commands on 1,000 signals, and on numbers at their limits.
 
 ## The street file
+
+This is examples/main-street.json:
 
 ```json
 {
@@ -111,6 +253,9 @@ only, and of any walk or clearance under 4 s. A warning changes no timing, rank 
 
 ## The plan file
 
+`--save` writes a plan in this form, and you can write one by hand. `lagging` lists the left turns
+that run after the through movement in their ring.
+
 ```json
 {"cycle": 80, "signals": [
   {"name": "Oak", "offset": 0, "splits": {"2": 42, "1": 10, "4": 28, "6": 52, "8": 28}, "lagging": [1]},
@@ -122,12 +267,12 @@ start. A ring with no side-street phase waits in red, in a dummy phase 4 or 8, a
 
 ## How a plan is chosen
 
-1. **Splits.** A phase's minimum is the longer of its minimum green and its crossing, plus its yellow
-   and all-red. Side streets and left turns get enough to run at a volume-to-capacity ratio (v/c) of
-   0.9, and the main street's through phases get the rest. If time is short, rivals get equal v/c.
-   With `--max-delay`, a minor phase needs the shortest split that keeps the limit too. If those
-   needs don't fit beside phases 2 and 6, at their minimums and a v/c of 0.9, that signal alone is
-   timed for the lowest whole-second limit that fits. If none does, it's timed as without a limit.
+1. **Splits.** A phase's minimum is the longer of its minimum green and its crossing, plus its
+   yellow and all-red. Side streets and left turns get enough to run at a v/c of 0.9, and the main
+   street's through phases get the rest. If time is short, rivals get equal v/c. With `--max-delay`,
+   a minor phase needs the shortest split that keeps the limit too. If those needs don't fit beside
+   phases 2 and 6, at their minimums and a v/c of 0.9, that signal alone is timed for the lowest
+   whole-second limit that fits. If none does, it's timed as without a limit.
 2. **Offsets and left-turn order.** An exact search finds the widest total of the two bands for those
    splits. It's divided by the directions' weights, which are their shares of the through counts
    unless `--outbound-weight` is given. A band is all green, and assumes that no queue is waiting.
@@ -185,69 +330,27 @@ and so is a phase over capacity.
   flow allows for it. The time lost as a queue starts is taken to be made up in the yellow.
 - The delay of pedestrians and cyclists.
 
-## What's proved, and what's only tested
+## The picture
 
-Proved, for any street and any plan, found or loaded:
-- **Rings.** Both cross each barrier together and fill the cycle exactly. Each runs its phases back
-  to back, with left turns only in a permitted order. A loaded plan is accepted exactly when it keeps
-  these rules and every split holds its minimum.
-- **Lights.** Of two phases in the same ring, or on opposite sides of a barrier, one always has a
-  red, and its all-red passes before the other moves. Every phase gets a green in every cycle, which
-  lasts for its minimum and its whole crossing, and its whole yellow follows. A crossing is protected
-  just as its phase is: even in a phase for pedestrians only, the other ring's cars can have a green.
-- **Bands.** A car that enters a band at any microsecond, and keeps to the given speeds, meets a
-  green at every signal, even where a green wraps past the cycle's end. That plan's greens hold no
-  wider band, once trips are rounded out to tenths of a second.
-- **Refusals.** The planner gives up only when some signal has no safe timing in any allowed cycle,
-  and the signals that it picks out are exactly those.
-- **The cycle.** The planner picks an allowed one. None of the plans that it makes for the other
-  allowed cycles is better, in the order of step 3. A plan with other splits may be.
-- **Capacity.** In a plan that the planner makes, no signal is over capacity if any safe splits in
-  that cycle would keep it within capacity, with a delay limit or without.
-- **The delay limit.** If any safe plan with an allowed cycle keeps every v/c within 0.9 and every
-  minor delay within the limit, the planner's plan is within the limit. A limit never cuts into a
-  crossing or a clearance, or gets a street refused.
-- **Over capacity, or over the limit.** A v/c is over 1 exactly when more traffic arrives than the
-  green lets through. The phases picked for a delay warning are exactly the minor ones over the
-  limit, and a plan is rated as over the limit exactly when it has such a phase.
-- **Whole seconds.** With `--whole-seconds`, the planner gives only whole splits and offsets. The
-  rules above still hold, but "Refusals", "Capacity" and "The delay limit" then count only whole
-  splits. So a street can be refused, overloaded or over a limit where it wouldn't be in tenths.
-- **The best mark.** `compare` rates a plan exactly when it's safe. A rated plan is picked for the
-  mark exactly when its cycle is allowed and no such plan beside it is better.
-- **Weights.** The counts leave a direction with no weight exactly when it has no through traffic
-  and the other has some.
-- **Files.** Once a street's or a plan's JSON is decoded, every number goes to its own signal, phase
-  or link unchanged. It's then refused exactly when it breaks a rule of its format, such as a phase
-  that's listed twice, or time for one that the signal lacks. A saved plan's JSON has its exact times.
-- **Safety times.** A street is refused if it has a `null` crossing, a walk or a clearance of 0, or a
-  yellow of 0 in a phase that isn't for pedestrians only.
+The picture shows a signal's name whole up to 60 columns, and cuts a longer one to 60 in its middle,
+with "…". Where signals are close, their labels move apart, and a thin line joins each that moved to
+its bars. Every phase's label is whole, with nothing over it, allowing 7 pixels a column. One that's
+too long for its bar goes above ring 1 or below ring 2, and a thin line joins it to the bar. The
+title is never cut: the picture grows wider to hold it, allowing 14 pixels a column.
 
-The proofs start from decoded JSON and end at the plan, its bands and the text that `--save` writes.
-They're about calls that return. The rest is only tested:
-- Decoding: the fields' names, defaults and limits, that a misspelled one is refused, that a `null`
-  crossing is told from a missing one, and that a saved plan loads again.
-- That the planner's offsets and sequences give the widest bands, divided by the weights (against
-  trying every one, on two or three signals), how spare time is shared among the splits, and the
-  exact weights that come from the counts.
-- The figures that ranks and the delay limit go by: a v/c's exact value, and that the delay in the
-  proofs is the same as the formula above (against exact fractions).
-- That `--whole-seconds` follows the steps under "In whole seconds", and that `plan --cycle` then
-  gives the plan on that row of `cycles`.
-- Platoons, means and levels. That a limit takes no more time than it needs, and the limit that a
-  signal falls back on when it's short of time (against trying every limit and every split).
-- All that's printed or drawn: the timing sheets, the band lines, both diagrams, the tables with their
-  remarks and best mark, the messages, and every warning, including those of short safety times.
-  test/drive.py runs all five commands on 300 random streets, and checks the figures, the warnings
-  and the SVG's shapes against test/model.py, which has these rules in exact fractions. It checks
-  that signals' labels are apart and inside the picture, at 8 pixels a column, and that the title
-  and the phases' labels have their allowances. test/pictures.py does so on 150 streets with long
-  names and cycles. Nothing checks how the SVG looks in a real font. test/whole_seconds.py audits
-  `plan` and `cycles` with that option on 200 more streets, and that `check` prints the same for the
-  saved plan.
-- The options, the exit codes, and that no input is overwritten or file left half written.
-- That a command that fails changes no file: with each call to a simulated disk failing in turn, and
-  by test/outputs.py with real links, pipes and devices.
+## When a command fails
 
-Checked as it runs: the limits on a file's numbers, and the program's own arithmetic and indexes. It
-isn't proved never to panic. test/size.sh runs it on 1,000 signals, and on numbers at their limits.
+A command that's refused, or can't write one of its files, changes no file and leaves no new one.
+`--save` and `--svg` each write a hidden draft beside their file, and replace nothing until both are
+on the disk. A link is followed, and stays a link. The limits are these:
+- What has gone to a pipe or a device can't be recalled. That includes /dev/stdout, /dev/stderr and
+  /dev/fd/N, even where they lead to a file.
+- If only the printed report fails, the files stay written.
+- If a draft then can't take its file's place, as on a failing disk, whatever was replaced is put
+  back. It has its old contents, but a new date, and no longer shares them with a hard link. If even
+  that fails, or the old file can't be read, the message names the file.
+- Two names for one new file are only told to be the same once it exists, so it's there for a moment
+  before the command is refused.
+- A kill or a power cut leaves each file whole, but one may be new and the other old. Either of
+  those, or a failing disk, can leave a hidden draft behind.
+- Runs that write the same file at once don't take turns, and the last change to it wins.
