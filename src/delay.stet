@@ -99,6 +99,8 @@ pub fn shortest_green(movement: Movement, cycle: Cycle, least: Size, limit: Limi
   var low = least, high = cycle + 1
   while low < high {
     invariant low == least or not keeps_to(movement, cycle, low - 1, limit)
+
+    // `high` is the shortest green that's known to keep the limit, if there is one.
     invariant high == cycle + 1 or keeps_to(movement, cycle, high, limit)
 
     // The least is often enough, so it's tried first.
