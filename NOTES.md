@@ -18,7 +18,7 @@ These hold with any options. With `--whole-seconds`, rules 4, 8 and 9 count only
 10. No timing sheet has a yellow over 0 and under 3 s, or a crossing's walk or clearance under 4 s, without a warning that names it.
 11. No minor phase exceeds the delay limit without its warning, or its plan's remark in `cycles` and `compare`.
 12. With `--whole-seconds`, every split and offset that's printed, saved or drawn is a whole number of seconds.
-13. Given the same options, the commands agree. `check` prints the same bands and timing sheets for a saved plan that `plan` did, and `plan --cycle N` gives the plan on that row of `cycles`.
+13. The commands agree. Given the same weight and delay limit, `check` prints the same bands and timing sheets for a saved plan that `plan` did. Given the same options, `plan --cycle N` gives the plan on that row of `cycles`.
 14. A command that's refused, or can't write one of its files, leaves every file as it was, within the limits that README.md gives.
 
 ## Other rules that a user would notice
@@ -37,7 +37,7 @@ These hold with any options. With `--whole-seconds`, rules 4, 8 and 9 count only
 - Plans are ranked by their scores to a tenth of a percent, and their v/c to a thousandth, so a smaller difference is a tie.
 - A phase's v/c counts no turns that are made outside their own phase.
 - Levels, ranks and the limit go by the rounded delay, so one that's just at the limit is within it. A signal's or the street's level goes by its mean delay alone, even if it has a phase over capacity.
-- `delay` accepts `--outbound-weight`, but the weight has no part in a delay.
+- The weight has no part in what `delay` prints.
 
 ### Warnings and messages
 - `plan` and `check` give their warnings in the order below. Within a kind, they go by the street's order of signals, and then by phase number. `delay` gives only the last kind, and `cycles`, `compare` and the picture give none.
